@@ -1,10 +1,29 @@
 // Who may do what. Handlers and the store's rules ask here, and don't test a role themselves.
+import json { Json }
 import server/http
 import server/saved_state { Tx }
+import server/verbs
 
+pub const member_rank = 1
 pub const steward_rank = 2
 
-// A caller who looks after the collective's table of terms.
+// Each role includes the ones before it. `rank` is what server/members stores.
+pub table Role | rank: Int {
+  applicant    | 0
+  member       | member_rank
+  steward      | steward_rank
+}
+
+pub Role is Json
+
+pub fn role_with_rank(rank: Int) -> Role {
+  Role.all.first_where(role => role.rank == rank) else panic("only a Role's rank is ever stored")
+}
+
+// A caller whom a steward has admitted. Members can read everything.
+pub type Member = verbs.HasRole<Text, member_rank>
+
+// A caller who admits members and looks after the table of terms.
 pub type Steward = http.Staff<Text>
 
 pub fn is_steward(tx: Tx) -> Bool { tx.role >= steward_rank }

@@ -1,11 +1,16 @@
-// Signing up, and logging in and out.
+// Signing up, logging in and out, and being admitted to the collective.
+import json { Json }
 import server/http { Anyone, NoLimit, Request, Response, SignedIn }
 import server/members
 import server/verbs { Verbs }
+import ./access { Role, Steward }
+import ./paging { Listing, Wanted }
 import ./state { database }
 
 pub fn add_routes(edit router: http.Router<Text>) {
   router.write("POST /logout", log_out)
+  router.read("GET /members", list)
+  router.write("PUT /members/:id/role", set_role)
 
   // These hash a password, so they get a longer time limit.
   router.with(members.slow, group => {
@@ -25,4 +30,24 @@ fn log_in(_: Anyone<NoLimit>, request: Request) -> Response {
 
 fn log_out(caller: SignedIn<Text>, request: Request) -> Response {
   members.log_out(request, caller, database)
+}
+
+data Person is Json { id: Text, name: Text, role: Role }
+
+fn list(_: Steward, wanted: Wanted) -> Listing<Person> {
+  page = database.members().list(wanted.from, wanted.limit)
+  people = page.items.map(member => {
+    Person { id: member.id, name: member.name, role: access.role_with_rank(member.role) }
+  })
+
+  Listing { items: people, next: page.next }
+}
+
+data NewRole is Json { role: Role }
+
+fn set_role(steward: Steward, request: Request, id: Str, new: NewRole) -> Response {
+  database.write(request, steward, (_, tx) => {
+    members.set_role(edit tx, id, new.role.rank, members.as_staff(steward), database)
+    http.empty(204)
+  })
 }

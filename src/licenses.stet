@@ -1,9 +1,9 @@
 // The routes for the collective's table of terms.
 import error
 import json { Json }
-import server/http { Request, Response, SignedIn }
+import server/http { Request, Response }
 import server/verbs { Verbs }
-import ./access { Steward }
+import ./access { Member, Steward }
 import ./state { database }
 import ./terms { LicenseId, Terms }
 
@@ -16,7 +16,7 @@ pub fn add_routes(edit router: http.Router<Text>) {
 
 data LicenseList is Json { licenses: Map<Text, Terms> }
 
-fn list(_: SignedIn<Text>, request: Request) -> LicenseList {
+fn list(_: Member, request: Request) -> LicenseList {
   database.read(request, state => LicenseList { licenses: state.licenses.all().to_map() })
 }
 

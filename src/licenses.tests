@@ -1,5 +1,5 @@
 import server/scenarios { anonymous, kill, start }
-import ./scenes { log_in_steward, sign_up, with_server }
+import ./scenes { admit, log_in_steward, with_server }
 
 with scenarios
 
@@ -24,7 +24,7 @@ test "a steward defines a license, and it outlasts a crash" {
 
 test "nobody else can define a license" {
   with_server(() => {
-    expect sign_up("ann").put("/licenses/BY", plain).status() == 403
+    expect admit(log_in_steward(), "ann").put("/licenses/BY", plain).status() == 403
     expect anonymous().put("/licenses/BY", plain).status() == 401
   })
 }

@@ -7,7 +7,7 @@ const plain = Terms { title: "Plain", requires_credit: true, requires_source: fa
 fn is_allowed(user_id: Str, make_edit: fn(edit State)) -> Bool {
   var before = State {}
   before.licenses.put("BY", plain)
-  role = if user_id == "sam" { access.steward_rank } else { 1 }
+  role = if user_id == "sam" { access.steward_rank } else { access.member_rank }
   var after = copy before, tx = saved_state.fake_tx(user_id, Moment.epoch(), role)
   make_edit(edit after)
   saved_state.run_rules(before, after, edit tx)

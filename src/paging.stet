@@ -1,0 +1,12 @@
+// How a client asks for a long list, and gets it a page at a time.
+import json { Json }
+import server/http
+
+pub type PageSize = Int where 1 <= it <= 200
+
+// `from` is the `next` of the page before.
+pub data Wanted { from: Text = "", limit: PageSize = 50 }
+pub Wanted is http.Query
+
+pub data Listing<T> { items: List<T>, next: Text? }
+pub Listing<T: Json> is Json { writes_null = true }
