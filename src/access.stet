@@ -26,4 +26,10 @@ pub type Member = verbs.HasRole<Text, member_rank>
 // A caller who admits members and looks after the table of terms.
 pub type Steward = http.Staff<Text>
 
+pub fn is_member(tx: Tx) -> Bool { tx.role >= member_rank }
 pub fn is_steward(tx: Tx) -> Bool { tx.role >= steward_rank }
+
+// Whether this change may edit something that belongs to `owner`.
+pub fn may_change(tx: Tx, owner: Str) -> Bool {
+  is_steward(tx) or (is_member(tx) and tx.user_id == owner)
+}

@@ -3,6 +3,7 @@
 //
 // What must never happen, and what stops it:
 // - Someone other than a steward changes the table of terms. `State.rules` refuses that.
+// - A file is removed, or changed by someone other than its uploader or a steward. So does that.
 
 import cores
 import settings
@@ -14,12 +15,14 @@ import server/members
 import server/saved_state
 import ./access
 import ./accounts
+import ./files
 import ./licenses
 import ./state { database }
 
 fn add_routes(edit router: http.Router<Text>) {
   accounts.add_routes(edit router)
   licenses.add_routes(edit router)
+  files.add_routes(edit router)
   router.health("/healthz", () => true)
 }
 

@@ -1,4 +1,5 @@
 // Helpers for the tests that run the real server on a simulated network, disk and clock.
+import json { Json }
 import server/scenarios { TestClient, anonymous, as_user }
 import ./main
 
@@ -24,3 +25,44 @@ pub fn log_in(name: Str) -> TestClient {
 }
 
 pub fn log_in_steward() -> TestClient { log_in("sam") }
+
+// The table of terms that the tests share, with each license after those that it mentions.
+const licenses: List<(Text, Text)> = [
+  ("Free", `{"title":"No conditions","requires_credit":false,"requires_source":false}`),
+  ("BY", `{"title":"Attribution","requires_credit":true,"requires_source":false}`),
+  ("SA", `{"title":"Share alike","requires_credit":true,"requires_source":true,"remix_under":[]}`),
+  (
+    "NC",
+    `{"title":"Not for sale","requires_credit":true,"requires_source":false,"never_with":["SA"],"conditions":["Don't sell it."]}`,
+  ),
+]
+
+pub data Collective { sam: TestClient, ann: TestClient, bo: TestClient }
+
+// Runs a scene with that table, the steward Sam, and the members Ann and Bo.
+pub fn with_collective(scene: fn(Collective)) {
+  with_server(() => {
+    sam = log_in_steward()
+    for (id, terms) in licenses { expect sam.put("/licenses/{id}", terms).status() == 200 }
+    scene(Collective { sam, ann: admit(sam, "ann"), bo: admit(sam, "bo") })
+  })
+}
+
+// What a client says about a file. Unlike the server's types, it can hold anything.
+pub data Draft {
+  name: Text = "box.scad",
+  authors: List<Text> = ["Ann Lee"],
+  license: Text = "BY",
+  sources: List<Text> = [],
+  editable: Bool = true,
+  original: Text? = none,
+}
+
+pub Draft is Json
+
+// Returns the new file's id.
+pub fn describe(client: TestClient, draft: Draft) -> Text {
+  reply = client.post("/files", json.encode(draft))
+  expect reply.status() == 201
+  reply.text_at("id")
+}

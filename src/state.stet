@@ -2,9 +2,14 @@
 import server/saved_state { Tx }
 import server/store
 import ./access
+import ./design { Designs }
 import ./terms { max_licenses, Terms }
 
-pub type State { pub licenses: store.Table<Text, Terms> = store.Table() }
+pub type State {
+  pub licenses: store.Table<Text, Terms> = store.Table(),
+  pub files: Designs = store.Table(),
+}
+
 pub State is store.Tables
 
 pub const database = saved_state.Database<State>.new()
@@ -14,8 +19,9 @@ pub State is saved_state.Stored {
 
   // This runs after every change, whichever route made it. If a rule is broken, nothing is saved.
   fn rules(before: State, after: State, edit tx: Tx) {
-    State { licenses: _ } = after  // A new table won't compile until it's listed here.
+    State { licenses: _, files: _ } = after  // A new table won't compile until it's listed here.
     guard_licenses(before, after, edit tx)
+    guard_files(before, after, edit tx)
   }
 }
 
@@ -34,5 +40,42 @@ fn guard_licenses(before: State, after: State, edit tx: Tx) {
     "the table has at most 100 licenses",
     licenses.size() <= max_licenses,
     message: "The table of terms is full.",
+  )
+}
+
+const max_files_per_member = 10_000
+
+fn guard_files(before: State, after: State, edit tx: Tx) {
+  files = after.files
+  is_permitted = files.all_changes(before.files, (_, old_file, new_file) => {
+    match old_file {
+      some(file) => access.may_change(tx, file.uploader)
+      none => access.is_member(tx) and new_file?.uploader == tx.user_id
+    }
+  })
+
+  tx.guard_rule("only its uploader or a steward can change a file", is_permitted)
+
+  is_lasting = files.all_changes(before.files, (_, old_file, new_file) => {
+    was = old_file else return true
+    new_file is some(now) and now.name == was.name and now.uploader == was.uploader
+  })
+
+  tx.guard_rule("a file is never removed or replaced", is_lasting)
+
+  is_complete = files.all_new_values(
+    before.files,
+    file => file.attribution,
+    attribution => {
+      after.licenses.has(attribution.license)
+        and attribution.parents().all(id => before.files.has(id))
+    },
+  )
+  tx.guard_rule("a file names a license in the table, and files that were stored", is_complete)
+
+  tx.guard_rule(
+    "a member has at most 10,000 files",
+    files.count_by(it => it.uploader, tx.user_id) <= max_files_per_member,
+    message: "You have too many files.",
   )
 }

@@ -1,12 +1,20 @@
 // These tests break each rule in `State.rules` on purpose. The routes never do, so nothing else
 // would notice if a rule were weakened or removed.
+import ./design { Attribution, Design, Sources }
 
 const plain = Terms { title: "Plain", requires_credit: true, requires_source: false }
 
-// Returns whether the rules let `user_id` make this edit. Sam is the only steward.
+fn file_of(uploader: Str, sources: Sources = [], license: Str = "BY") -> Design {
+  attribution = Attribution { authors: ["Ann Lee"], license, sources, editable: true }
+  Design { name: "box.scad", uploader, attribution }
+}
+
+// Returns whether the rules let `user_id` make this edit. Sam is the only steward, and Ann has
+// uploaded the file "box".
 fn is_allowed(user_id: Str, make_edit: fn(edit State)) -> Bool {
   var before = State {}
   before.licenses.put("BY", plain)
+  before.files.put("box", file_of("ann"))
   role = if user_id == "sam" { access.steward_rank } else { access.member_rank }
   var after = copy before, tx = saved_state.fake_tx(user_id, Moment.epoch(), role)
   make_edit(edit after)
@@ -30,4 +38,32 @@ test "a license is never removed, and mentions only others in the table" {
 test "the table has at most 100 licenses" {
   expect is_allowed("sam", state => for i in 1..100 { state.licenses.put("L{i}", plain) })
   expect not is_allowed("sam", state => for i in 1..101 { state.licenses.put("L{i}", plain) })
+}
+
+fn rewrite_authors(edit state: State) {
+  _ = state.files.update("box", file => file.attribution.authors = ["Bo Chen"])
+}
+
+test "only its uploader or a steward can change a file" {
+  expect is_allowed("ann", rewrite_authors) and is_allowed("sam", rewrite_authors)
+  expect not is_allowed("bo", rewrite_authors)
+  expect not is_allowed("bo", state => state.files.put("lid", file_of("ann")))
+}
+
+test "a file is never removed or replaced" {
+  expect not is_allowed("sam", state => state.files.remove("box"))
+  expect not is_allowed("sam", state => state.files.put("box", file_of("sam")))
+}
+
+test "a file names a license in the table, and files that were stored" {
+  expect is_allowed("bo", state => state.files.put("lid", file_of("bo", ["box"])))
+  expect not is_allowed("bo", state => state.files.put("lid", file_of("bo", ["typo"])))
+  expect not is_allowed("bo", state => state.files.put("lid", file_of("bo", ["lid"])))
+  expect not is_allowed("bo", state => state.files.put("lid", file_of("bo", license: "typo")))
+}
+
+test "a member has at most 10,000 files" {
+  file = file_of("ann")
+  expect is_allowed("ann", state => for i in 1..10_000 { state.files.put("{i}", file) })
+  expect not is_allowed("ann", state => for i in 1..10_001 { state.files.put("{i}", file) })
 }

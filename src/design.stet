@@ -1,0 +1,54 @@
+// A design file, and what its uploader says about where it came from.
+import json { Json }
+import server/store
+import ./terms { is_one_line, LicenseId }
+
+pub type FileId = Text where it.size <= 64
+
+// A name becomes the last part of a path in a download, so it mustn't lead to another folder.
+pub type FileName = Text
+  where is_file_name(it), "must be one line of up to 100 bytes, with no slash or backslash"
+
+fn is_file_name(text: Str) -> Bool {
+  text.size <= 100
+    and is_one_line(text)
+    and not (text.has('/') or text.has('\\') or text == "." or text == "..")
+}
+
+pub type AuthorName = Text
+  where it.size <= 200 and is_one_line(it), "must be one line of up to 200 bytes"
+
+pub type Authors = List<AuthorName> where 1 <= it.size <= 64, "must have 1 to 64 names"
+pub type Sources = List<FileId> where it.size <= 64, "must have at most 64 ids"
+
+// `sources` has no default, so that nobody drops a credit just by leaving it out.
+pub data Attribution {
+  authors: Authors,
+  license: LicenseId,
+  sources: Sources,
+  editable: Bool,            // This is false for an export, such as a mesh or a PDF.
+  original: FileId? = none,  // The editable file that an export was made from.
+} where not editable or original is none, "an editable file is its own original"
+
+pub Attribution is Json { writes_null = true }
+
+// The files that this one directly descends from. An export descends from its original.
+pub fn Attribution.parents(self) -> List<FileId> {
+  claim every id: FileId {
+    result.has(id) == (@sources.has(id) or @original == some(id))
+  }
+
+  var parents: List<FileId> = @sources
+  if @original is some(id) { parents.push(id) }
+  parents
+}
+
+pub data Design { name: FileName, uploader: Text, attribution: Attribution }
+
+pub data DesignIndexes { uploader: store.Index<Text> }
+
+pub DesignIndexes is store.Indexes<Text, Design> {
+  fn add_keys(edit self, _id: Text, design: Design) { @uploader.add(design.uploader) }
+}
+
+pub type Designs = store.Table<Text, Design, store.InMemory, DesignIndexes>
