@@ -1,4 +1,5 @@
 // Who may do what. Handlers and the store's rules ask here, and don't test a role themselves.
+import error
 import json { Json }
 import server/http
 import server/saved_state { Tx }
@@ -32,4 +33,10 @@ pub fn is_steward(tx: Tx) -> Bool { tx.role >= steward_rank }
 // Whether this change may edit something that belongs to `owner`.
 pub fn may_change(tx: Tx, owner: Str) -> Bool {
   is_steward(tx) or (is_member(tx) and tx.user_id == owner)
+}
+
+pub fn check_may_change(tx: Tx, owner: Str) {
+  if not may_change(tx, owner) {
+    fail error.forbidden("only whoever added this, or a steward, can change it", code: "not_yours")
+  }
 }

@@ -1,5 +1,6 @@
 // A design file, and what its uploader says about where it came from.
 import json { Json }
+import server/attachments
 import server/store
 import ./terms { is_one_line, LicenseId }
 
@@ -43,7 +44,13 @@ pub fn Attribution.parents(self) -> List<FileId> {
   parents
 }
 
-pub data Design { name: FileName, uploader: Text, attribution: Attribution }
+// A file may have no `content`, since a work can be credited before anyone has a copy of it.
+pub data Design {
+  name: FileName,
+  uploader: Text,
+  attribution: Attribution,
+  content: attachments.File? = none,
+}
 
 pub data DesignIndexes { uploader: store.Index<Text> }
 

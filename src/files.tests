@@ -1,5 +1,6 @@
+import tasks
 import server/scenarios
-import ./scenes { Collective, describe, Draft, with_collective }
+import ./scenes { Collective, describe, Draft, supply, with_collective }
 
 with scenarios
 
@@ -47,5 +48,32 @@ test "a file needs a safe name, authors that can be printed, and a list of sourc
     silent = `{"name":"a","authors":["Ann Lee"],"license":"BY","editable":true}`
     expect ann.post("/files", silent).status() == 400
     expect ann.get("/files").int_at("items.size") == 1
+  })
+}
+
+test "a file's contents are supplied once, by its uploader or a steward" {
+  with_collective((Collective { sam, ann, bo }) => {
+    (box, lid) = (describe(ann, Draft {}), describe(ann, Draft {}))
+    expect bo.get("/files/{box}").json_at("content") == "null"
+    expect supply(bo, box, "mine").status() == 403
+    expect supply(ann, "typo", "abc").status() == 404
+
+    expect supply(ann, box, "abc").status() == 200 and supply(sam, lid, "").status() == 200
+    expect supply(ann, box, "other").text_at("error") == "has_content"
+    shown = bo.get("/files/{box}")
+    expect shown.int_at("content.size") == 3
+    expect shown.text_at("content.sha256").starts_with("ba7816bf8f01cfea")
+  })
+}
+
+test "when two people supply a file's contents at once, one of them is refused" {
+  with_collective((Collective { sam, ann, .. }) => {
+    box = describe(ann, Draft {})
+    (anns, sams) = simulate(only: [], () => {
+      tasks.all(() => supply(ann, box, "a").status(), () => supply(sam, box, "bb").status())
+    })
+
+    size = ann.get("/files/{box}").int_at("content.size")
+    expect (anns, sams, size) is (200, 409, 1) | (409, 200, 2)
   })
 }

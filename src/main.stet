@@ -17,7 +17,7 @@ import ./access
 import ./accounts
 import ./files
 import ./licenses
-import ./state { database }
+import ./state { database, store_options }
 
 fn add_routes(edit router: http.Router<Text>) {
   accounts.add_routes(edit router)
@@ -42,7 +42,7 @@ fn main() {
 
   // Check the settings first, since opening the data may upgrade it, and that can't be undone.
   http_config.validate(host)
-  with saved_state.Store = database.open() {
+  with saved_state.Store = database.open(store_options) {
     members.add_admin_from_env("STEWARD_NAME", "STEWARD_PASSWORD", database, access.steward_rank)
     cores.each(config.core_count(port), _ => {
       http.serve(

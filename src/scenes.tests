@@ -1,6 +1,6 @@
 // Helpers for the tests that run the real server on a simulated network, disk and clock.
 import json { Json }
-import server/scenarios { TestClient, anonymous, as_user }
+import server/scenarios { Reply, TestClient, anonymous, as_user }
 import ./main
 
 pub fn with_server(scene: fn()) {
@@ -65,4 +65,8 @@ pub fn describe(client: TestClient, draft: Draft) -> Text {
   reply = client.post("/files", json.encode(draft))
   expect reply.status() == 201
   reply.text_at("id")
+}
+
+pub fn supply(client: TestClient, id: Str, content: [u8]) -> Reply {
+  client.call_with_bytes("PUT", "/files/{id}/content", content)
 }

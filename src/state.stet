@@ -1,4 +1,5 @@
 // The stored data, and the rules that every change to it has to follow.
+import server/attachments
 import server/saved_state { Tx }
 import server/store
 import ./access
@@ -14,8 +15,13 @@ pub State is store.Tables
 
 pub const database = saved_state.Database<State>.new()
 
+pub const store_options: saved_state.Options = saved_state.Options {
+  files: attachments.Options { max_bytes_per_owner: 16 << 30 },
+}
+
 pub State is saved_state.Stored {
   keeps_members = true
+  keeps_files = true
 
   // This runs after every change, whichever route made it. If a rule is broken, nothing is saved.
   fn rules(before: State, after: State, edit tx: Tx) {
@@ -58,7 +64,10 @@ fn guard_files(before: State, after: State, edit tx: Tx) {
 
   is_lasting = files.all_changes(before.files, (_, old_file, new_file) => {
     was = old_file else return true
-    new_file is some(now) and now.name == was.name and now.uploader == was.uploader
+    now = new_file else return false
+    now.name == was.name
+      and now.uploader == was.uploader
+      and (was.content is none or now.content == was.content)
   })
 
   tx.guard_rule("a file is never removed or replaced", is_lasting)

@@ -6,7 +6,7 @@ const plain = Terms { title: "Plain", requires_credit: true, requires_source: fa
 
 fn file_of(uploader: Str, sources: Sources = [], license: Str = "BY") -> Design {
   attribution = Attribution { authors: ["Ann Lee"], license, sources, editable: true }
-  Design { name: "box.scad", uploader, attribution }
+  Design { name: "box.scad", uploader, attribution, content: attachments.fake_file("cube();") }
 }
 
 // Returns whether the rules let `user_id` make this edit. Sam is the only steward, and Ann has
@@ -53,6 +53,12 @@ test "only its uploader or a steward can change a file" {
 test "a file is never removed or replaced" {
   expect not is_allowed("sam", state => state.files.remove("box"))
   expect not is_allowed("sam", state => state.files.put("box", file_of("sam")))
+  for content in [none, some(attachments.fake_file("sphere();"))] {
+    expect not is_allowed("ann", state => state.files.put("box", Design {
+      ..file_of("ann"),
+      content,
+    }))
+  }
 }
 
 test "a file names a license in the table, and files that were stored" {
