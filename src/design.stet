@@ -33,10 +33,14 @@ pub data Attribution {
 
 pub Attribution is Json { writes_null = true }
 
+pub spec fn Attribution.names(self, id: Str) -> Bool {
+  (any source in @sources { source == id }) or (@original is some(original) and original == id)
+}
+
 // The files that this one directly descends from. An export descends from its original.
 pub fn Attribution.parents(self) -> List<FileId> {
-  claim every id: FileId {
-    result.has(id) == (@sources.has(id) or @original == some(id))
+  claim every id: Text {
+    @names(id) == any parent in result { parent == id }
   }
 
   var parents: List<FileId> = @sources

@@ -1,0 +1,161 @@
+// Follows files back to everything that they descend from.
+import ./design { Design, Designs }
+
+// A file in a lineage. `parents` are positions in the same lineage.
+pub data Work { id: Text, file: Design, parents: List<Size> }
+
+// Some files and all of their ancestors. Each comes after its parents, so one pass from the front
+// can work out whatever a file inherits.
+pub type Lineage { pub readonly works: List<Work> = [], positions: Map<Text, Size> = Map() }
+  claim every at, work in @works { @positions.get(work.id) == at }
+  claim every id, at in @positions { at < @works.size and @works[at].id == id }
+  claim every at, work in @works {
+    every parent in work.parents { parent < at }
+  }
+  // A work is linked to every parent that its file names.
+  claim every work in @works {
+    every id: Text {
+      if work.file.attribution.names(id) {
+        @positions.get(id) is some(parent) and work.parents.has(parent)
+      }
+    }
+  }
+
+pub fn Lineage.position(self, id: Str) -> Size? { @positions.get(id) }
+
+pub spec fn Lineage.mirrors(self, files: Designs) -> Bool {
+  every work in @works {
+    files.row(work.id) is some(file) and identical(file, work.file)
+  }
+}
+
+// A file that is its own ancestor. Each id is a parent of the one before, and the last is the
+// first.
+pub data Loop { ids: List<Text> }
+
+// The files in `ids` have to be stored. It doesn't recurse, since an ancestry may be of any depth.
+pub fn trace(files: Designs, ids: [Text]) -> Lineage {
+  claim if succeeds { result.mirrors(files) }
+  claim if succeeds {
+    every id in ids { result.position(id) is not none }
+  }
+
+  var lineage = Lineage {}
+  for done, id in ids {
+    invariant lineage.mirrors(files)
+    invariant every earlier in ids[..done] { lineage.positions.has(earlier) }
+
+    lineage.add_with_ancestors(files, id)
+  }
+
+  lineage
+}
+
+fn Lineage.add_with_ancestors(edit self, files: Designs, start: Str) {
+  proved require @mirrors(files)
+  claim @mirrors(files)
+  claim if succeeds { @positions.has(start) }
+  claim every id: Text {
+    if (old self).positions.has(id) { @positions.has(id) }
+  }
+
+  // Each file on the path is waiting for the next one to be added.
+  var path: List<Text> = [start], entered = Set<Text>()
+  while not @positions.has(start) {
+    invariant @mirrors(files)
+    invariant every id: Text {
+      if (old self).positions.has(id) { @positions.has(id) }
+    }
+
+    id = copy path[path.size - 1]
+    file = files.get(id) else panic("a file is never removed")
+    _ = entered.add(id)
+    parent_ids = file.attribution.parents()
+    if parent_ids.first_where(parent => not @positions.has(parent)) is some(next) {
+      if entered.has(next) {
+        fail Loop { ids: path[path.find(next) else panic("it's waiting")..] + [next] }
+      }
+
+      path.push(next)
+    } else {
+      @add(id, file)
+      _ = path.pop()
+    }
+  }
+}
+
+fn Lineage.add(edit self, id: Str, take file: Design) {
+  require not @positions.has(id)
+  claim @works.size == old @works.size + 1 and identical(@works[..old @works.size], old @works)
+  claim @works[old @works.size].id == id and identical(@works[old @works.size].file, old file)
+  claim every other: Text {
+    if (old self).positions.has(other) { @positions.has(other) }
+  }
+
+  parents = file.attribution.parents().map(parent => @positions[parent])
+  @positions[id] = @works.size
+  @works.push(Work { id, file, parents })
+}
+
+// The shortest way from a bundle's chosen files to each of their ancestors.
+pub type Chains { children: List<Size?> }
+
+pub fn Lineage.chains_from(self, chosen: [Size]) -> Chains {
+  var children = List<Size?>.filled(@works.size, none)
+  var reached = Set.of(chosen)
+  var waiting = Deque<Size>()
+  for at in chosen { waiting.push_back(at) }
+  while waiting.pop_front() is some(child) {
+    for parent in @works[child].parents {
+      if reached.add(parent) {
+        children[parent] = child
+        waiting.push_back(parent)
+      }
+    }
+  }
+
+  Chains { children }
+}
+
+// Starts at a chosen file, and goes from each file to one of its parents until it's at `ancestor`.
+pub fn Chains.to(self, ancestor: Size) -> List<Size> {
+  var chain: List<Size> = [ancestor], at = ancestor
+  while @children[at] is some(child) {
+    chain.push(child)
+    at = child
+  }
+
+  chain.reverse()
+  chain
+}
+
+// ## What a lineage says about the stored files
+
+// Whether each id is a source or the original of the one before it.
+pub spec fn is_chain(files: Designs, chain: [Text]) -> Bool {
+  every i in 1..chain.size {
+    files.row(chain[i - 1]) is some(file) and file.attribution.names(chain[i])
+  }
+}
+
+// Whether the work at `remix` is the one at `ancestor`, or descends from it.
+pub spec fn Lineage.descends(self, remix: Int, ancestor: Int) -> Bool {
+  claim if result { 0 <= ancestor <= remix < @works.size }
+  decreases remix
+
+  if not 0 <= remix < @works.size { return false }
+  remix == ancestor or any parent in @works[remix].parents { @descends(parent, ancestor) }
+}
+
+// A lineage misses no ancestor, however distant, and none of its files is its own ancestor.
+pub proof fn follows_every_chain(lineage: Lineage, files: Designs, chain: [Text]) {
+  require lineage.mirrors(files), is_chain(files, chain)
+  require chain.size > 0 and lineage.position(chain[0]) is not none
+  claim lineage.position(chain[0]) is some(first)
+    and lineage.position(chain[chain.size - 1]) is some(last)
+    and lineage.descends(first, last)
+    and (chain.size == 1 or last < first)
+  decreases chain.size
+
+  if chain.size > 1 { follows_every_chain(lineage, files, chain[1..]) }
+}
