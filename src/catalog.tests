@@ -1,5 +1,25 @@
-// A small store of files for the tests that need no server. A file's id is also its name.
+// The tests' table of terms, and a small store of files for those that need no server. There, a
+// file's id is also its name.
 import ./design { Attribution, Design, Designs, Sources }
+import ./terms { Licenses, Terms }
+
+const credit_only = Terms { title: "Attribution", requires_credit: true, requires_source: false }
+
+// Each license comes after those that it mentions.
+pub const licenses: Licenses = Map.of_pairs([
+  ("Free", Terms { title: "No conditions", requires_credit: false, requires_source: false }),
+  ("BY", credit_only),
+  ("SA", Terms { ..credit_only, title: "Share alike", requires_source: true, remix_under: [] }),
+  (
+    "NC",
+    Terms {
+      ..credit_only,
+      title: "Not for sale",
+      never_with: ["SA"],
+      conditions: ["Don't sell it."],
+    },
+  ),
+])
 
 pub fn editable(
   sources: Sources = [],

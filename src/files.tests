@@ -39,6 +39,7 @@ test "a file needs a safe name, authors that can be printed, and a list of sourc
     for draft in [
       Draft { authors: [] },
       Draft { authors: [" "] },
+      Draft { authors: ["\u{200b}"] },
       Draft { authors: ["Ann Lee\nBo Chen"] },
       Draft { editable: true, original: box },
     ] {

@@ -4,6 +4,8 @@ import ./design { Design, Designs }
 // A file in a lineage. `parents` are positions in the same lineage.
 pub data Work { id: Text, file: Design, parents: List<Size> }
 
+pub fn Work.license(self) -> Str { @file.attribution.license }
+
 // Some files and all of their ancestors. Each comes after its parents, so one pass from the front
 // can work out whatever a file inherits.
 pub type Lineage { pub readonly works: List<Work> = [], positions: Map<Text, Size> = Map() }

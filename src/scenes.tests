@@ -1,6 +1,7 @@
 // Helpers for the tests that run the real server on a simulated network, disk and clock.
 import json { Json }
 import server/scenarios { Reply, TestClient, anonymous, as_user }
+import ./catalog
 import ./main
 
 pub fn with_server(scene: fn()) {
@@ -26,24 +27,16 @@ pub fn log_in(name: Str) -> TestClient {
 
 pub fn log_in_steward() -> TestClient { log_in("sam") }
 
-// The table of terms that the tests share, with each license after those that it mentions.
-const licenses: List<(Text, Text)> = [
-  ("Free", `{"title":"No conditions","requires_credit":false,"requires_source":false}`),
-  ("BY", `{"title":"Attribution","requires_credit":true,"requires_source":false}`),
-  ("SA", `{"title":"Share alike","requires_credit":true,"requires_source":true,"remix_under":[]}`),
-  (
-    "NC",
-    `{"title":"Not for sale","requires_credit":true,"requires_source":false,"never_with":["SA"],"conditions":["Don't sell it."]}`,
-  ),
-]
-
 pub data Collective { sam: TestClient, ann: TestClient, bo: TestClient }
 
-// Runs a scene with that table, the steward Sam, and the members Ann and Bo.
+// Runs a scene with the catalog's table of terms, the steward Sam, and the members Ann and Bo.
 pub fn with_collective(scene: fn(Collective)) {
   with_server(() => {
     sam = log_in_steward()
-    for (id, terms) in licenses { expect sam.put("/licenses/{id}", terms).status() == 200 }
+    for id, terms in catalog.licenses {
+      expect sam.put("/licenses/{id}", json.encode(terms)).status() == 200
+    }
+
     scene(Collective { sam, ann: admit(sam, "ann"), bo: admit(sam, "bo") })
   })
 }

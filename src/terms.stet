@@ -2,9 +2,11 @@
 import json { Json }
 import unicode
 
-// Text that's printed in a notice. A line break in it could pass for a line of the notice's own.
+// Text that's printed in a notice has to be visible, and a line break in it could pass for a line
+// of the notice's own.
 pub fn is_one_line(text: Str) -> Bool {
-  not unicode.trim(text).is_empty() and not text.chars.any(char => char.is_unsafe_to_print())
+  text.chars.any(char => not char.is_space() and not unicode.is_default_ignorable(char))
+    and not text.chars.any(char => char.is_unsafe_to_print())
 }
 
 pub type Title = Text
@@ -39,6 +41,9 @@ pub data Terms {
 }
 
 pub Terms is Json { writes_null = true }
+
+// The whole table, by each license's id.
+pub type Licenses = Map<Text, Terms>
 
 // The licenses that these terms mention.
 pub fn Terms.references(self) -> List<LicenseId> {
