@@ -33,7 +33,7 @@ pub fn export_of(original: Str, license: Str = "BY") -> Attribution {
   Attribution { ..editable(license: license), editable: false, original }
 }
 
-pub fn stored(entries: [(Text, Attribution)]) -> Designs {
+pub fn stored(entries: [(Str, Attribution)]) -> Designs {
   var files = Designs.new()
   for (id, attribution) in entries {
     files.put(id, Design { name: id, uploader: "ann", attribution })

@@ -3,7 +3,7 @@ import ./design { Attribution }
 import ./lineage { trace }
 
 // Each credit for the last of these files, as a name and the ids of its works.
-fn credited(entries: [(Text, Attribution)]) -> List<Text> {
+fn credited(entries: [(Str, Attribution)]) -> List<Text> {
   traced = trace(stored(entries), [entries[entries.size - 1].0])
   credits_for(traced, licenses).values().map(credit => {
     "{credit.name}: {credit.works.map(at => traced.works[at].id).join(" ")}"

@@ -99,6 +99,48 @@ fn Lineage.add(edit self, id: Str, take file: Design) {
   @works.push(Work { id, file, parents })
 }
 
+// For each work, finds a marked one that it is or descends from.
+pub fn Lineage.inherit(self, is_marked: [Bool]) -> List<Size?> {
+  require is_marked.size == @works.size
+  claim result.size == @works.size
+  claim every at, found in result {
+    match found {
+      some(ancestor) => @descends(at, ancestor) and is_marked[ancestor]
+      none => every ancestor in 0..@works.size {
+        not (is_marked[ancestor] and @descends(at, ancestor))
+      }
+    }
+  }
+
+  var found = List<Size?>()
+  for at, work in @works {
+    if is_marked[at] {
+      found.push(at)
+    } else if work.parents.first_where(parent => found[parent] is not none) is some(parent) {
+      found.push(found[parent])
+    } else {
+      found.push(none)
+    }
+  }
+
+  found
+}
+
+// The position of the first work under each of the licenses that the works have.
+pub fn Lineage.first_under_each_license(self) -> List<Size> {
+  claim every at in result { at < @works.size }
+  claim every work in @works {
+    any at in result { @works[at].license() == work.license() }
+  }
+
+  var firsts = List<Size>()
+  for at, work in @works {
+    if not firsts.any(first => @works[first].license() == work.license()) { firsts.push(at) }
+  }
+
+  firsts
+}
+
 // The shortest way from a bundle's chosen files to each of their ancestors.
 pub type Chains { children: List<Size?> }
 

@@ -35,7 +35,9 @@ test "a loop is reported without the files that only lead to it" {
 }
 
 test "an ancestry may be very deep" {
-  files =
-    stored(List.filled_by(20_000, i => ("{i}", editable(if i > 0 { ["{i - 1}"] } else { [] }))))
+  ids = List.filled_by(20_000, i => "{i}")
+  files = stored(
+    List.filled_by(ids.size, i => (ids[i][..], editable(if i > 0 { [ids[i - 1]] } else { [] })))
+  )
   expect trace(files, ["19999"]).works.size == 20_000
 }
