@@ -1,5 +1,6 @@
 // The tests' table of terms, and a small store of files for those that need no server. There, a
 // file's id is also its name.
+import server/attachments
 import ./design { Attribution, Design, Designs, Sources }
 import ./terms { Licenses, Terms }
 
@@ -33,10 +34,12 @@ pub fn export_of(original: Str, license: Str = "BY") -> Attribution {
   Attribution { ..editable(license: license), editable: false, original }
 }
 
-pub fn stored(entries: [(Str, Attribution)]) -> Designs {
+// Each file has contents, unless it's listed in `empty`.
+pub fn stored(entries: [(Str, Attribution)], empty: [Str] = []) -> Designs {
   var files = Designs.new()
   for (id, attribution) in entries {
-    files.put(id, Design { name: id, uploader: "ann", attribution })
+    content = if not empty.has(id) { attachments.fake_file(id) } else { none }
+    files.put(id, Design { name: id, uploader: "ann", attribution, content })
   }
 
   files

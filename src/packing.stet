@@ -1,0 +1,74 @@
+// Works out which files a bundle has to hold, and which of those are missing.
+import ./lineage { Lineage, Work }
+import ./terms { Licenses }
+
+// Each number is a position in the lineage.
+pub data Packing {
+  included: Set<Size>,           // The chosen files, and then the originals that they require.
+  without_original: List<Size>,  // Exports that have to come with an editable original, and can't.
+  without_content: List<Size>,   // Included files whose contents nobody has supplied.
+}
+
+pub spec fn asks_for_source(work: Work, licenses: Licenses) -> Bool {
+  licenses.get(work.license()) is some(terms) and terms.requires_source
+}
+
+// Whether a work's editable original is required, by its own license or by an ancestor's.
+pub spec fn needs_original(lineage: Lineage, licenses: Licenses, at: Int) -> Bool {
+  any ancestor, work in lineage.works {
+    lineage.descends(at, ancestor) and asks_for_source(work, licenses)
+  }
+}
+
+pub spec fn is_original_of(original: Work, work: Work) -> Bool {
+  original.file.attribution.editable
+    and (original.id == work.id
+      or (work.file.attribution.original is some(id) and id == original.id))
+}
+
+pub fn pack(lineage: Lineage, licenses: Licenses, chosen: [Size]) -> Packing {
+  require every at in chosen { at < lineage.works.size }
+  spec works = lineage.works
+
+  // Everything that's required is included, or else reported.
+  claim every at in chosen { result.included.has(at) }
+  claim every at, work in works {
+    if needs_original(lineage, licenses, at) {
+      result.without_original.has(at) or any original in result.included {
+        original < works.size and is_original_of(works[original], work)
+      }
+    }
+  }
+
+  claim every at in result.included {
+    at < works.size and (works[at].file.content is not none or result.without_content.has(at))
+  }
+
+  bound_by = lineage.inherit(lineage.works.map(work => licenses[work.license()].requires_source))
+  var included = Set.of(chosen), without_original = List<Size>()
+  for at, ancestor in bound_by {
+    if ancestor is none { continue }
+    match editable_original(lineage, at) {
+      some(original) => _ = included.add(original)
+      none => without_original.push(at)
+    }
+  }
+
+  without_content = included.keys().filter(at => lineage.works[at].file.content is none)
+  Packing { included, without_original, without_content }
+}
+
+// An editable file is its own original. Another export won't do as one.
+fn editable_original(lineage: Lineage, at: Size) -> Size? {
+  require at < lineage.works.size
+  claim match result {
+    some(original) =>
+      original < lineage.works.size and is_original_of(lineage.works[original], lineage.works[at])
+    none => every other in lineage.works { not is_original_of(other, lineage.works[at]) }
+  }
+
+  attribution = lineage.works[at].file.attribution
+  if attribution.editable { return at }
+  original = lineage.position(try attribution.original) else panic("an original is a parent")
+  if lineage.works[original].file.attribution.editable { original } else { none }
+}
