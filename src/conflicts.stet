@@ -32,16 +32,23 @@ pub spec fn is_real(conflict: Conflict, lineage: Lineage, licenses: Licenses) ->
   }
 }
 
-// Reports each remix once for each license that it breaks, however distant the ancestor is.
-pub fn forbidden_remixes(lineage: Lineage, licenses: Licenses) -> List<Conflict> {
-  claim if result.is_empty() {
-    every remix, work in lineage.works {
-      every ancestor, older in lineage.works {
-        if lineage.descends(remix, ancestor) { not forbids_remix(licenses, older, work) }
-      }
+pub spec fn every_remix_is_allowed(lineage: Lineage, licenses: Licenses) -> Bool {
+  every remix, work in lineage.works {
+    every ancestor, older in lineage.works {
+      if lineage.descends(remix, ancestor) { not forbids_remix(licenses, older, work) }
     }
   }
+}
 
+pub spec fn nothing_is_excluded(lineage: Lineage, licenses: Licenses) -> Bool {
+  every work in lineage.works {
+    every other in lineage.works { not excludes(licenses, work, other) }
+  }
+}
+
+// Reports each remix once for each license that it breaks, however distant the ancestor is.
+pub fn forbidden_remixes(lineage: Lineage, licenses: Licenses) -> List<Conflict> {
+  claim if result.is_empty() { every_remix_is_allowed(lineage, licenses) }
   claim every conflict in result { is_real(conflict, lineage, licenses) }
 
   var found = List<Conflict>()
@@ -90,12 +97,7 @@ fn forbidden_by(license: Str, lineage: Lineage, licenses: Licenses) -> List<Conf
 
 // Reports each pair of licenses once, by the first work under each.
 pub fn clashes(lineage: Lineage, licenses: Licenses) -> List<Conflict> {
-  claim if result.is_empty() {
-    every work in lineage.works {
-      every other in lineage.works { not excludes(licenses, work, other) }
-    }
-  }
-
+  claim if result.is_empty() { nothing_is_excluded(lineage, licenses) }
   claim every conflict in result { is_real(conflict, lineage, licenses) }
 
   firsts = lineage.first_under_each_license()

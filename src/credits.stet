@@ -24,15 +24,19 @@ pub spec fn asks_for_credit(work: Work, licenses: Licenses) -> Bool {
   licenses.get(work.license()) is some(terms) and terms.requires_credit
 }
 
+// Whether everyone who is owed credit is there, under their own key.
+pub spec fn is_complete(credits: Credits, lineage: Lineage, licenses: Licenses) -> Bool {
+  (every key, credit in credits { author_key(credit.name) == key })
+    and every work in lineage.works {
+      if asks_for_credit(work, licenses) {
+        every name in work.file.attribution.authors { credits.has(author_key(name)) }
+      }
+    }
+}
+
 // The authors of older works come first, and each name is spelled as in the first of its works.
 pub fn credits_for(lineage: Lineage, licenses: Licenses) -> Credits {
-  claim every work in lineage.works {
-    if asks_for_credit(work, licenses) {
-      every name in work.file.attribution.authors { result.has(author_key(name)) }
-    }
-  }
-
-  claim every key, credit in result { author_key(credit.name) == key }
+  claim is_complete(result, lineage, licenses)
 
   var credits = Credits()
   for at, work in lineage.works {

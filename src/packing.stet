@@ -26,23 +26,33 @@ pub spec fn is_original_of(original: Work, work: Work) -> Bool {
       or (work.file.attribution.original is some(id) and id == original.id))
 }
 
-pub fn pack(lineage: Lineage, licenses: Licenses, chosen: [Size]) -> Packing {
-  require every at in chosen { at < lineage.works.size }
-  spec works = lineage.works
-
-  // Everything that's required is included, or else reported.
-  claim every at in chosen { result.included.has(at) }
-  claim every at, work in works {
+// Whether everything that's required is included, or else reported as missing.
+pub spec fn Packing.is_complete(
+  self,
+  lineage: Lineage,
+  licenses: Licenses,
+  chosen: [Size],
+) -> Bool {
+  works = lineage.works
+  has_chosen = every at in chosen { @included.has(at) }
+  has_originals = every at, work in works {
     if needs_original(lineage, licenses, at) {
-      result.without_original.has(at) or any original in result.included {
+      @without_original.has(at) or any original in @included {
         original < works.size and is_original_of(works[original], work)
       }
     }
   }
 
-  claim every at in result.included {
-    at < works.size and (works[at].file.content is not none or result.without_content.has(at))
+  has_contents = every at in @included {
+    at < works.size and (works[at].file.content is not none or @without_content.has(at))
   }
+
+  has_chosen and has_originals and has_contents
+}
+
+pub fn pack(lineage: Lineage, licenses: Licenses, chosen: [Size]) -> Packing {
+  require every at in chosen { at < lineage.works.size }
+  claim result.is_complete(lineage, licenses, chosen)
 
   bound_by = lineage.inherit(lineage.works.map(work => licenses[work.license()].requires_source))
   var included = Set.of(chosen), without_original = List<Size>()

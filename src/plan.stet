@@ -1,0 +1,50 @@
+// Everything that follows from a choice of files: who is credited, what's included, and whether it
+// has to be withheld. promises.stet says what's proved of it.
+import ./conflicts { Conflict }
+import ./credits { Credits }
+import ./design { Designs }
+import ./lineage { Lineage }
+import ./packing { Packing }
+import ./terms { Licenses }
+
+pub type Plan {
+  pub readonly lineage: Lineage,
+  pub readonly licenses: Licenses,
+  pub readonly chosen: List<Size>,
+  pub readonly credits: Credits,
+  pub readonly packing: Packing,
+  pub readonly conflicts: List<Conflict>,
+}
+  claim credits.is_complete(@credits, @lineage, @licenses)
+  claim @packing.is_complete(@lineage, @licenses, @chosen)
+  claim if @conflicts.is_empty() {
+    conflicts.every_remix_is_allowed(@lineage, @licenses)
+      and conflicts.nothing_is_excluded(@lineage, @licenses)
+  }
+
+pub spec fn Plan.is_for(self, files: Designs, ids: [Text]) -> Bool {
+  @lineage.mirrors(files)
+    and every id in ids { @lineage.position(id) is some(at) and @chosen.has(at) }
+}
+
+// The files in `ids` have to be stored.
+pub fn plan_for(files: Designs, licenses: Licenses, ids: [Text]) -> Plan {
+  claim result.is_for(files, ids) and identical(result.licenses, licenses)
+
+  traced = lineage.trace(files, ids) catch _ { panic("the store's rules allow no loop") }
+  chosen = ids.map(id => traced.position(id) else panic("it has just been traced"))
+  Plan {
+    credits: credits.credits_for(traced, licenses),
+    packing: packing.pack(traced, licenses, chosen),
+    conflicts: conflicts.forbidden_remixes(traced, licenses) + conflicts.clashes(traced, licenses),
+    lineage: traced,
+    licenses,
+    chosen,
+  }
+}
+
+pub fn Plan.problem_count(self) -> Int {
+  @conflicts.size + @packing.without_original.size + @packing.without_content.size
+}
+
+pub fn Plan.is_withheld(self) -> Bool { @problem_count() > 0 }
