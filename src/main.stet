@@ -15,6 +15,7 @@ import server/members
 import server/saved_state
 import ./access
 import ./accounts
+import ./bundles
 import ./files
 import ./licenses
 import ./state { database, store_options }
@@ -23,6 +24,7 @@ fn add_routes(edit router: http.Router<Text>) {
   accounts.add_routes(edit router)
   licenses.add_routes(edit router)
   files.add_routes(edit router)
+  bundles.add_routes(edit router)
   router.health("/healthz", () => true)
 }
 

@@ -63,3 +63,10 @@ pub fn describe(client: TestClient, draft: Draft) -> Text {
 pub fn supply(client: TestClient, id: Str, content: [u8]) -> Reply {
   client.call_with_bytes("PUT", "/files/{id}/content", content)
 }
+
+// Returns the new bundle's id.
+pub fn bundle_of(client: TestClient, files: [Text]) -> Text {
+  reply = client.post("/bundles", json.object().put("name", "Kit").put("files", files).finish())
+  expect reply.status() == 201
+  reply.text_at("id")
+}

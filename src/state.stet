@@ -3,12 +3,23 @@ import server/attachments
 import server/saved_state { Tx }
 import server/store
 import ./access
-import ./design { Designs }
-import ./terms { max_licenses, Terms }
+import ./design { Designs, FileId }
+import ./terms { max_licenses, Terms, Title }
+
+pub type Choice = List<FileId> where 1 <= it.size <= 256, "must have 1 to 256 ids"
+pub data Bundle { name: Title, owner: Text, files: Choice }
+pub data BundleIndexes { owner: store.Index<Text> }
+
+pub BundleIndexes is store.Indexes<Text, Bundle> {
+  fn add_keys(edit self, _id: Text, bundle: Bundle) { @owner.add(bundle.owner) }
+}
+
+pub type Bundles = store.Table<Text, Bundle, store.InMemory, BundleIndexes>
 
 pub type State {
   pub licenses: store.Table<Text, Terms> = store.Table(),
   pub files: Designs = store.Table(),
+  pub bundles: Bundles = store.Table(),
 }
 
 pub State is store.Tables
@@ -25,9 +36,11 @@ pub State is saved_state.Stored {
 
   // This runs after every change, whichever route made it. If a rule is broken, nothing is saved.
   fn rules(before: State, after: State, edit tx: Tx) {
-    State { licenses: _, files: _ } = after  // A new table won't compile until it's listed here.
+    // A new table won't compile until it's listed here.
+    State { licenses: _, files: _, bundles: _ } = after
     guard_licenses(before, after, edit tx)
     guard_files(before, after, edit tx)
+    guard_bundles(before, after, edit tx)
   }
 }
 
@@ -86,5 +99,32 @@ fn guard_files(before: State, after: State, edit tx: Tx) {
     "a member has at most 10,000 files",
     files.count_by(it => it.uploader, tx.user_id) <= max_files_per_member,
     message: "You have too many files.",
+  )
+}
+
+const max_bundles_per_member = 1_000
+
+fn guard_bundles(before: State, after: State, edit tx: Tx) {
+  bundles = after.bundles
+  is_permitted = bundles.all_changes(before.bundles, (_, old_bundle, new_bundle) => {
+    match old_bundle {
+      some(bundle) => access.may_change(tx, bundle.owner)
+      none => access.is_member(tx) and new_bundle?.owner == tx.user_id
+    }
+  })
+
+  tx.guard_rule("only its owner or a steward can change a bundle", is_permitted)
+
+  is_complete = bundles.all_new_values(
+    before.bundles,
+    bundle => bundle.files,
+    ids => { ids.all(id => after.files.has(id)) },
+  )
+  tx.guard_rule("a bundle names only stored files", is_complete)
+
+  tx.guard_rule(
+    "a member has at most 1,000 bundles",
+    bundles.count_by(it => it.owner, tx.user_id) <= max_bundles_per_member,
+    message: "You have too many bundles.",
   )
 }

@@ -3,6 +3,7 @@
 import ./design { Attribution, Design, Sources }
 
 const plain = Terms { title: "Plain", requires_credit: true, requires_source: false }
+const kit = Bundle { name: "Kit", owner: "ann", files: ["box"] }
 
 fn file_of(uploader: Str, sources: Sources = [], license: Str = "BY") -> Design {
   attribution = Attribution { authors: ["Ann Lee"], license, sources, editable: true }
@@ -10,11 +11,12 @@ fn file_of(uploader: Str, sources: Sources = [], license: Str = "BY") -> Design 
 }
 
 // Returns whether the rules let `user_id` make this edit. Sam is the only steward, and Ann has
-// uploaded the file "box".
+// uploaded the file "box" and saved the bundle "kit".
 fn is_allowed(user_id: Str, make_edit: fn(edit State)) -> Bool {
   var before = State {}
   before.licenses.put("BY", plain)
   before.files.put("box", file_of("ann"))
+  before.bundles.put("kit", kit)
   role = if user_id == "sam" { access.steward_rank } else { access.member_rank }
   var after = copy before, tx = saved_state.fake_tx(user_id, Moment.epoch(), role)
   make_edit(edit after)
@@ -72,4 +74,19 @@ test "a member has at most 10,000 files" {
   file = file_of("ann")
   expect is_allowed("ann", state => for i in 1..10_000 { state.files.put("{i}", file) })
   expect not is_allowed("ann", state => for i in 1..10_001 { state.files.put("{i}", file) })
+}
+
+test "only its owner or a steward can change a bundle" {
+  expect is_allowed(each("ann", "sam"), state => state.bundles.remove("kit"))
+  expect not is_allowed("bo", state => state.bundles.remove("kit"))
+  expect not is_allowed("bo", state => state.bundles.put("forged", kit))
+}
+
+test "a bundle names only stored files" {
+  expect not is_allowed("ann", state => state.bundles.put("new", Bundle { ..kit, files: ["typo"] }))
+}
+
+test "a member has at most 1,000 bundles" {
+  expect is_allowed("ann", state => for i in 1..1_000 { state.bundles.put("{i}", kit) })
+  expect not is_allowed("ann", state => for i in 1..1_001 { state.bundles.put("{i}", kit) })
 }

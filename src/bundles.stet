@@ -1,0 +1,54 @@
+// The routes for saved bundles. A bundle only stores a choice of files. What that choice requires
+// is worked out each time that it's asked for, so it's never out of date.
+import error
+import json { Json }
+import server/http { Created, Reply, Request, Response }
+import server/verbs { Verbs }
+import ./access { Member }
+import ./paging { Listing, Wanted }
+import ./state { Bundle, Choice, database }
+import ./terms { Title }
+
+pub fn add_routes(edit router: http.Router<Text>) {
+  router.read("GET /bundles", list)
+  router.read("GET /bundles/:id", show)
+  router.write("POST /bundles", create)
+  router.write("DELETE /bundles/:id", delete)
+}
+
+data BundleView is Json { id: Text, name: Text, owner: Text, files: Choice }
+
+fn view(id: Str, bundle: Bundle) -> BundleView {
+  BundleView { id, name: bundle.name, owner: bundle.owner, files: bundle.files }
+}
+
+fn list(_: Member, request: Request, wanted: Wanted) -> Listing<BundleView> {
+  database.read(request, state => {
+    page = state.bundles.all().page(wanted.from, wanted.limit, (id, bundle) => view(id, bundle))
+    Listing { items: page.items, next: page.next }
+  })
+}
+
+fn show(_: Member, request: Request, id: Str) -> BundleView {
+  database.read(request, state => view(id, error.found(state.bundles.get(id))))
+}
+
+data NewBundle is Json { name: Title, files: Choice }
+
+fn create(member: Member, request: Request, new: NewBundle) -> Response {
+  database.write(request, member.caller, (state, tx) => {
+    all_stored = new.files.all(file => state.files.has(file))
+    error.check(all_stored, "one of those files isn't in the store", "unknown_file")
+    (id, bundle) = (tx.new_id(), Bundle { name: new.name, owner: tx.user_id, files: new.files })
+    state.bundles.insert(id, bundle)
+    Created(view(id, bundle)).respond()
+  })
+}
+
+fn delete(member: Member, request: Request, id: Str) -> Response {
+  database.write(request, member.caller, (state, tx) => {
+    access.check_may_change(tx, error.found(state.bundles.get(id)).owner)
+    state.bundles.remove(id)
+    http.empty(204)
+  })
+}
