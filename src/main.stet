@@ -16,6 +16,7 @@ import server/saved_state
 import ./access
 import ./accounts
 import ./bundles
+import ./downloads
 import ./files
 import ./licenses
 import ./state { database, store_options }
@@ -25,6 +26,7 @@ fn add_routes(edit router: http.Router<Text>) {
   licenses.add_routes(edit router)
   files.add_routes(edit router)
   bundles.add_routes(edit router)
+  downloads.add_routes(edit router)
   router.health("/healthz", () => true)
 }
 

@@ -48,3 +48,11 @@ pub fn Plan.problem_count(self) -> Int {
 }
 
 pub fn Plan.is_withheld(self) -> Bool { @problem_count() > 0 }
+
+// Where an included file goes in a download. Each has a folder of its own, since remixes often keep
+// their source's name.
+pub fn Plan.path_of(self, at: Size) -> Text {
+  work = @lineage.works[at]
+  folder = if @chosen.has(at) { "files" } else { "sources" }
+  "{folder}/{work.id}/{work.file.name}"
+}

@@ -64,6 +64,13 @@ pub fn supply(client: TestClient, id: Str, content: [u8]) -> Reply {
   client.call_with_bytes("PUT", "/files/{id}/content", content)
 }
 
+// Describes a file, supplies its name as its contents, and returns its id.
+pub fn upload(client: TestClient, draft: Draft) -> Text {
+  id = describe(client, draft)
+  expect supply(client, id, draft.name).status() == 200
+  id
+}
+
 // Returns the new bundle's id.
 pub fn bundle_of(client: TestClient, files: [Text]) -> Text {
   reply = client.post("/bundles", json.object().put("name", "Kit").put("files", files).finish())

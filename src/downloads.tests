@@ -1,0 +1,49 @@
+import server/scenarios
+import ./scenes { bundle_of, Collective, describe, Draft, supply, upload, with_collective }
+
+with scenarios
+
+test "a bundle is withheld until its required source file arrives" {
+  with_collective((Collective { ann, bo, .. }) => {
+    box = describe(ann, Draft { license: "SA" })
+    mesh = upload(bo, Draft {
+      name: "box.stl",
+      authors: ["Bo Chen"],
+      license: "SA",
+      editable: false,
+      original: box,
+    })
+
+    kit = bundle_of(bo, [mesh])
+
+    for path in ["/bundles/{kit}/report", "/files/{mesh}/report"] {
+      withheld = bo.get(path)
+      expect withheld.text_at("status") == "withheld"
+      expect withheld.text_at("problems.0.kind") == "missing_content"
+      expect withheld.text_at("problems.0.chains.0.1.id") == box
+    }
+
+    expect supply(ann, box, "cube();").status() == 200
+    ready = bo.get("/bundles/{kit}/report")
+    expect ready.text_at("status") == "ready" and ready.int_at("credits.size") == 2
+    expect ready.text_at("files.1.path") == "sources/{box}/box.scad"
+  })
+}
+
+test "a change to the table of terms applies to bundles that were saved before it" {
+  with_collective((Collective { sam, ann, .. }) => {
+    kit = bundle_of(ann, [upload(ann, Draft {}), upload(ann, Draft { license: "NC" })])
+    expect ann.get("/bundles/{kit}/report").text_at("status") == "ready"
+
+    picky = `{"title":"BY","requires_credit":true,"requires_source":false,"never_with":["NC"]}`
+    expect sam.put("/licenses/BY", picky).status() == 200
+    expect ann.get("/bundles/{kit}/report").text_at("problems.0.kind") == "licenses_clash"
+  })
+}
+
+test "there's no report on what isn't stored" {
+  with_collective((Collective { ann, .. }) => {
+    expect ann.get("/bundles/typo/report").status() == 404
+    expect ann.get("/files/typo/report").status() == 404
+  })
+}
