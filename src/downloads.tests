@@ -47,3 +47,15 @@ test "there's no report on what isn't stored" {
     expect ann.get("/files/typo/report").status() == 404
   })
 }
+
+test "only a bundle that's ready has a notice" {
+  with_collective((Collective { ann, bo, .. }) => {
+    box = upload(ann, Draft { license: "SA" })
+    lid = upload(bo, Draft { name: "lid.scad", authors: ["Bo Chen"], sources: [box] })
+    expect bo.get("/files/{box}/notice").body.starts_with("CREDITS\nAnn Lee [1]\n\n")
+
+    refused = bo.get("/bundles/{bundle_of(bo, [lid])}/notice")
+    expect refused.status() == 409 and refused.text_at("error") == "withheld"
+    expect refused.text_at("problems.0.chains.0.1.name") == "box.scad"
+  })
+}

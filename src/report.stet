@@ -29,6 +29,7 @@ pub data Report {
   problems: List<Problem>,
 }
 
+pub Problem is Json
 pub Report is Json
 
 pub fn report_on(plan: Plan) -> Report {

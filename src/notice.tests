@@ -1,0 +1,51 @@
+import ./catalog { editable, export_of, licenses, stored }
+import ./design { Designs }
+import ./plan { plan_for }
+
+fn notice(files: Designs, id: Str) -> Text {
+  ready = plan_for(files, licenses, [id])
+  if ready.is_withheld() { panic("these files have no problems") }
+  notice_for(ready)
+}
+
+test "a notice has the credits, the works and the sharing conditions" {
+  files = stored([
+    ("logo", editable(author: "Cy Okoro")),
+    ("screw", editable([], "Free", author: "Di Novak")),
+    ("box", editable(["screw", "logo", "screw"], "SA", author: "Ann Lee")),
+    ("mesh", export_of("box", "SA")),
+  ])
+
+  expect notice(files, "mesh") == """
+    CREDITS
+    Cy Okoro [2]
+    Ann Lee [3, 4]
+
+    WORKS
+    [1] screw, under Free
+        Not included. Its id is screw
+    [2] logo, under BY
+        Not included. Its id is logo
+    [3] box, under SA
+        Made from [1, 2]
+        Included as sources/box/box
+    [4] mesh, under SA
+        Made from [3]
+        Included as files/mesh/mesh
+
+    SHARING CONDITIONS
+    Free: No conditions
+    BY: Attribution
+        Credit the authors.
+    SA: Share alike
+        Credit the authors.
+        Pass on the editable originals, of the work and of any remix.
+        Share a remix only under SA.
+
+    """
+}
+
+test "a notice says so if nobody is owed credit" {
+  text = notice(stored([("screw", editable([], "Free"))]), "screw")
+  expect text.starts_with("CREDITS\nNone of these works asks for credit.\n\n")
+}
