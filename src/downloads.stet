@@ -1,9 +1,11 @@
-// The routes that say what a bundle requires. A single file is treated as a bundle of one.
+// The routes that say what a bundle requires, and send it. A single file is treated as a bundle of
+// one, so there's no way to get it without its credits.
 import error
 import json { Json }
 import server/http { Request, Response }
 import server/verbs { Verbs }
 import ./access { Member }
+import ./archive { Archive }
 import ./notice
 import ./plan { Plan }
 import ./report { Problem }
@@ -25,6 +27,20 @@ pub fn add_routes(edit router: http.Router<Text>) {
   router.read("GET /files/:id/notice", (_: Member, request: Request, id: Str) => {
     notice_reply(request, :file, id)
   })
+
+  router.stream(
+    "GET /bundles/:id/download",
+    (_: Member, edit out: http.Stream, request: Request, id: Str) => {
+      download(request, :bundle, id, edit out)
+    },
+  )
+
+  router.stream(
+    "GET /files/:id/download",
+    (_: Member, edit out: http.Stream, request: Request, id: Str) => {
+      download(request, :file, id, edit out)
+    },
+  )
 }
 
 type Subject = bundle | file
@@ -49,6 +65,24 @@ fn notice_reply(request: Request, subject: Subject, id: Str) -> Response {
     found = look_up(state, subject, id)
     if found.is_withheld() { refusal(found) } else { http.text(200, notice.notice_for(found)) }
   })
+}
+
+type Outcome = ready(Archive) | withheld(Response)
+
+fn download(request: Request, subject: Subject, id: Str, edit out: http.Stream) {
+  outcome = database.read(request, state => {
+    found = look_up(state, subject, id)
+    if found.is_withheld() {
+      Outcome.withheld(refusal(found))
+    } else {
+      :ready(archive.archive_for(found))
+    }
+  })
+
+  match take outcome {
+    :ready(packed) => packed.send("{subject.name}-{id}.tar", edit out)
+    :withheld(response) => out.send(response)
+  }
 }
 
 // This is like any other error, but also has the problems.

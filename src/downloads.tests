@@ -1,5 +1,5 @@
 import server/scenarios
-import ./scenes { bundle_of, Collective, describe, Draft, supply, upload, with_collective }
+import ./scenes { bundle_of, Collective, describe, Draft, supply, unpack, upload, with_collective }
 
 with scenarios
 
@@ -48,14 +48,46 @@ test "there's no report on what isn't stored" {
   })
 }
 
-test "only a bundle that's ready has a notice" {
+test "only a bundle that's ready has a notice or a download" {
   with_collective((Collective { ann, bo, .. }) => {
     box = upload(ann, Draft { license: "SA" })
     lid = upload(bo, Draft { name: "lid.scad", authors: ["Bo Chen"], sources: [box] })
     expect bo.get("/files/{box}/notice").body.starts_with("CREDITS\nAnn Lee [1]\n\n")
 
-    refused = bo.get("/bundles/{bundle_of(bo, [lid])}/notice")
-    expect refused.status() == 409 and refused.text_at("error") == "withheld"
-    expect refused.text_at("problems.0.chains.0.1.name") == "box.scad"
+    for subject in ["bundles/{bundle_of(bo, [lid])}", "files/{lid}"] {
+      for part in ["notice", "download"] {
+        refused = bo.get("/{subject}/{part}")
+        expect refused.status() == 409 and refused.text_at("error") == "withheld"
+        expect refused.text_at("problems.0.chains.0.1.name") == "box.scad"
+      }
+    }
+  })
+}
+
+test "a download has the notice, each chosen file once, and the required originals" {
+  with_collective((Collective { ann, bo, .. }) => {
+    logo = upload(ann, Draft { name: "logo.svg" })
+    box = upload(ann, Draft { license: "SA", sources: [logo] })
+    mesh = upload(bo, Draft { name: "box.stl", license: "SA", editable: false, original: box })
+    kit = bundle_of(bo, [mesh, mesh])
+
+    expected = [
+      "NOTICE.txt: {bo.get("/bundles/{kit}/notice").body}",
+      "files/{mesh}/box.stl: box.stl",
+      "sources/{box}/box.scad: box.scad",
+    ]
+    expect unpack(bo.get("/bundles/{kit}/download")) == expected
+    expect unpack(bo.get("/files/{mesh}/download")) == expected
+
+    both = unpack(bo.get("/bundles/{bundle_of(bo, [box, mesh])}/download"))
+    expect both[1..] == ["files/{box}/box.scad: box.scad", "files/{mesh}/box.stl: box.stl"]
+  })
+}
+
+test "an empty file isn't a missing one" {
+  with_collective((Collective { ann, .. }) => {
+    box = describe(ann, Draft {})
+    expect supply(ann, box, "").status() == 200
+    expect unpack(ann.get("/files/{box}/download"))[1..] == ["files/{box}/box.scad: "]
   })
 }

@@ -77,3 +77,22 @@ pub fn bundle_of(client: TestClient, files: [Text]) -> Text {
   expect reply.status() == 201
   reply.text_at("id")
 }
+
+// Reads a download, and returns each entry as "path: contents".
+pub fn unpack(reply: Reply) -> List<Text> {
+  expect reply.status() == 200
+  bytes = reply.bytes()
+  var entries = List<Text>(), at = 0
+  while bytes[at] != 0 {
+    (name, folder) = (field(bytes, at, 100), field(bytes, at + 345, 155))
+    size = Int(field(bytes, at + 124, 12).parse_digits(8) else panic("a size is in octal"))
+    path = if folder.is_empty() { name } else { "{folder}/{name}" }
+    entries.push("{path}: {bytes[at + 512..at + 512 + size].utf8_lossy()}")
+    at += 512 + size.round_up(512)
+  }
+
+  expect bytes.size == at + 1024
+  entries
+}
+
+fn field(bytes: [u8], at: Size, width: Size) -> Text { bytes[at..at + width].cut(0).0.utf8_lossy() }
