@@ -53,6 +53,7 @@ pub data Design {
   name: FileName,
   uploader: Text,
   attribution: Attribution,
+  revision: Int = 1,  // This goes up with each correction.
   content: attachments.File? = none,
 }
 

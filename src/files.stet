@@ -34,6 +34,7 @@ data FileView {
   name: Text,
   uploader: Text,
   attribution: Flat<Attribution>,
+  revision: Int,
   content: ContentView?,
 }
 
@@ -47,6 +48,7 @@ fn view(id: Str, file: Design) -> FileView {
     name: file.name,
     uploader: file.uploader,
     attribution: Flat(file.attribution),
+    revision: file.revision,
     content,
   }
 }
@@ -74,7 +76,7 @@ fn create(member: Member, request: Request, new: NewFile) -> Response {
   })
 }
 
-fn check_references(state: State, attribution: Attribution) {
+pub fn check_references(state: State, attribution: Attribution) {
   has_license = state.licenses.has(attribution.license)
   error.check(has_license, "that license isn't in the collective's table", "unknown_license")
 

@@ -53,6 +53,27 @@ pub fn trace(files: Designs, ids: [Text]) -> Lineage {
   lineage
 }
 
+// Finds a loop that the stored file `id` is on, or descends from.
+pub fn find_loop(files: Designs, id: Str) -> Loop? {
+  claim if result is none {
+    every chain: List<Text> {
+      not (chain.size > 1
+        and is_chain(files, chain)
+        and chain[0] == id
+        and chain[chain.size - 1] == id)
+    }
+  }
+
+  traced = trace(files, [id]) catch found { return found }
+  prove every chain: List<Text> {
+    if chain.size > 1 and is_chain(files, chain) and chain[0] == id { chain[chain.size - 1] != id }
+  } by {
+    follows_every_chain(traced, files, chain)
+  }
+
+  none
+}
+
 fn Lineage.add_with_ancestors(edit self, files: Designs, start: Str) {
   proved require @mirrors(files)
   claim @mirrors(files)

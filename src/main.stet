@@ -16,6 +16,7 @@ import server/saved_state
 import ./access
 import ./accounts
 import ./bundles
+import ./corrections
 import ./downloads
 import ./files
 import ./licenses
@@ -25,6 +26,7 @@ fn add_routes(edit router: http.Router<Text>) {
   accounts.add_routes(edit router)
   licenses.add_routes(edit router)
   files.add_routes(edit router)
+  corrections.add_routes(edit router)
   bundles.add_routes(edit router)
   downloads.add_routes(edit router)
   router.health("/healthz", () => true)

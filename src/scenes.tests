@@ -71,6 +71,19 @@ pub fn upload(client: TestClient, draft: Draft) -> Text {
   id
 }
 
+// Corrects the file at this revision to say what the draft does. The draft's name is ignored.
+pub fn revise(client: TestClient, id: Str, revision: Int, draft: Draft) -> Reply {
+  body = json.object()
+    .put("revision", revision)
+    .put("reason", "It was wrong.")
+    .put("authors", draft.authors)
+    .put("license", draft.license)
+    .put("sources", draft.sources)
+    .put("editable", draft.editable)
+    .put("original", draft.original)
+  client.post("/files/{id}/corrections", body.finish())
+}
+
 // Returns the new bundle's id.
 pub fn bundle_of(client: TestClient, files: [Text]) -> Text {
   reply = client.post("/bundles", json.object().put("name", "Kit").put("files", files).finish())

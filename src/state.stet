@@ -3,8 +3,9 @@ import server/attachments
 import server/saved_state { Tx }
 import server/store
 import ./access
-import ./design { Designs, FileId }
-import ./terms { max_licenses, Terms, Title }
+import ./design { Attribution, Designs, FileId }
+import ./lineage
+import ./terms { max_licenses, Sentence, Terms, Title }
 
 pub type Choice = List<FileId> where 1 <= it.size <= 256, "must have 1 to 256 ids"
 pub data Bundle { name: Title, owner: Text, files: Choice }
@@ -16,10 +17,30 @@ pub BundleIndexes is store.Indexes<Text, Bundle> {
 
 pub type Bundles = store.Table<Text, Bundle, store.InMemory, BundleIndexes>
 
+pub data Correction {
+  member: Text,
+  at: Moment,
+  reason: Sentence,
+  before: Attribution,
+  after: Attribution,
+}
+
+pub data CorrectionIndexes { member: store.Index<Text> }
+
+pub CorrectionIndexes is store.Indexes<(Text, Int), Correction> {
+  fn add_keys(edit self, _key: (Text, Int), correction: Correction) {
+    @member.add(correction.member)
+  }
+}
+
+// By the file's id, and the revision that the correction gave it.
+pub type Corrections = store.Table<(Text, Int), Correction, store.InMemory, CorrectionIndexes>
+
 pub type State {
   pub licenses: store.Table<Text, Terms> = store.Table(),
   pub files: Designs = store.Table(),
   pub bundles: Bundles = store.Table(),
+  pub corrections: Corrections = store.Table(),
 }
 
 pub State is store.Tables
@@ -37,10 +58,11 @@ pub State is saved_state.Stored {
   // This runs after every change, whichever route made it. If a rule is broken, nothing is saved.
   fn rules(before: State, after: State, edit tx: Tx) {
     // A new table won't compile until it's listed here.
-    State { licenses: _, files: _, bundles: _ } = after
+    State { licenses: _, files: _, bundles: _, corrections: _ } = after
     guard_licenses(before, after, edit tx)
     guard_files(before, after, edit tx)
     guard_bundles(before, after, edit tx)
+    guard_corrections(before, after, edit tx)
   }
 }
 
@@ -95,6 +117,14 @@ fn guard_files(before: State, after: State, edit tx: Tx) {
   )
   tx.guard_rule("a file names a license in the table, and files that were stored", is_complete)
 
+  // By the rule above, nothing can name a new file yet. So only a correction could close a loop.
+  has_no_loop = is_complete and files.all_changes(before.files, (id, old_file, new_file) => {
+    (some(was), some(now)) = (old_file, new_file) else return true
+    now.attribution == was.attribution or lineage.find_loop(files, id) is none
+  })
+
+  tx.guard_rule("no file is its own ancestor", has_no_loop)
+
   tx.guard_rule(
     "a member has at most 10,000 files",
     files.count_by(it => it.uploader, tx.user_id) <= max_files_per_member,
@@ -126,5 +156,30 @@ fn guard_bundles(before: State, after: State, edit tx: Tx) {
     "a member has at most 1,000 bundles",
     bundles.count_by(it => it.owner, tx.user_id) <= max_bundles_per_member,
     message: "You have too many bundles.",
+  )
+}
+
+const max_corrections_per_member = 10_000
+
+fn guard_corrections(before: State, after: State, edit tx: Tx) {
+  corrections = after.corrections
+  is_recorded = after.files.all_changes(before.files, (id, old_file, new_file) => {
+    (some(was), some(now)) = (old_file, new_file) else return true
+    if now.attribution == was.attribution { return true }
+    record = corrections.get((id, now.revision)) else return false
+    record.member == tx.user_id
+      and record.before == was.attribution
+      and record.after == now.attribution
+  })
+
+  tx.guard_rule("each change to an attribution is recorded", is_recorded)
+
+  is_lasting = corrections.all_old_rows(before.corrections, _ => false)
+  tx.guard_rule("a correction is never changed or removed", is_lasting)
+
+  tx.guard_rule(
+    "a member makes at most 10,000 corrections",
+    corrections.count_by(it => it.member, tx.user_id) <= max_corrections_per_member,
+    message: "You have made too many corrections.",
   )
 }

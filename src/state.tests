@@ -11,12 +11,15 @@ fn file_of(uploader: Str, sources: Sources = [], license: Str = "BY") -> Design 
 }
 
 // Returns whether the rules let `user_id` make this edit. Sam is the only steward, and Ann has
-// uploaded the file "box" and saved the bundle "kit".
+// uploaded the file "box" and saved the bundle "kit". Cy has remixed the box, and made a
+// correction.
 fn is_allowed(user_id: Str, make_edit: fn(edit State)) -> Bool {
   var before = State {}
   before.licenses.put("BY", plain)
   before.files.put("box", file_of("ann"))
   before.bundles.put("kit", kit)
+  before.files.put("remix", file_of("cy", ["box"]))
+  before.corrections.put(("remix", 1), correction_by("cy", by_bo))
   role = if user_id == "sam" { access.steward_rank } else { access.member_rank }
   var after = copy before, tx = saved_state.fake_tx(user_id, Moment.epoch(), role)
   make_edit(edit after)
@@ -42,13 +45,27 @@ test "the table has at most 100 licenses" {
   expect not is_allowed("sam", state => for i in 1..101 { state.licenses.put("L{i}", plain) })
 }
 
-fn rewrite_authors(edit state: State) {
-  _ = state.files.update("box", file => file.attribution.authors = ["Bo Chen"])
+fn correction_by(member: Str, after: Attribution) -> Correction {
+  Correction {
+    member,
+    at: Moment.epoch(),
+    reason: "Oops.",
+    before: file_of("ann").attribution,
+    after,
+  }
 }
 
+// Corrects the box, and records that.
+fn correct(edit state: State, member: Str, attribution: Attribution) {
+  state.files.put("box", Design { ..file_of("ann"), attribution, revision: 2 })
+  state.corrections.put(("box", 2), correction_by(member, attribution))
+}
+
+const by_bo = Attribution { authors: ["Bo Chen"], license: "BY", sources: [], editable: true }
+
 test "only its uploader or a steward can change a file" {
-  expect is_allowed("ann", rewrite_authors) and is_allowed("sam", rewrite_authors)
-  expect not is_allowed("bo", rewrite_authors)
+  member = each("ann", "sam", "bo")
+  expect is_allowed(member, state => correct(edit state, member, by_bo)) == (member != "bo")
   expect not is_allowed("bo", state => state.files.put("lid", file_of("ann")))
 }
 
@@ -89,4 +106,28 @@ test "a bundle names only stored files" {
 test "a member has at most 1,000 bundles" {
   expect is_allowed("ann", state => for i in 1..1_000 { state.bundles.put("{i}", kit) })
   expect not is_allowed("ann", state => for i in 1..1_001 { state.bundles.put("{i}", kit) })
+}
+
+test "no file is its own ancestor" {
+  looped = Attribution { ..by_bo, sources: [each("box", "remix")] }
+  expect not is_allowed("ann", state => correct(edit state, "ann", looped))
+}
+
+test "each change to an attribution is recorded" {
+  unrecorded = Design { ..file_of("ann"), attribution: by_bo, revision: 2 }
+  expect not is_allowed("ann", state => state.files.put("box", unrecorded))
+  expect not is_allowed("ann", state => correct(edit state, "sam", by_bo))
+}
+
+test "a correction is never changed or removed" {
+  expect not is_allowed("sam", state => state.corrections.remove(("remix", 1)))
+}
+
+test "a member makes at most 10,000 corrections" {
+  made = correction_by("ann", by_bo)
+  expect is_allowed("ann", state => for i in 0..10_000 { state.corrections.put(("box", i), made) })
+  expect not is_allowed(
+    "ann",
+    state => for i in 0..10_001 { state.corrections.put(("box", i), made) },
+  )
 }

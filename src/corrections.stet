@@ -1,0 +1,79 @@
+// The routes for correcting what a file says about where it came from.
+import error
+import format { Flat }
+import json { Json }
+import server/http { Created, Reply, Request, Response }
+import server/verbs { Verbs }
+import ./access { Member }
+import ./design { Attribution }
+import ./files
+import ./lineage { Loop }
+import ./paging { Listing, Wanted }
+import ./state { Correction, database }
+import ./terms { Sentence }
+
+pub fn add_routes(edit router: http.Router<Text>) {
+  router.read("GET /files/:id/corrections", list)
+
+  // allow(mass-assignment): a correction replaces the whole attribution.
+  router.write("POST /files/:id/corrections", correct)
+}
+
+// `revision` is the one that the correction gave the file.
+data CorrectionView is Json {
+  revision: Int,
+  member: Text,
+  at: Moment,
+  reason: Text,
+  before: Attribution,
+  after: Attribution,
+}
+
+fn view(revision: Int, correction: Correction) -> CorrectionView {
+  Correction { member, at, reason, before, after } = correction
+  CorrectionView { revision, member, at, reason, before, after }
+}
+
+fn list(_: Member, request: Request, id: Str, wanted: Wanted) -> Listing<CorrectionView> {
+  database.read(request, state => {
+    if not state.files.has(id) { fail error.not_found() }
+    rows = state.corrections.all().under(id)
+    page = rows.page(wanted.from, wanted.limit, ((_, revision), row) => view(revision, row))
+    Listing { items: page.items, next: page.next }
+  })
+}
+
+// `revision` is the one that the sender saw, so that they can't undo a correction by accident.
+data NewCorrection is Json { revision: Int, reason: Sentence, attribution: Flat<Attribution> }
+
+fn correct(member: Member, request: Request, id: Str, new: NewCorrection) -> Response {
+  database.write(request, member.caller, (state, tx) => {
+    var file = error.found(state.files.get(id))
+    access.check_may_change(tx, file.uploader)
+    if new.revision != file.revision {
+      fail error.conflict("the file is at revision {file.revision}", code: "stale_revision")
+    }
+
+    (before, after) = (copy file.attribution, new.attribution.value)
+    error.check(after != before, "that's what the file already says", "unchanged")
+    files.check_references(state, after)
+
+    file.attribution = after
+    file.revision += 1
+    state.files.put(id, file)
+
+    // A 409 discards the edit.
+    if lineage.find_loop(state.files, id) is some(found) { return loop_refusal(found) }
+
+    correction = Correction { member: tx.user_id, at: tx.now, reason: new.reason, before, after }
+    state.corrections.insert((id, file.revision), correction)
+    Created(view(file.revision, correction)).respond()
+  })
+}
+
+data LoopRefusal is Json { error: Text, message: Text, chain: List<Text> }
+
+fn loop_refusal(found: Loop) -> Response {
+  message = "That would make the file its own ancestor."
+  http.json(409, json.encode(LoopRefusal { error: "own_ancestor", message, chain: found.ids }))
+}

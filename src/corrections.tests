@@ -1,0 +1,83 @@
+import tasks
+import server/scenarios
+import ./scenes { bundle_of, Collective, describe, Draft, revise, upload, with_collective }
+
+with scenarios
+
+test "a correction reaches the notice of every remix, and stays on record" {
+  with_collective((Collective { sam, ann, bo }) => {
+    box = upload(ann, Draft { authors: ["Ann Le"] })
+    kit = bundle_of(bo, [upload(bo, Draft { authors: ["Bo Chen"], sources: [box] })])
+
+    expect revise(bo, box, 1, Draft { authors: ["Bo Chen"] }).status() == 403
+    expect revise(ann, box, 1, Draft { authors: ["Ann Lee"] }).int_at("revision") == 2
+    expect revise(sam, box, 2, Draft { authors: ["Ann Lee", "Cy Okoro"] }).status() == 201
+    expect bo.get("/bundles/{kit}/notice").body
+      .starts_with("CREDITS\nAnn Lee [1]\nCy Okoro [1]\nBo Chen [2]\n\n")
+
+    history = bo.get("/files/{box}/corrections")
+    expect history.int_at("items.size") == 2 and bo.get("/files/{box}").int_at("revision") == 3
+    expect history.text_at("items.0.before.authors.0") == "Ann Le"
+    expect history.text_at("items.0.after.authors.0") == "Ann Lee"
+  })
+}
+
+test "a correction is refused if it's stale, changes nothing or names what isn't stored" {
+  with_collective((Collective { ann, .. }) => {
+    box = describe(ann, Draft {})
+    expect revise(ann, box, 2, Draft { license: "SA" }).text_at("error") == "stale_revision"
+    expect revise(ann, box, 1, Draft {}).text_at("error") == "unchanged"
+    expect revise(ann, box, 1, Draft { license: "typo" }).text_at("error") == "unknown_license"
+    expect revise(ann, box, 1, Draft { sources: ["typo"] }).text_at("error") == "unknown_file"
+    expect revise(ann, "typo", 1, Draft {}).status() == 404
+    expect ann.get("/files/{box}/corrections").int_at("items.size") == 0
+  })
+}
+
+test "no file can become its own ancestor, by its sources or by its original" {
+  with_collective((Collective { ann, .. }) => {
+    box = describe(ann, Draft {})
+    mesh = describe(ann, Draft { editable: false, original: box })
+    lid = describe(ann, Draft { sources: [mesh] })
+
+    expect revise(ann, box, 1, Draft { sources: [box] }).json_at("chain") == json.encode([box, box])
+    for draft in [Draft { sources: [lid] }, Draft { editable: false, original: lid }] {
+      refused = revise(ann, box, 1, draft)
+      expect refused.status() == 409 and refused.text_at("error") == "own_ancestor"
+      expect refused.json_at("chain") == json.encode([box, lid, mesh, box])
+    }
+
+    expect ann.get("/files/{box}").int_at("revision") == 1
+
+    // A source may be newer than its remix, as when it was only found later.
+    expect revise(ann, box, 1, Draft { sources: [describe(ann, Draft {})] }).status() == 201
+  })
+}
+
+test "two corrections at once can't make a loop between them" {
+  with_collective((Collective { ann, bo, .. }) => {
+    (box, lid) = (describe(ann, Draft {}), describe(bo, Draft {}))
+    statuses = simulate(
+      only: [],
+      () => tasks.all(
+        () => revise(ann, box, 1, Draft { sources: [lid] }).status(),
+        () => revise(bo, lid, 1, Draft { sources: [box] }).status(),
+      ),
+    )
+    expect statuses is (201, 409) | (409, 201)
+  })
+}
+
+test "of two corrections to one revision, only one is saved" {
+  with_collective((Collective { sam, ann, .. }) => {
+    box = describe(ann, Draft {})
+    statuses = simulate(
+      only: [],
+      () => tasks.all(
+        () => revise(ann, box, 1, Draft { license: "SA" }).status(),
+        () => revise(sam, box, 1, Draft { authors: ["Bo Chen"] }).status(),
+      ),
+    )
+    expect statuses is (201, 409) | (409, 201)
+  })
+}
