@@ -7,6 +7,7 @@ import server/verbs { Verbs }
 import ./access { Member }
 import ./design { Attribution }
 import ./files
+import ./impact
 import ./lineage { Loop }
 import ./paging { Listing, Wanted }
 import ./state { Correction, database }
@@ -14,6 +15,7 @@ import ./terms { Sentence }
 
 pub fn add_routes(edit router: http.Router<Text>) {
   router.read("GET /files/:id/corrections", list)
+  router.read("GET /files/:id/bundles", preview)
 
   // allow(mass-assignment): a correction replaces the whole attribution.
   router.write("POST /files/:id/corrections", correct)
@@ -27,11 +29,12 @@ data CorrectionView is Json {
   reason: Text,
   before: Attribution,
   after: Attribution,
+  affected_bundles: List<Text>,
 }
 
 fn view(revision: Int, correction: Correction) -> CorrectionView {
-  Correction { member, at, reason, before, after } = correction
-  CorrectionView { revision, member, at, reason, before, after }
+  Correction { member, at, reason, before, after, affected_bundles } = correction
+  CorrectionView { revision, member, at, reason, before, after, affected_bundles }
 }
 
 fn list(_: Member, request: Request, id: Str, wanted: Wanted) -> Listing<CorrectionView> {
@@ -40,6 +43,16 @@ fn list(_: Member, request: Request, id: Str, wanted: Wanted) -> Listing<Correct
     rows = state.corrections.all().under(id)
     page = rows.page(wanted.from, wanted.limit, ((_, revision), row) => view(revision, row))
     Listing { items: page.items, next: page.next }
+  })
+}
+
+data Preview is Json { bundles: List<Text> }
+
+// The bundles that a correction would affect if it were made now.
+fn preview(_: Member, request: Request, id: Str) -> Preview {
+  database.read(request, state => {
+    if not state.files.has(id) { fail error.not_found() }
+    Preview { bundles: impact.bundles_drawing_on(state.files, state.bundles, id) }
   })
 }
 
@@ -65,7 +78,16 @@ fn correct(member: Member, request: Request, id: Str, new: NewCorrection) -> Res
     // A 409 discards the edit.
     if lineage.find_loop(state.files, id) is some(found) { return loop_refusal(found) }
 
-    correction = Correction { member: tx.user_id, at: tx.now, reason: new.reason, before, after }
+    affected_bundles = impact.bundles_drawing_on(state.files, state.bundles, id)
+    correction = Correction {
+      member: tx.user_id,
+      at: tx.now,
+      reason: new.reason,
+      before,
+      after,
+      affected_bundles,
+    }
+
     state.corrections.insert((id, file.revision), correction)
     Created(view(file.revision, correction)).respond()
   })

@@ -81,3 +81,24 @@ test "of two corrections to one revision, only one is saved" {
     expect statuses is (201, 409) | (409, 201)
   })
 }
+
+test "a correction names each bundle that drew on the file, and no other" {
+  with_collective((Collective { ann, bo, .. }) => {
+    logo = describe(ann, Draft {})
+    box = describe(ann, Draft { sources: [logo] })
+    mesh = describe(bo, Draft { sources: [box, box], editable: false, original: box })
+    case = describe(bo, Draft { sources: [mesh] })
+    _ = bundle_of(bo, [logo])
+    (distant, direct) = (bundle_of(bo, [case]), bundle_of(ann, [box, mesh, box]))
+    expect bo.delete("/bundles/{bundle_of(bo, [box, box])}").status() == 204
+
+    affected = json.encode([distant, direct])
+    expect bo.get("/files/{box}/bundles").json_at("bundles") == affected
+    expect revise(ann, box, 1, Draft { license: "SA" }).json_at("affected_bundles") == affected
+
+    // Cutting a link changes what a later correction affects, and not the record of this one.
+    expect revise(bo, case, 1, Draft {}).json_at("affected_bundles") == json.encode([distant])
+    expect bo.get("/files/{box}/bundles").json_at("bundles") == json.encode([direct])
+    expect bo.get("/files/{box}/corrections").json_at("items.0.affected_bundles") == affected
+  })
+}

@@ -57,10 +57,13 @@ pub data Design {
   content: attachments.File? = none,
 }
 
-pub data DesignIndexes { uploader: store.Index<Text> }
+pub data DesignIndexes { uploader: store.Index<Text>, parent: store.Index<Text> }
 
 pub DesignIndexes is store.Indexes<Text, Design> {
-  fn add_keys(edit self, _id: Text, design: Design) { @uploader.add(design.uploader) }
+  fn add_keys(edit self, _id: Text, design: Design) {
+    @uploader.add(design.uploader)
+    for id in design.attribution.parents() { @parent.add(id) }
+  }
 }
 
 pub type Designs = store.Table<Text, Design, store.InMemory, DesignIndexes>

@@ -9,10 +9,13 @@ import ./terms { max_licenses, Sentence, Terms, Title }
 
 pub type Choice = List<FileId> where 1 <= it.size <= 256, "must have 1 to 256 ids"
 pub data Bundle { name: Title, owner: Text, files: Choice }
-pub data BundleIndexes { owner: store.Index<Text> }
+pub data BundleIndexes { owner: store.Index<Text>, file: store.Index<Text> }
 
 pub BundleIndexes is store.Indexes<Text, Bundle> {
-  fn add_keys(edit self, _id: Text, bundle: Bundle) { @owner.add(bundle.owner) }
+  fn add_keys(edit self, _id: Text, bundle: Bundle) {
+    @owner.add(bundle.owner)
+    for id in bundle.files { @file.add(id) }
+  }
 }
 
 pub type Bundles = store.Table<Text, Bundle, store.InMemory, BundleIndexes>
@@ -23,6 +26,7 @@ pub data Correction {
   reason: Sentence,
   before: Attribution,
   after: Attribution,
+  affected_bundles: List<Text>,  // Those that drew on the file when it was corrected.
 }
 
 pub data CorrectionIndexes { member: store.Index<Text> }

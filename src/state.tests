@@ -52,6 +52,7 @@ fn correction_by(member: Str, after: Attribution) -> Correction {
     reason: "Oops.",
     before: file_of("ann").attribution,
     after,
+    affected_bundles: [],
   }
 }
 
