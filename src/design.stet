@@ -61,6 +61,14 @@ pub data DesignIndexes { uploader: store.Index<Text>, parent: store.Index<Text> 
 
 pub DesignIndexes is store.Indexes<Text, Design> {
   fn add_keys(edit self, _id: Text, design: Design) {
+    claim every key: Text {
+      @uploader.has(key) == ((old @uploader).has(key) or key == design.uploader)
+    }
+
+    claim every key: Text {
+      @parent.has(key) == ((old @parent).has(key) or design.attribution.names(key))
+    }
+
     @uploader.add(design.uploader)
     for id in design.attribution.parents() { @parent.add(id) }
   }

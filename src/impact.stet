@@ -1,25 +1,98 @@
 // Follows a file forward, to the bundles that a correction to it affects.
 import ./design { Designs }
+import ./lineage { is_chain }
 import ./state { Bundles }
 
 // The ids of the bundles that hold this file or anything that descends from it, oldest first.
-pub fn bundles_drawing_on(files: Designs, bundles: Bundles, id: Str) -> List<Text> {
-  var found = Set<Text>()
-  for file in with_descendants(files, id) {
-    found.extend(bundles.all_with_key(it => it.file, file).keys())
+pub fn bundles_drawing_on(files: Designs, bundles: Bundles, id: Text) -> List<Text> {
+  claim every bundle_id: Text {
+    every chain: List<Text> {
+      if bundles.row(bundle_id) is some(bundle)
+          and chain.size > 0
+          and is_chain(files, chain)
+          and chain[chain.size - 1] == id
+          and (any first in bundle.files { first == chain[0] }) {
+        result.has(bundle_id)
+      }
+    }
   }
 
-  found.keys().sorted()
+  descendants = with_descendants(files, id)
+  prove every chain: List<Text> {
+    if chain.size > 0 and is_chain(files, chain) and chain[chain.size - 1] == id {
+      descendants.has(chain[0])
+    }
+  } by {
+    holds_whole_chain(files, descendants, chain)
+  }
+
+  holding_any(bundles, descendants).keys().sorted()
 }
 
-fn with_descendants(files: Designs, id: Str) -> Set<Text> {
-  var found = Set<Text>(), waiting: List<Text> = [id]
-  _ = found.add(id)
+fn holding_any(bundles: Bundles, ids: Set<Text>) -> Set<Text> {
+  claim every bundle_id: Text {
+    if bundles.row(bundle_id) is some(bundle) and (any id in bundle.files { ids.has(id) }) {
+      result.has(bundle_id)
+    }
+  }
+
+  var found = Set<Text>()
+  for id in ids {
+    invariant every bundle_id: Text {
+      if bundles.row(bundle_id) is some(bundle)
+          and (any done in bundle.files { ids.has(done) and not _rest.has(done) }) {
+        found.has(bundle_id)
+      }
+    }
+
+    found.extend(bundles.all_with_key(it => it.file, id).keys())
+  }
+
+  found
+}
+
+spec fn has_children_of(found: Set<Text>, files: Designs, parent: Text) -> Bool {
+  every child: Text {
+    if files.row(child) is some(file) and file.attribution.names(parent) { found.has(child) }
+  }
+}
+
+fn with_descendants(files: Designs, id: Text) -> Set<Text> {
+  claim result.has(id) and every parent in result { has_children_of(result, files, parent) }
+
+  var found = Set.of([id]), waiting: List<Text> = [id]
   while waiting.pop() is some(parent) {
-    for child in files.all_with_key(it => it.parent, parent).keys() {
+    invariant found.has(id)
+    invariant every other in found { waiting.has(other) or has_children_of(found, files, other) }
+
+    children = children_of(files, parent)
+    spec (was_found, was_waiting) = (found, waiting)
+    for done, child in children {
+      invariant every other in was_found { found.has(other) }
+      invariant every other in was_waiting { waiting.has(other) }
+      invariant every other in found { was_found.has(other) or waiting.has(other) }
+      invariant every other in children[..done] { found.has(other) }
+
       if found.add(child) { waiting.push(child) }
     }
   }
 
   found
+}
+
+fn children_of(files: Designs, parent: Text) -> List<Text> {
+  claim every child: Text {
+    if files.row(child) is some(file) and file.attribution.names(parent) { result.has(child) }
+  }
+
+  files.all_with_key(it => it.parent, parent).keys()
+}
+
+proof fn holds_whole_chain(files: Designs, found: Set<Text>, chain: [Text]) {
+  require every parent in found { has_children_of(found, files, parent) }
+  require chain.size > 0 and is_chain(files, chain) and found.has(chain[chain.size - 1])
+  claim found.has(chain[0])
+  decreases chain.size
+
+  if chain.size > 1 { holds_whole_chain(files, found, chain[1..]) }
 }

@@ -13,6 +13,14 @@ pub data BundleIndexes { owner: store.Index<Text>, file: store.Index<Text> }
 
 pub BundleIndexes is store.Indexes<Text, Bundle> {
   fn add_keys(edit self, _id: Text, bundle: Bundle) {
+    claim every key: Text {
+      @owner.has(key) == ((old @owner).has(key) or key == bundle.owner)
+    }
+
+    claim every key: Text {
+      @file.has(key) == ((old @file).has(key) or any id in bundle.files { id == key })
+    }
+
     @owner.add(bundle.owner)
     for id in bundle.files { @file.add(id) }
   }
