@@ -1,0 +1,239 @@
+// Compares the server's answers with a slow model of the spec, in small random collections. The
+// model calls none of the server's code.
+import random
+import server/attachments
+import ./design { Attribution, Design, Designs }
+import ./impact
+import ./lineage
+import ./notice
+import ./plan
+import ./report { Problem, Report }
+import ./state { Bundle, Bundles }
+import ./terms { LicenseIds, Licenses, Terms }
+
+const file_count = 7
+const license_count = 4
+const spellings = [["Ann Lee", "ann  LEE"], ["Bo Chen", " Bo Chen"], ["Cy Okoro", "CY OKORO"]]
+
+// Files, licenses and authors are all numbers here.
+data File {
+  authors: List<Int>,
+  license: Int,
+  sources: List<Int>,
+  is_editable: Bool,
+  original: Int?,
+  has_content: Bool,
+}
+
+data License { credit: Bool, source: Bool, remix_under: List<Int>?, never_with: List<Int> }
+data World { files: List<File>, licenses: List<License> }
+
+// ## The model
+
+fn World.is_parent(self, child: Int, parent: Int) -> Bool {
+  @files[child].sources.has(parent) or @files[child].original == parent
+}
+
+// These files, and all that they descend from.
+fn World.ancestry(self, starts: [Int]) -> List<Int> {
+  var found = copy starts
+  for _ in 0..file_count {
+    found = numbers(file_count)
+      .filter(file => found.any(other => other == file or @is_parent(other, file)))
+  }
+
+  found
+}
+
+fn World.license_of(self, file: Int) -> License { @licenses[@files[file].license] }
+
+fn World.owed(self, chosen: [Int]) -> List<Int> {
+  numbers(spellings.size).filter(author => {
+    @ancestry(chosen).any(file => @license_of(file).credit and @files[file].authors.has(author))
+  })
+}
+
+fn World.original_of(self, file: Int) -> Int? {
+  original = @files[file].original else file
+  if @files[original].is_editable { original } else { none }
+}
+
+fn World.needing_originals(self, chosen: [Int]) -> List<Int> {
+  @ancestry(chosen).filter(file => @ancestry([file]).any(older => @license_of(older).source))
+}
+
+fn World.included(self, chosen: [Int]) -> List<Int> {
+  originals = @needing_originals(chosen).filter_map(file => @original_of(file))
+  numbers(file_count).filter(file => chosen.has(file) or originals.has(file))
+}
+
+fn World.objects_to(self, older: Int, remix: Int) -> Bool {
+  license = @files[remix].license
+  @ancestry([remix]).has(older)
+    and @files[older].license != license
+    and @license_of(older).remix_under is some(allowed)
+    and not allowed.has(license)
+}
+
+fn World.excludes(self, file: Int, other: Int) -> Bool {
+  @license_of(file).never_with.has(@files[other].license)
+}
+
+fn World.is_withheld(self, chosen: [Int]) -> Bool {
+  all = @ancestry(chosen)
+  all.any(a => all.any(b => @objects_to(a, b) or @excludes(a, b)))
+    or @needing_originals(chosen).any(file => @original_of(file) is none)
+    or @included(chosen).any(file => not @files[file].has_content)
+}
+
+// Whether a problem's chains are real ones, and end at what it says is wrong.
+fn World.confirms(self, problem: Problem, chosen: [Int]) -> Bool {
+  chains = problem.chains.map(chain => chain.map(step => number_in(step.id)))
+  for chain in chains {
+    if not chosen.has(chain[0]) { return false }
+    for i in 1..chain.size {
+      if not @is_parent(chain[i - 1], chain[i]) { return false }
+    }
+  }
+
+  ends = chains.map(chain => chain[chain.size - 1])
+  match problem.kind {
+    :remix_not_allowed => chains[0].any(remix => @objects_to(ends[0], remix))
+    :licenses_clash => @excludes(ends[0], ends[1]) or @excludes(ends[1], ends[0])
+    :missing_original => @needing_originals(chosen).has(ends[0]) and @original_of(ends[0]) is none
+    :missing_content => @included(chosen).has(ends[0]) and not @files[ends[0]].has_content
+  }
+}
+
+// ## Random worlds
+
+fn numbers(count: Int) -> List<Int> { List.filled_by(count, i => i) }
+
+fn draw(edit rng: random.Rng, count: Int, below: Int) -> List<Int> {
+  if below == 0 { [] } else { List.filled_by(count, _ => rng.below(below)) }
+}
+
+// Its parents are among the first `older` files.
+fn random_file(edit rng: random.Rng, older: Int) -> File {
+  is_editable = rng.below(3) > 0
+  File {
+    authors: draw(edit rng, 2, spellings.size),
+    license: rng.below(license_count),
+    sources: draw(edit rng, rng.below(3), older),
+    is_editable,
+    original: if not is_editable and older > 0 and rng.below(5) > 0 {
+      rng.below(older)
+    } else {
+      none
+    },
+    has_content: rng.below(10) > 0,
+  }
+}
+
+fn random_world(edit rng: random.Rng) -> World {
+  licenses = List.filled_by(license_count, own => License {
+    credit: rng.below(4) > 0,
+    source: rng.below(3) == 0,
+    remix_under: if rng.below(4) == 0 { draw(edit rng, rng.below(4), license_count) } else { none },
+    never_with: draw(edit rng, rng.below(5) / 4, license_count).filter(other => other != own),
+  })
+
+  World { files: List.filled_by(file_count, i => random_file(edit rng, i)), licenses }
+}
+
+// ## The same worlds, as the server stores them
+
+fn ids(files: [Int]) -> List<Text> { files.map(file => "{file}") }
+fn license_ids(licenses: [Int]) -> LicenseIds { licenses.map(license => "{license}") }
+fn number_in(id: Str) -> Int { id.to_int() else panic("every id is a number") }
+
+fn World.designs(self) -> Designs {
+  var designs = Designs.new()
+  for number, file in @files {
+    attribution = Attribution {
+      authors: file.authors.map(author => spellings[author][number % 2]),
+      license: "{file.license}",
+      sources: file.sources.map(source => "{source}"),
+      editable: file.is_editable,
+      original: file.original.map(original => "{original}"),
+    }
+
+    content = if file.has_content { attachments.fake_file() } else { none }
+    designs.put("{number}", Design { name: "part", uploader: "ann", attribution, content })
+  }
+
+  designs
+}
+
+fn World.plan(self, chosen: [Int]) -> plan.Plan {
+  var table = Licenses()
+  for number, license in @licenses {
+    table["{number}"] = Terms {
+      title: "Terms",
+      requires_credit: license.credit,
+      requires_source: license.source,
+      remix_under: if license.remix_under is some(others) { license_ids(others) } else { none },
+      never_with: license_ids(license.never_with),
+    }
+  }
+
+  plan.plan_for(@designs(), table, ids(chosen))
+}
+
+// ## The tests
+
+test "a bundle's report and notice agree with the model" (seed: u64) {
+  var rng = random.new(seed)
+  world = random_world(edit rng)
+  chosen = draw(edit rng, 1 + rng.below(2), file_count)
+  planned = world.plan(chosen)
+  shown = report.report_on(planned)
+
+  expect (shown.status == :withheld) == world.is_withheld(chosen)
+  expect shown.works.map(work => work.id).sorted() == ids(world.ancestry(chosen))
+  expect shown.files.map(file => file.id).sorted() == ids(world.included(chosen))
+  expect shown.credits.size == world.owed(chosen).size
+  expect shown.problems.size == shown.problem_count
+  expect shown.problems.all(problem => world.confirms(problem, chosen))
+
+  used = Set.of(world.ancestry(chosen).map(file => world.files[file].license)).keys().sorted()
+  expect shown.terms.map(terms => terms.license).sorted() == ids(used)
+
+  if planned.is_withheld() { return }
+  text = notice.notice_for(planned).lower_ascii()
+  for author, surname in ["lee", "chen", "okoro"] {
+    expect text.count(surname) == if world.owed(chosen).has(author) { 1 } else { 0 }
+  }
+}
+
+test "a correction is a loop just when the model says so, and changes no bundle that it doesn't name" (
+  seed: u64,
+) {
+  var rng = random.new(seed)
+  before = random_world(edit rng)
+  choices = List.filled_by(4, _ => draw(edit rng, 1 + rng.below(2), file_count))
+  corrected = rng.below(file_count)
+  var after = copy before
+  after.files[corrected] = random_file(edit rng, file_count)
+
+  is_loop = after.ancestry([corrected]).any(file => after.is_parent(file, corrected))
+  expect (lineage.find_loop(after.designs(), "{corrected}") is not none) == is_loop
+  if is_loop { return }
+
+  var bundles = Bundles.new()
+  for number, chosen in choices {
+    bundles.put("{number}", Bundle {
+      name: "Kit",
+      owner: "ann",
+      files: chosen.map(file => "{file}"),
+    })
+  }
+
+  named = impact.bundles_drawing_on(after.designs(), bundles, "{corrected}")
+  for number, chosen in choices {
+    expect named.has("{number}") == before.ancestry(chosen).has(corrected)
+    if not named.has("{number}") {
+      expect report.report_on(after.plan(chosen)) == report.report_on(before.plan(chosen))
+    }
+  }
+}
