@@ -26,10 +26,14 @@ fn add_routes(edit router: http.Router<Text>) {
   accounts.add_routes(edit router)
   licenses.add_routes(edit router)
   files.add_routes(edit router)
-  corrections.add_routes(edit router)
   bundles.add_routes(edit router)
-  downloads.add_routes(edit router)
   router.health("/healthz", () => true)
+
+  // These go through a whole ancestry, which may have many thousands of files.
+  router.with(http.Options { cpu: 20s, memory: 2 << 30 }, group => {
+    corrections.add_routes(edit group)
+    downloads.add_routes(edit group)
+  })
 }
 
 fn sign_in(request: http.SignInRequest) -> auth.SignIn<Text> {
