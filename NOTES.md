@@ -9,6 +9,11 @@
   the table can't say "no derivatives".
 - **When are two authors the same?** Authors needn't be members, so they're known by name alone. Two
   people who share a name have to be told apart in it, as in "Ann Lee (Leeds)".
+- **Which bundles does a correction affect?** Every saved bundle that holds the file or a descendant
+  of it. That can include one whose notice reads the same afterward, as when the file's license asks
+  for no credit. Downloads aren't logged, so nobody who has an earlier one is told.
+- **Can a file be taken down?** The spec doesn't say so, and rule 7 forbids it. So contents that were
+  uploaded by mistake stay, and count against their uploader's quota.
 
 ## Rules that must always hold
 1. Every author who is owed credit appears exactly once in a bundle's notice.
@@ -19,3 +24,27 @@
 6. Only a file's uploader or a steward can change what it says, and only a steward can change the
    table of terms.
 7. A file that others may have built on never disappears, and its contents never change.
+
+## Other rules
+- A bundle is worked out afresh for each request, so a correction or a change to the table of terms
+  applies at once to bundles that were saved before it.
+- A file can be described without contents, as for an outside work. That only withholds a bundle
+  which has to include it. An empty file counts as present.
+- An `original` that isn't editable is accepted, and counts as missing wherever one is required.
+- Names are the same if they differ only in case, spacing, invisible characters or how an accent was
+  typed. The notice uses the spelling of the first work that credits the author.
+- An author is left out of the notice if none of their works in it asks for credit.
+- A correction can't change a file's name, and is refused if it changes nothing.
+- A license is never removed, can't exclude itself, and can only mention those already in the table.
+  Its id has up to 64 letters, digits, dots, plus signs and hyphens, and case counts.
+- A steward can't change another steward's role. A member who is made an applicant again keeps their
+  files and credits.
+- In a download, the notice is NOTICE.txt, a chosen file is at files/ID/NAME, and an added original
+  is at sources/ID/NAME. If stored contents can't be read from the disk, the download fails.
+- The list of problems ends after 100 of them, or once its chains have 10,000 steps.
+  `problem_count` counts them all.
+- Names, titles, conditions and reasons are one line each. A file's name has up to 100 bytes and no
+  slash or backslash, an author's name or a title 200 bytes, and a condition or a reason 1,000.
+- A file has up to 256 MiB, 64 authors and 64 sources, and a bundle has up to 256 chosen files. The
+  table has up to 100 licenses, each with up to 16 conditions.
+- Each member may have 10,000 files, 16 GiB of contents, 1,000 bundles and 10,000 corrections.

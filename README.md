@@ -1,4 +1,116 @@
 # Credits That Travel With Designs
 
-An HTTP store for an open hardware collective's design files. It follows remixes back to their
-sources, and adds the right credits and source files to every download.
+An HTTP store for an open hardware collective's design files. Each file names its authors, its
+sources and a license from the collective's table of terms. The server follows that ancestry, and
+sends each download as a tar archive with a notice and the editable originals that it requires. If
+one of those is missing, or the terms conflict, it withholds the download and shows the chain of
+files that causes that.
+
+## Run it
+
+    stet build
+    STEWARD_NAME=sam STEWARD_PASSWORD='a long password' tmp/main
+
+That makes the first steward's account. The server listens on `HOST` and `PORT` (127.0.0.1:8080),
+and keeps its data in the folder `DATA` (data). In another shell, with curl and jq:
+
+```sh
+url=http://127.0.0.1:8080
+token=$(curl -s $url/login --json '{"name":"sam","password":"a long password"}' | jq -r .token)
+api() { route=$1; shift; curl -s -H "Authorization: Bearer $token" "$url$route" "$@"; }
+
+# Define two licenses.
+api /licenses/BY -X PUT --json '{"title":"Attribution","requires_credit":true,"requires_source":false}'
+api /licenses/SA -X PUT --json '{"title":"Share alike","requires_credit":true,"requires_source":true,
+  "remix_under":["SA"],"conditions":["Say what you changed."]}'
+
+# Add Ann's enclosure, and a mesh that Bo made from it under the wrong license.
+box=$(api /files --json '{"name":"box.scad","authors":["Ann Lee"],"license":"SA",
+  "sources":[],"editable":true}' | jq -r .id)
+mesh=$(api /files --json '{"name":"box.stl","authors":["Bo Chen","Ann Lee"],"license":"BY",
+  "sources":[],"editable":false,"original":"'$box'"}' | jq -r .id)
+api /files/$box/content -X PUT --data-binary 'cube(20);'
+api /files/$mesh/content -X PUT --data-binary 'solid box'
+
+# A bundle of the mesh is withheld, and this shows why.
+kit=$(api /bundles --json '{"name":"Print kit","files":["'$mesh'"]}' | jq -r .id)
+api /bundles/$kit/download | jq .problems
+
+# Correct it. The reply names the bundle, which now downloads with its notice and box.scad.
+api /files/$mesh/corrections --json '{"revision":1,"reason":"The box is share alike.",
+  "authors":["Bo Chen","Ann Lee"],"license":"SA","sources":[],"editable":false,"original":"'$box'"}' |
+  jq .affected_bundles
+api /bundles/$kit/notice
+api /bundles/$kit/download | tar t
+```
+
+## Routes
+
+| Route | Who | What it does |
+|-|-|-|
+| `POST /join`, `POST /login` | Anyone | Takes a `name` and a `password`, and returns an `id` and a `token` |
+| `POST /logout` | Any account | Ends the session |
+| `GET /members` | Stewards | Lists the accounts |
+| `PUT /members/:id/role` | Stewards | Sets the `role` to `applicant`, as a new account is, or `member` or `steward` |
+| `GET /licenses` | Members | Returns the table of terms |
+| `PUT /licenses/:id` | Stewards | Adds or replaces a license's terms |
+| `POST /files` | Members | Describes a file, with a `name` and an attribution |
+| `PUT /files/:id/content` | Its uploader, or a steward | Supplies its contents, once |
+| `GET /files`, `GET /files/:id` | Members | Returns descriptions |
+| `POST /files/:id/corrections` | Its uploader, or a steward | Takes the file's current `revision`, a `reason` and a whole new attribution. Returns the `affected_bundles`, or 409 and the `chain` if the file would be its own ancestor |
+| `GET /files/:id/corrections` | Members | Lists its corrections, each with the bundles that it affected |
+| `GET /files/:id/bundles` | Members | Lists the bundles that a correction would affect now |
+| `POST /bundles` | Members | Saves a `name` and the ids of some `files` |
+| `GET /bundles`, `GET /bundles/:id` | Members | Returns what was saved |
+| `DELETE /bundles/:id` | Its owner, or a steward | Removes it |
+| `GET /bundles/:id/report` | Members | Returns its `status`, `credits`, `files`, `terms`, `works` and `problems` |
+| `GET /bundles/:id/notice`, `…/download` | Members | Returns the notice or the archive, or else 409 and the `problems` |
+| `GET /files/:id/report`, `…/notice`, `…/download` | Members | The same, for a bundle of that one file |
+| `GET /healthz` | Anyone | Says whether the server is up |
+
+A list with `items` takes `?limit=`, and `?from=` with the `next` of the page before. An error has a
+code in `error`, and a `message`. A write can be retried safely with an `Idempotency-Key` header.
+
+**An attribution** has `authors`, a `license`, `sources` (the ids of the files that it borrows from)
+and `editable`. If that's false, the file is an export, such as a mesh or a PDF, and `original` may
+name the editable file that it was made from. A file's ancestors are its sources, its original, and
+all of theirs.
+
+**A license's terms** have a `title`, and these:
+
+| Term | What it means for a bundle that holds a file under this license, or a descendant of one |
+|-|-|
+| `requires_credit` | The notice names that file's authors |
+| `requires_source` | The bundle holds the editable original of that file, and of each descendant that it draws on |
+| `remix_under` (optional) | Those descendants have to be under this license, or one in this list |
+| `never_with` (optional) | Nothing in the bundle's ancestry may be under a license in this list |
+| `conditions` (optional) | The notice repeats these sentences |
+
+**A problem** has a `kind` (`remix_not_allowed`, `licenses_clash`, `missing_original` or
+`missing_content`), a `message`, and `chains` that lead from a chosen file to its cause.
+
+## What's proved, and what's only tested
+
+These are proved for any stored files and any table of terms (src/promises.stet, src/conflicts.stet
+and src/impact.stet), assuming that the store's library works as it says:
+- A bundle's credits have everyone who is owed credit, however distant the ancestor, and nobody
+  twice. Telling whether two spellings are one name, and printing the credits in the notice, are
+  only tested.
+- Unless a bundle is withheld, its list of files has each chosen file and each required original,
+  all with contents. Writing that list as an archive is only tested.
+- Unless a bundle is withheld, nothing in its ancestry breaks a `remix_under` or a `never_with`. Each
+  conflict that's found is a real one.
+- No notice or archive is made for a bundle that's withheld.
+- The search for affected bundles misses none that holds the corrected file or a descendant of it.
+
+These are checked on every change, before it's saved (src/state.stet):
+- No file is its own ancestor. The search that checks a corrected file is proved to miss no loop
+  through it.
+- Who may change what, that files and their contents are never removed or replaced, and that each
+  correction stays on record.
+
+The rest is only tested. That includes the chains, the sharing conditions, that no bundle is withheld
+without cause, and that nothing extra is credited, included or called affected, all of which are
+compared with a slow model (src/model.tests). Other tests cover each route, simultaneous requests,
+crashes and disk faults. test/largest.py runs the built server with an ancestry of 10,000 files, each
+with 64 authors and 64 sources.

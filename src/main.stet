@@ -2,8 +2,13 @@
 // and source files to every download.
 //
 // What must never happen, and what stops it:
-// - Someone other than a steward changes the table of terms. `State.rules` refuses that.
-// - A file is removed, or changed by someone other than its uploader or a steward. So does that.
+// - An author who is owed credit is left out, or named twice. promises.stet proves that of a plan.
+// - A bundle goes out without a required source file, or with terms that conflict. promises.stet
+//   proves that its plan is withheld, and archive.stet can't be given such a plan.
+// - A file becomes its own ancestor. `State.rules` refuses that, whichever route tries.
+// - A correction overlooks a bundle. impact.stet proves that it doesn't.
+// - A file is removed or replaced, a correction goes unrecorded, or someone changes what isn't
+//   theirs. `State.rules` refuses those too.
 
 import cores
 import settings
