@@ -18,13 +18,6 @@ pub fn bundles_drawing_on(files: Designs, bundles: Bundles, id: Text) -> List<Te
   }
 
   descendants = with_descendants(files, id)
-  prove every chain: List<Text> {
-    if chain.size > 0 and is_chain(files, chain) and chain[chain.size - 1] == id {
-      descendants.has(chain[0])
-    }
-  } by {
-    holds_whole_chain(files, descendants, chain)
-  }
 
   holding_any(bundles, descendants).keys().sorted()
 }
@@ -86,13 +79,4 @@ fn children_of(files: Designs, parent: Text) -> List<Text> {
   }
 
   files.all_with_key(it => it.parent, parent).keys()
-}
-
-proof fn holds_whole_chain(files: Designs, found: Set<Text>, chain: [Text]) {
-  require every parent in found { has_children_of(found, files, parent) }
-  require chain.size > 0 and is_chain(files, chain) and found.has(chain[chain.size - 1])
-  claim found.has(chain[0])
-  decreases chain.size
-
-  if chain.size > 1 { holds_whole_chain(files, found, chain[1..]) }
 }

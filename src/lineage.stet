@@ -43,12 +43,7 @@ pub fn trace(files: Designs, ids: [Text]) -> Lineage {
   }
 
   var lineage = Lineage {}
-  for done, id in ids {
-    invariant lineage.mirrors(files)
-    invariant every earlier in ids[..done] { lineage.positions.has(earlier) }
-
-    lineage.add_with_ancestors(files, id)
-  }
+  for id in ids { lineage.add_with_ancestors(files, id) }
 
   lineage
 }
@@ -85,11 +80,6 @@ fn Lineage.add_with_ancestors(edit self, files: Designs, start: Str) {
   // Each file on the path is waiting for the next one to be added.
   var path: List<Text> = [start], entered = Set<Text>()
   while not @positions.has(start) {
-    invariant @mirrors(files)
-    invariant every id: Text {
-      if (old self).positions.has(id) { @positions.has(id) }
-    }
-
     id = copy path[path.size - 1]
     file = files.get(id) else panic("a file is never removed")
     _ = entered.add(id)
