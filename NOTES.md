@@ -45,6 +45,7 @@
   `problem_count` counts them all.
 - Names, titles, conditions and reasons are one line each. A file's name has up to 100 bytes and no
   slash or backslash, an author's name or a title 200 bytes, and a condition or a reason 1,000.
-- A file has up to 256 MiB, 64 authors and 64 sources, and a bundle has up to 256 chosen files. The
+- A file has up to 50 MiB, 64 authors and 64 sources, and a bundle has up to 256 chosen files. The
   table has up to 100 licenses, each with up to 16 conditions.
+- Contents count against the member who described the file, even if a steward supplies them.
 - Each member may have 10,000 files, 16 GiB of contents, 1,000 bundles and 10,000 corrections.

@@ -7,5 +7,4 @@ limits src/main.stet
   // `including` lets an operator link a subfolder to another disk, which they name in MORE_DATA.
   may edit ($DATA or data) including $MORE_DATA
   // A file's contents only leave in an archive, which can't be made for a bundle that's withheld.
-  only src/archive may use server/blobs
-  nobody may use attachments.send, attachments.show
+  only src/archive may use src/contents.Contents.chunk

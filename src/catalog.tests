@@ -1,6 +1,6 @@
 // The tests' table of terms, and a small store of files for those that need no server. There, a
 // file's id is also its name.
-import server/attachments
+import ./contents { Content }
 import ./design { Attribution, Design, Designs, Sources }
 import ./terms { Licenses, Terms }
 
@@ -38,7 +38,7 @@ pub fn export_of(original: Str, license: Str = "BY") -> Attribution {
 pub fn stored(entries: [(Str, Attribution)], empty: [Str] = []) -> Designs {
   var files = Designs.new()
   for (id, attribution) in entries {
-    content = if not empty.has(id) { attachments.fake_file(id) } else { none }
+    content = if not empty.has(id) { Content.of(id) } else { none }
     files.put(id, Design { name: id, uploader: "ann", attribution, content })
   }
 

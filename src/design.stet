@@ -1,7 +1,7 @@
 // A design file, and what its uploader says about where it came from.
 import json { Json }
-import server/attachments
 import server/store
+import ./contents { Content }
 import ./terms { is_one_line, LicenseId }
 
 pub type FileId = Text where it.size <= 64
@@ -54,9 +54,10 @@ pub data Design {
   uploader: Text,
   attribution: Attribution,
   revision: Int = 1,  // This goes up with each correction.
-  content: attachments.File? = none,
+  content: Content? = none,
 }
 
+// The index by uploader also adds up the size of each member's contents.
 pub data DesignIndexes { uploader: store.Index<Text>, parent: store.Index<Text> }
 
 pub DesignIndexes is store.Indexes<Text, Design> {
@@ -69,7 +70,7 @@ pub DesignIndexes is store.Indexes<Text, Design> {
       @parent.has(key) == ((old @parent).has(key) or design.attribution.names(key))
     }
 
-    @uploader.add(design.uploader)
+    @uploader.add_amount(design.uploader, design.content?.size else 0)
     for id in design.attribution.parents() { @parent.add(id) }
   }
 }

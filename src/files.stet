@@ -2,17 +2,13 @@
 import error
 import format { Flat }
 import json { Json }
-import server/attachments
 import server/http { Created, Reply, Request, Response }
-import server/rules
-import server/saved_state { Tx }
 import server/verbs { Verbs }
 import ./access { Member }
+import ./contents { Content, max_content_bytes }
 import ./design { Attribution, Design, FileName }
 import ./paging { Listing, Wanted }
 import ./state { database, State }
-
-const max_content_bytes = 256 << 20
 
 pub fn add_routes(edit router: http.Router<Text>) {
   router.read("GET /files", list)
@@ -21,10 +17,9 @@ pub fn add_routes(edit router: http.Router<Text>) {
   // allow(mass-assignment): an uploader sets the whole attribution.
   router.write("POST /files", create)
 
-  router.with(
-    http.Options { max_body: max_content_bytes, stream_body: true, time_limit: 2h },
-    group => { group.write_stream("PUT /files/:id/content", upload) },
-  )
+  router.with(http.Options { max_body: max_content_bytes, cpu: 5s, memory: 1 << 30 }, group => {
+    group.write("PUT /files/:id/content", upload)
+  })
 }
 
 data ContentView is Json { size: Int, sha256: Text }
@@ -41,8 +36,7 @@ data FileView {
 FileView is Json { writes_null = true }
 
 fn view(id: Str, file: Design) -> FileView {
-  content =
-    file.content.map(stored => ContentView { size: stored.blob.size, sha256: stored.sha256 })
+  content = file.content.map(stored => ContentView { size: stored.size, sha256: stored.sha256 })
   FileView {
     id,
     name: file.name,
@@ -84,30 +78,18 @@ pub fn check_references(state: State, attribution: Attribution) {
   error.check(has_parents, "a source or the original isn't in the store", "unknown_file")
 }
 
-fn upload(member: Member, edit out: http.Stream, request: Request, id: Str) {
-  attachments.receive(
-    request,
-    rules.caller(member.caller),
-    database.upload_folder(),
-    max_content_bytes,
-    edit out,
-    database,
-    // The bytes count against the quota of whoever described the file.
-    (state, tx) => awaiting_content(state, tx, id).uploader,
-    (state, tx, content) => {
-      file = Design { ..awaiting_content(state, tx, id), content }
-      state.files.put(id, file)
-      http.json_of(200, view(id, file))
-    },
-  )
-}
+fn upload(member: Member, request: Request, id: Str, body: http.Body) -> Response {
+  content = Content.of(body.bytes)
+  database.write(request, member.caller, (state, tx) => {
+    var file = error.found(state.files.get(id))
+    access.check_may_change(tx, file.uploader)
+    if file.content is not none {
+      fail error.conflict("contents never change, so add a new file instead", code: "has_content")
+    }
 
-fn awaiting_content(state: State, tx: Tx, id: Str) -> Design {
-  file = error.found(state.files.get(id))
-  access.check_may_change(tx, file.uploader)
-  if file.content is not none {
-    fail error.conflict("contents never change, so add a new file instead", code: "has_content")
-  }
-
-  file
+    file.content = content
+    state.files.put(id, file)
+    state.contents.add(id, body.bytes)
+    http.json_of(200, view(id, file))
+  })
 }

@@ -18,6 +18,7 @@ import server/config
 import server/http
 import server/members
 import server/saved_state
+import server/saved_state_disk
 import ./access
 import ./accounts
 import ./bundles
@@ -25,7 +26,7 @@ import ./corrections
 import ./downloads
 import ./files
 import ./licenses
-import ./state { database, store_options }
+import ./state { database }
 
 fn add_routes(edit router: http.Router<Text>) {
   accounts.add_routes(edit router)
@@ -57,7 +58,7 @@ fn main() {
 
   // Check the settings first, since opening the data may upgrade it, and that can't be undone.
   http_config.validate(host)
-  with saved_state.Store = database.open(store_options) {
+  with saved_state.Store = saved_state_disk.open(database) {
     members.add_admin_from_env("STEWARD_NAME", "STEWARD_PASSWORD", database, access.steward_rank)
     cores.each(config.core_count(port), _ => {
       http.serve(

@@ -1,7 +1,7 @@
 // Compares the server's answers with a slow model of the spec, in small random collections. The
 // model calls none of the server's code.
 import random
-import server/attachments
+import ./contents { Content }
 import ./design { Attribution, Design, Designs }
 import ./impact
 import ./lineage
@@ -158,7 +158,7 @@ fn World.designs(self) -> Designs {
       original: file.original.map(original => "{original}"),
     }
 
-    content = if file.has_content { attachments.fake_file() } else { none }
+    content = if file.has_content { Content.of("") } else { none }
     designs.put("{number}", Design { name: "part", uploader: "ann", attribution, content })
   }
 

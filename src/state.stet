@@ -1,8 +1,8 @@
 // The stored data, and the rules that every change to it has to follow.
-import server/attachments
 import server/saved_state { Tx }
 import server/store
 import ./access
+import ./contents { Contents }
 import ./design { Attribution, Designs, FileId }
 import ./lineage
 import ./terms { max_licenses, Sentence, Terms, Title }
@@ -51,6 +51,7 @@ pub type Corrections = store.Table<(Text, Int), Correction, store.InMemory, Corr
 pub type State {
   pub licenses: store.Table<Text, Terms> = store.Table(),
   pub files: Designs = store.Table(),
+  pub contents: Contents = Contents(),
   pub bundles: Bundles = store.Table(),
   pub corrections: Corrections = store.Table(),
 }
@@ -59,18 +60,13 @@ pub State is store.Tables
 
 pub const database = saved_state.Database<State>.new()
 
-pub const store_options: saved_state.Options = saved_state.Options {
-  files: attachments.Options { max_bytes_per_owner: 16 << 30 },
-}
-
 pub State is saved_state.Stored {
   keeps_members = true
-  keeps_files = true
 
   // This runs after every change, whichever route made it. If a rule is broken, nothing is saved.
   fn rules(before: State, after: State, edit tx: Tx) {
     // A new table won't compile until it's listed here.
-    State { licenses: _, files: _, bundles: _, corrections: _ } = after
+    State { licenses: _, files: _, contents: _, bundles: _, corrections: _ } = after
     guard_licenses(before, after, edit tx)
     guard_files(before, after, edit tx)
     guard_bundles(before, after, edit tx)
@@ -97,6 +93,7 @@ fn guard_licenses(before: State, after: State, edit tx: Tx) {
 }
 
 const max_files_per_member = 10_000
+const max_bytes_per_member = 16 << 30
 
 fn guard_files(before: State, after: State, edit tx: Tx) {
   files = after.files
@@ -118,6 +115,7 @@ fn guard_files(before: State, after: State, edit tx: Tx) {
   })
 
   tx.guard_rule("a file is never removed or replaced", is_lasting)
+  tx.guard_rule("stored bytes are never lost", after.contents.keeps_all_of(before.contents))
 
   is_complete = files.all_new_values(
     before.files,
@@ -141,6 +139,18 @@ fn guard_files(before: State, after: State, edit tx: Tx) {
     "a member has at most 10,000 files",
     files.count_by(it => it.uploader, tx.user_id) <= max_files_per_member,
     message: "You have too many files.",
+  )
+
+  // The bytes count against whoever described the file, even if a steward supplies them.
+  has_room = files.all_changes(before.files, (_, _, new_file) => {
+    file = new_file else return true
+    files.sum_by(it => it.uploader, file.uploader) <= max_bytes_per_member
+  })
+
+  tx.guard_rule(
+    "a member has at most 16 GiB",
+    has_room,
+    message: "That member has no room for more contents.",
   )
 }
 

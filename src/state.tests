@@ -1,5 +1,6 @@
 // These tests break each rule in `State.rules` on purpose. The routes never do, so nothing else
 // would notice if a rule were weakened or removed.
+import ./contents { Content }
 import ./design { Attribution, Design, Sources }
 
 const plain = Terms { title: "Plain", requires_credit: true, requires_source: false }
@@ -7,7 +8,7 @@ const kit = Bundle { name: "Kit", owner: "ann", files: ["box"] }
 
 fn file_of(uploader: Str, sources: Sources = [], license: Str = "BY") -> Design {
   attribution = Attribution { authors: ["Ann Lee"], license, sources, editable: true }
-  Design { name: "box.scad", uploader, attribution, content: attachments.fake_file("cube();") }
+  Design { name: "box.scad", uploader, attribution, content: Content.of("cube();") }
 }
 
 // Returns whether the rules let `user_id` make this edit. Sam is the only steward, and Ann has
@@ -17,6 +18,7 @@ fn is_allowed(user_id: Str, make_edit: fn(edit State)) -> Bool {
   var before = State {}
   before.licenses.put("BY", plain)
   before.files.put("box", file_of("ann"))
+  before.contents.add("box", "cube();")
   before.bundles.put("kit", kit)
   before.files.put("remix", file_of("cy", ["box"]))
   before.corrections.put(("remix", 1), correction_by("cy", by_bo))
@@ -73,12 +75,16 @@ test "only its uploader or a steward can change a file" {
 test "a file is never removed or replaced" {
   expect not is_allowed("sam", state => state.files.remove("box"))
   expect not is_allowed("sam", state => state.files.put("box", file_of("sam")))
-  for content in [none, some(attachments.fake_file("sphere();"))] {
+  for content in [none, some(Content.of("sphere();"))] {
     expect not is_allowed("ann", state => state.files.put("box", Design {
       ..file_of("ann"),
       content,
     }))
   }
+}
+
+test "stored bytes are never lost" {
+  expect not is_allowed("sam", state => state.contents = Contents())
 }
 
 test "a file names a license in the table, and files that were stored" {
@@ -92,6 +98,13 @@ test "a member has at most 10,000 files" {
   file = file_of("ann")
   expect is_allowed("ann", state => for i in 1..10_000 { state.files.put("{i}", file) })
   expect not is_allowed("ann", state => for i in 1..10_001 { state.files.put("{i}", file) })
+}
+
+test "a member has at most 16 GiB" {
+  excess = each(0, 1)
+  content = Content { size: (16 << 30) + excess, sha256: "" }
+  expect is_allowed("bo", state => state.files.put("lid", Design { ..file_of("bo"), content }))
+    == (excess == 0)
 }
 
 test "only its owner or a steward can change a bundle" {

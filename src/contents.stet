@@ -1,0 +1,38 @@
+// Keeps the bytes of design files. They're in the store, on disk, so that a file's bytes and the
+// row which says that it has them are saved in one change.
+import codec
+import sha256
+import server/store
+
+// A change to the store may write 64 MiB, and a file has to fit in one.
+pub const max_content_bytes = 50 << 20
+
+// A download only holds one chunk in memory at a time.
+const chunk_bytes = 256 << 10
+
+// What a file's row says about its bytes.
+pub data Content { size: Size, sha256: Text }
+
+pub fn Content.of(bytes: [u8]) -> Content {
+  Content { size: bytes.size, sha256: codec.hex(sha256.sha256(bytes)) }
+}
+
+pub fn Content.chunk_count(self) -> Int { @size.ceil_div(chunk_bytes) }
+
+// The chunks are keyed by their file's id and their number in it.
+pub type Contents { chunks: store.Table<(Text, Int), List<u8>, store.OnDisk> = store.Table() }
+pub Contents is store.Tables
+
+pub fn Contents.new() -> Contents { Contents {} }
+
+pub fn Contents.add(edit self, id: Str, bytes: [u8]) {
+  for number, chunk in bytes.chunks(chunk_bytes) { @chunks.insert((id, number), copy chunk) }
+}
+
+pub fn Contents.chunk(self, id: Str, number: Int) -> List<u8> {
+  @chunks.get((id, number)) else panic("a file's chunks are saved with its Content")
+}
+
+pub fn Contents.keeps_all_of(self, before: Contents) -> Bool {
+  @chunks.all_old_rows(before.chunks, _ => false)
+}
