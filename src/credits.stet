@@ -3,8 +3,9 @@ import unicode
 import ./lineage { Lineage, Work }
 import ./terms { Licenses }
 
-// Two names are the same author's if they have the same key. It ignores case, spacing, invisible
-// characters, and whether an accented letter was typed as one character or two.
+// Two names are the same author's if they have the same key. It ignores case, invisible characters,
+// the kind and amount of space around each word, and whether an accented letter was typed as one
+// character or two. It keeps the breaks between words, since "Li Nan" isn't "Lin An".
 pub fn author_key(name: Str) -> Text {
   var visible = ""
   for char in name.chars {

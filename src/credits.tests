@@ -38,3 +38,50 @@ test "different names have different keys" {
   names = ["Renee Roy", "Ren\u{e9}e Roy", "ReneeRoy", "Renee Roy (Leeds)", "李明", "李鸣"]
   expect Set.of(names.map(name => author_key(name))).size == names.size
 }
+
+test "a key keeps punctuation, the order of the words, and where they break" {
+  names = ["J. Smith", "J.Smith", "J Smith", "Smith J.", "Li Nan", "Lin An"]
+  expect Set.of(names.map(name => author_key(name))).size == names.size
+  expect author_key("J.\u{200b}Smith") == author_key("J.Smith")
+}
+
+test "case follows Unicode's default rules" {
+  expect author_key("Straße") == author_key("STRASSE") and author_key("Işık") != author_key("IŞIK")
+}
+
+// Some of these words make another when they're run together.
+table Word | plain: Str  | shouted: Str {
+  jo       | "Jo"        | "JO"
+  anne     | "Anne"      | "AN\u{200b}NE"
+  joanne   | "Joanne"    | "JOANNE"
+  accented | "Ann\u{e9}" | "ANNE\u{301}"
+}
+
+table Gap  | text: Str {
+  one      | " "
+  two      | "  "
+  no_break | "\u{a0}"
+  hidden   | " \u{200b} "
+}
+
+data TypedWord { word: Word, is_shouted: Bool, gap: Gap }
+type TypedName = List<TypedWord> where 1 <= it.size <= 3
+
+fn spelling(name: TypedName) -> Text {
+  var text = ""
+  for TypedWord { word, is_shouted, gap } in name {
+    text.add(if is_shouted { word.shouted } else { word.plain })
+    text.add(gap.text)
+  }
+
+  text
+}
+
+test "two names have one key just when they have the same words" (names: List<TypedName>) {
+  for one in names {
+    for other in names {
+      has_same_words = one.map(typed => typed.word) == other.map(typed => typed.word)
+      expect (author_key(spelling(one)) == author_key(spelling(other))) == has_same_words
+    }
+  }
+}
