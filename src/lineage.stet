@@ -22,6 +22,10 @@ pub type Lineage { pub readonly works: List<Work> = [], positions: Map<Text, Siz
       }
     }
   }
+  // It's linked to nothing else.
+  claim every work in @works {
+    every parent in work.parents { work.file.attribution.names(@works[parent].id) }
+  }
 
 pub fn Lineage.position(self, id: Str) -> Size? { @positions.get(id) }
 
@@ -42,6 +46,13 @@ pub fn trace(files: Designs, ids: [Text]) -> Lineage {
     every id in ids { result.position(id) is not none }
   }
 
+  // It has no strangers.
+  claim if succeeds {
+    every work in result.works { draws_on(files, ids, work.id) }
+  }
+
+  claim if fails found { is_loop(files, found.ids) }
+
   var lineage = Lineage {}
   for id in ids { lineage.add_with_ancestors(files, id) }
 
@@ -51,13 +62,10 @@ pub fn trace(files: Designs, ids: [Text]) -> Lineage {
 // Finds a loop that the stored file `id` is on, or descends from.
 pub fn find_loop(files: Designs, id: Str) -> Loop? {
   claim if result is none {
-    every chain: List<Text> {
-      not (chain.size > 1
-        and is_chain(files, chain)
-        and chain[0] == id
-        and chain[chain.size - 1] == id)
-    }
+    every chain: List<Text> { not (is_loop(files, chain) and chain[0] == id) }
   }
+
+  claim if result is some(found) { is_loop(files, found.ids) }
 
   traced = trace(files, [id]) catch found { return found }
   prove every chain: List<Text> {
@@ -77,9 +85,20 @@ fn Lineage.add_with_ancestors(edit self, files: Designs, start: Str) {
     if (old self).positions.has(id) { @positions.has(id) }
   }
 
+  claim every work in @works {
+    (old self).positions.has(work.id) or draws_on(files, [start], work.id)
+  }
+
+  claim if fails found { is_loop(files, found.ids) }
+
   // Each file on the path is waiting for the next one to be added.
   var path: List<Text> = [start], entered = Set<Text>()
   while not @positions.has(start) {
+    invariant is_chain(files, path) and (path.is_empty() or path[0] == start)
+    invariant every work in @works {
+      (old self).positions.has(work.id) or draws_on(files, [start], work.id)
+    }
+
     id = copy path[path.size - 1]
     file = files.get(id) else panic("a file is never removed")
     _ = entered.add(id)
@@ -91,6 +110,7 @@ fn Lineage.add_with_ancestors(edit self, files: Designs, start: Str) {
 
       path.push(next)
     } else {
+      prove leads_to(files, [start], path, id)
       @add(id, file)
       _ = path.pop()
     }
@@ -191,6 +211,20 @@ pub spec fn is_chain(files: Designs, chain: [Text]) -> Bool {
   every i in 1..chain.size {
     files.row(chain[i - 1]) is some(file) and file.attribution.names(chain[i])
   }
+}
+
+pub spec fn is_loop(files: Designs, chain: [Text]) -> Bool {
+  chain.size > 1 and is_chain(files, chain) and chain[0] == chain[chain.size - 1]
+}
+
+// Whether `chain` leads from one of the chosen files, by sources and originals, to `id`.
+pub spec fn leads_to(files: Designs, chosen: [Text], chain: [Text], id: Str) -> Bool {
+  chain.size > 0 and chosen.has(chain[0]) and is_chain(files, chain) and chain[chain.size - 1] == id
+}
+
+// Whether `id` is one of the chosen files, or an ancestor of one.
+pub spec fn draws_on(files: Designs, chosen: [Text], id: Str) -> Bool {
+  any chain: List<Text> { leads_to(files, chosen, chain, id) }
 }
 
 // Whether the work at `remix` is the one at `ancestor`, or descends from it.

@@ -3,7 +3,7 @@
 import ./conflicts { Conflict }
 import ./credits { Credits }
 import ./design { Designs }
-import ./lineage { Lineage }
+import ./lineage { draws_on, Lineage }
 import ./packing { Packing }
 import ./terms { Licenses }
 
@@ -25,6 +25,8 @@ pub type Plan {
 pub spec fn Plan.is_for(self, files: Designs, ids: [Text]) -> Bool {
   @lineage.mirrors(files)
     and every id in ids { @lineage.position(id) is some(at) and @chosen.has(at) }
+    and every at in @chosen { at < @lineage.works.size and ids.has(@lineage.works[at].id) }
+    and every work in @lineage.works { draws_on(files, ids, work.id) }
 }
 
 // The files in `ids` have to be stored.

@@ -2,14 +2,9 @@
 // the stored rows, so they also cover how the steps of `plan_for` are joined.
 import ./credits { author_key }
 import ./design { Designs }
-import ./lineage { follows_every_chain, is_chain }
+import ./lineage { follows_every_chain, leads_to }
 import ./plan { Plan }
 import ./terms { Terms }
-
-// Whether `chain` leads from one of the chosen files, by sources and originals, to `id`.
-spec fn leads_to(files: Designs, chosen: [Text], chain: [Text], id: Str) -> Bool {
-  chain.size > 0 and chosen.has(chain[0]) and is_chain(files, chain) and chain[chain.size - 1] == id
-}
 
 spec fn terms_of(plan: Plan, files: Designs, id: Str) -> Terms? {
   plan.licenses.get((try files.row(id)).attribution.license)
