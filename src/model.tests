@@ -47,10 +47,13 @@ fn World.ancestry(self, starts: [Int]) -> List<Int> {
 
 fn World.license_of(self, file: Int) -> License { @licenses[@files[file].license] }
 
+// The files that this author is owed credit for.
+fn World.works_of(self, author: Int, chosen: [Int]) -> List<Int> {
+  @ancestry(chosen).filter(file => @license_of(file).credit and @files[file].authors.has(author))
+}
+
 fn World.owed(self, chosen: [Int]) -> List<Int> {
-  numbers(spellings.size).filter(author => {
-    @ancestry(chosen).any(file => @license_of(file).credit and @files[file].authors.has(author))
-  })
+  numbers(spellings.size).filter(author => not @works_of(author, chosen).is_empty())
 }
 
 fn World.original_of(self, file: Int) -> Int? {
@@ -147,6 +150,10 @@ fn ids(files: [Int]) -> List<Text> { files.map(file => "{file}") }
 fn license_ids(licenses: [Int]) -> LicenseIds { licenses.map(license => "{license}") }
 fn number_in(id: Str) -> Int { id.to_int() else panic("every id is a number") }
 
+fn author_named(name: Str) -> Int {
+  spellings.find_where(known => known.has(name)) else panic("a name is shown as it was typed")
+}
+
 fn World.designs(self) -> Designs {
   var designs = Designs.new()
   for number, file in @files {
@@ -192,7 +199,8 @@ test "a bundle's report and notice agree with the model" (seed: u64) {
   expect (shown.status == :withheld) == world.is_withheld(chosen)
   expect shown.works.map(work => work.id).sorted() == ids(world.ancestry(chosen))
   expect shown.files.map(file => file.id).sorted() == ids(world.included(chosen))
-  expect shown.credits.size == world.owed(chosen).size
+  expect shown.credits.map(credit => (author_named(credit.name), credit.works.sorted())).sorted()
+    == world.owed(chosen).map(author => (author, ids(world.works_of(author, chosen))))
   expect shown.problems.size == shown.problem_count
   expect shown.problems.all(problem => world.confirms(problem, chosen))
 

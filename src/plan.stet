@@ -16,6 +16,7 @@ pub type Plan {
   pub readonly conflicts: List<Conflict>,
 }
   claim credits.is_complete(@credits, @lineage, @licenses)
+  claim credits.is_deserved(@credits, @lineage, @licenses)
   claim @packing.is_complete(@lineage, @licenses, @chosen)
   claim if @conflicts.is_empty() {
     conflicts.every_remix_is_allowed(@lineage, @licenses)

@@ -2,7 +2,7 @@
 // the stored rows, so they also cover how the steps of `plan_for` are joined.
 import ./credits { author_key }
 import ./design { Designs }
-import ./lineage { follows_every_chain, leads_to }
+import ./lineage { draws_on, follows_every_chain, leads_to }
 import ./plan { Plan }
 import ./terms { Terms }
 
@@ -32,7 +32,10 @@ pub proof fn every_owed_author_is_credited_once(
 
   spec credits = plan.credits
   claim files.row(id) is some(file) and every name in file.attribution.authors {
-    credits.get(author_key(name)) is some(credit) and author_key(credit.name) == author_key(name)
+    credits.get(author_key(name)) is some(credit)
+      and author_key(credit.name) == author_key(name)
+      and plan.lineage.position(id) is some(at)
+      and credit.works.has(at)
   }
 
   claim every key, credit in credits {
@@ -42,6 +45,20 @@ pub proof fn every_owed_author_is_credited_once(
   }
 
   follows_every_chain(plan.lineage, files, chain)
+}
+
+pub proof fn nobody_is_credited_for_anothers_work(plan: Plan, files: Designs, chosen: [Text]) {
+  require plan.is_for(files, chosen)
+
+  claim every _, credit in plan.credits {
+    credit.works.size > 0 and every at in credit.works {
+      plan.lineage.works.get(at) is some(work)
+        and draws_on(files, chosen, work.id)
+        and terms_of(plan, files, work.id)?.requires_credit == true
+        and files.row(work.id) is some(file)
+        and any name in file.attribution.authors { author_key(name) == author_key(credit.name) }
+    }
+  }
 }
 
 pub proof fn every_chosen_file_is_there(plan: Plan, files: Designs, chosen: [Text]) {
