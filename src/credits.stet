@@ -15,7 +15,7 @@ pub fn author_key(name: Str) -> Text {
   unicode.name_key(unicode.words(visible).join(" "))
 }
 
-// `works` are the positions of the works that the author is credited for.
+// `works` are the positions of the works that the author is credited for, in order.
 pub data Credit { name: Text, works: List<Size> }
 
 // By `author_key`, so that nobody can be there twice.
@@ -50,12 +50,13 @@ pub spec fn owes(work: Work, key: Text, licenses: Licenses) -> Bool {
     and any name in work.file.attribution.authors { author_key(name) == key }
 }
 
-// Whether each credit is owed, is only for its author's own works, and is spelled as in the first.
+// Whether each credit lists only works that owe it, each once, and is spelled as in the first.
 pub spec fn is_deserved(credits: Credits, lineage: Lineage, licenses: Licenses) -> Bool {
   works = lineage.works
   every key, credit in credits {
     (every at in credit.works { at < works.size and owes(works[at], key, licenses) })
       and credit.works.size > 0
+      and credit.works.strictly_sorted((a, b) => a < b)
       and any name in works[credit.works[0]].file.attribution.authors { name == credit.name }
   }
 }
@@ -69,12 +70,14 @@ pub fn credits_for(lineage: Lineage, licenses: Licenses) -> Credits {
   for at, work in lineage.works {
     invariant every key, credit in credits { author_key(credit.name) == key }
     invariant is_deserved(credits, lineage, licenses) and covers(credits, lineage, licenses, at)
+    invariant every _, credit in credits { credit.works.all(earlier => earlier < at) }
 
     if not licenses[work.license()].requires_credit { continue }
     authors = work.file.attribution.authors
     for done, name in authors {
       invariant every key, credit in credits { author_key(credit.name) == key }
       invariant is_deserved(credits, lineage, licenses) and covers(credits, lineage, licenses, at)
+      invariant every _, credit in credits { credit.works.all(earlier => earlier <= at) }
       invariant every earlier in authors[..done] { is_credited(credits, earlier, at) }
 
       edit credit = credits.get_or_insert(author_key(name), Credit { name, works: [] })

@@ -166,7 +166,7 @@ fn World.designs(self) -> Designs {
     }
 
     content = if file.has_content { Content.of("") } else { none }
-    designs.put("{number}", Design { name: "part", uploader: "ann", attribution, content })
+    designs.put("{number}", Design { name: "{number}", uploader: "ann", attribution, content })
   }
 
   designs
@@ -187,6 +187,20 @@ fn World.plan(self, chosen: [Int]) -> plan.Plan {
   plan.plan_for(@designs(), table, ids(chosen))
 }
 
+// Reads a notice as a person would: each author in the credits, and the names of the works that
+// their numbers lead to.
+fn credits_in(text: Str) -> List<(Int, List<Text>)> {
+  text.cut_text("\n\n").0.lines()[1..].filter_map(line => {
+    (name, references) = line.trim_suffix("]").cut_text(" [")
+    works = (try references).split_text(", ").map(number => work_numbered(text, number))
+    (author_named(name), works.sorted())
+  })
+}
+
+fn work_numbered(text: Str, number: Str) -> Text {
+  (text.cut_text("\n[{number}] ").1 else panic("every number leads to a work")).cut(',').0
+}
+
 // ## The tests
 
 test "a bundle's report and notice agree with the model" (seed: u64) {
@@ -199,8 +213,9 @@ test "a bundle's report and notice agree with the model" (seed: u64) {
   expect (shown.status == :withheld) == world.is_withheld(chosen)
   expect shown.works.map(work => work.id).sorted() == ids(world.ancestry(chosen))
   expect shown.files.map(file => file.id).sorted() == ids(world.included(chosen))
+  owed = world.owed(chosen).map(author => (author, ids(world.works_of(author, chosen))))
   expect shown.credits.map(credit => (author_named(credit.name), credit.works.sorted())).sorted()
-    == world.owed(chosen).map(author => (author, ids(world.works_of(author, chosen))))
+    == owed
   expect shown.problems.size == shown.problem_count
   expect shown.problems.all(problem => world.confirms(problem, chosen))
 
@@ -208,9 +223,10 @@ test "a bundle's report and notice agree with the model" (seed: u64) {
   expect shown.terms.map(terms => terms.license).sorted() == ids(used)
 
   if planned.is_withheld() { return }
-  text = notice.notice_for(planned).lower_ascii()
+  text = notice.notice_for(planned)
+  expect credits_in(text).sorted() == owed
   for author, surname in ["lee", "chen", "okoro"] {
-    expect text.count(surname) == if world.owed(chosen).has(author) { 1 } else { 0 }
+    expect text.lower_ascii().count(surname) == if world.owed(chosen).has(author) { 1 } else { 0 }
   }
 }
 

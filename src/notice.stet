@@ -1,19 +1,84 @@
 // The notice that travels with a download.
+import ./credits { Credits }
+import ./lineage { Work }
 import ./plan { Plan }
 import ./report
+import ./terms { is_one_line }
+
+const nobody = "None of these works asks for credit."
+
+// How a notice refers to some works, as in "[1, 4]".
+spec fn reference(positions: [Size]) -> [u8] {
+  "[" + positions.map(at => signed_decimal(at + 1)).join(", ") + "]"
+}
+
+spec fn credit_lines(credits: Credits) -> [[u8]] {
+  if credits.is_empty() { return [nobody] }
+  credits.entry_list().map(entry => entry.value.name.bytes + " " + reference(entry.value.works))
+}
+
+// Whether a reader who goes from the first line to the first blank one finds just these credits.
+pub spec fn lists_credits(notice: [u8], credits: Credits) -> Bool {
+  (["CREDITS"] + credit_lines(credits) + [""]).is_prefix_of(notice.parts('\n'))
+}
+
+// Whether each work is there under the number by which the credits refer to it.
+pub spec fn numbers_works(notice: [u8], works: [Work]) -> Bool {
+  every at, work in works {
+    notice.contains("\n[" + signed_decimal(at + 1) + "] " + work.file.name + ", under ")
+  }
+}
 
 // Authors are only named in the credits, which refer to the works by number. So each appears once.
 pub fn notice_for(plan: Plan) -> Text {
   proved require not plan.is_withheld()
+  claim lists_credits(result, plan.credits)
+  claim numbers_works(result, plan.lineage.works)
 
-  var text = "CREDITS\n"
-  if plan.credits.is_empty() { text.add("None of these works asks for credit.\n") }
-  for _, credit in plan.credits { text.add("{credit.name} {numbers(credit.works)}\n") }
+  prove every _, credit in plan.credits { not credit.name.has('\n') } by {
+    has_no_break(credit.name)
+  }
 
-  text.add("\nWORKS\n")
+  [credits_section(plan.credits), works_section(plan), conditions_section(plan)].join("\n")
+}
+
+fn credits_section(credits: Credits) -> Text {
+  proved require every _, credit in credits { not credit.name.has('\n') }
+  claim result.parts('\n') == ["CREDITS"] + credit_lines(credits) + [""]
+
+  var lines = credits.map((_, credit) => "{credit.name} {numbers(credit.works)}")
+  if credits.is_empty() { lines.push(nobody) }
+  prove lines == credit_lines(credits)
+  section("CREDITS", lines)
+}
+
+fn section(title: Str, lines: [Text]) -> Text {
+  proved require not title.has('\n') and every line in lines { not line.has('\n') }
+  claim result.parts('\n') == [title] + lines + [""]
+
+  var text = "{title}\n"
+  for done, line in lines {
+    invariant text.ends_with("\n")
+      and text.bytes[..text.size - 1].parts('\n') == [title] + lines[..done]
+
+    proof parts_join(text.bytes[..text.size - 1], '\n', line)
+    text.add("{line}\n")
+  }
+
+  proof parts_join(text.bytes[..text.size - 1], '\n', "")
+  text
+}
+
+fn works_section(plan: Plan) -> Text {
+  claim numbers_works(result, plan.lineage.works)
+
+  var text = "WORKS\n"
   for at, work in plan.lineage.works {
-    text.add("{numbers([at])} {work.file.name}, under {work.license()}\n")
-    if not work.parents.is_empty() { text.add("    Made from {numbers(work.parents)}\n") }
+    invariant text.ends_with("\n") and numbers_works(text, plan.lineage.works[..at])
+
+    text.add("[{at + 1}] {work.file.name}, under {work.license()}\n")
+    parents = Set.of(work.parents).keys().sorted()
+    if not parents.is_empty() { text.add("    Made from {numbers(parents)}\n") }
     if plan.packing.included.has(at) {
       text.add("    Included as {plan.path_of(at)}\n")
     } else {
@@ -21,7 +86,11 @@ pub fn notice_for(plan: Plan) -> Text {
     }
   }
 
-  text.add("\nSHARING CONDITIONS\n")
+  text
+}
+
+fn conditions_section(plan: Plan) -> Text {
+  var text = "SHARING CONDITIONS\n"
   for terms in report.terms_in(plan) {
     text.add("{terms.license}: {terms.title}\n")
     for condition in terms.conditions { text.add("    {condition}\n") }
@@ -30,7 +99,18 @@ pub fn notice_for(plan: Plan) -> Text {
   text
 }
 
-// Refers to some works, as in "[1, 4]".
 fn numbers(positions: [Size]) -> Text {
-  "[{Set.of(positions).keys().sorted().map(at => "{at + 1}").join(", ")}]"
+  claim result == reference(positions)
+  claim not result.has('\n')
+
+  "[{positions.map(at => "{at + 1}").join(", ")}]"
+}
+
+proof fn has_no_break(text: Str) {
+  require is_one_line(text)
+  claim not text.has('\n')
+
+  prove every at in 0..text.size { text[at] != '\n' } by {
+    if text[at] == '\n' { utf8_chars_join(text.bytes[..at], text.bytes[at..]) }
+  }
 }

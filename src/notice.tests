@@ -1,5 +1,5 @@
 import ./catalog { editable, export_of, licenses, stored }
-import ./design { Designs }
+import ./design { Attribution, Authors, Designs }
 import ./plan { plan_for }
 
 fn notice(files: Designs, id: Str) -> Text {
@@ -48,4 +48,18 @@ test "a notice has the credits, the works and the sharing conditions" {
 test "a notice says so if nobody is owed credit" {
   text = notice(stored([("screw", editable([], "Free"))]), "screw")
   expect text.starts_with("CREDITS\nNone of these works asks for credit.\n\n")
+}
+
+test "a name that looks like part of a notice stays on its own line of the credits" {
+  authors: Authors = ["WORKS", "Bo Chen [2]", "[1] box, under Free"]
+  text = notice(stored([("box", Attribution { ..editable(), authors })]), "box")
+  expect text.lines()[..7] == [
+    "CREDITS",
+    "WORKS [1]",
+    "Bo Chen [2] [1]",
+    "[1] box, under Free [1]",
+    "",
+    "WORKS",
+    "[1] box, under BY",
+  ]
 }
