@@ -248,3 +248,36 @@ pub proof fn follows_every_chain(lineage: Lineage, files: Designs, chain: [Text]
 
   if chain.size > 1 { follows_every_chain(lineage, files, chain[1..]) }
 }
+
+// The other way around: whatever a lineage calls an ancestor is one in the stored files.
+pub proof fn invents_no_ancestor(lineage: Lineage, files: Designs, remix: Int, ancestor: Int) {
+  require lineage.mirrors(files), lineage.descends(remix, ancestor)
+  claim draws_on(files, [lineage.works[remix].id], lineage.works[ancestor].id)
+
+  spec chain = lineage.chain_between(remix, ancestor)
+  is_real_chain(lineage, files, remix, ancestor)
+  prove leads_to(files, [lineage.works[remix].id], chain, lineage.works[ancestor].id)
+}
+
+spec fn Lineage.chain_between(self, remix: Int, ancestor: Int) -> List<Text> {
+  decreases remix
+
+  work = @works.get(remix) else return []
+  parent = work.parents.first_where(parent => @descends(parent, ancestor)) else return [work.id]
+  [work.id] + @chain_between(parent, ancestor)
+}
+
+proof fn is_real_chain(lineage: Lineage, files: Designs, remix: Int, ancestor: Int) {
+  require lineage.mirrors(files), lineage.descends(remix, ancestor)
+
+  spec chain = lineage.chain_between(remix, ancestor)
+  claim chain.size <= remix + 1
+  claim leads_to(files, [lineage.works[remix].id], chain, lineage.works[ancestor].id)
+
+  decreases remix
+
+  if lineage.works[remix].parents.first_where(parent => lineage.descends(parent, ancestor))
+      is some(parent) {
+    is_real_chain(lineage, files, parent, ancestor)
+  }
+}

@@ -26,6 +26,12 @@ pub spec fn is_original_of(original: Work, work: Work) -> Bool {
       or (work.file.attribution.original is some(id) and id == original.id))
 }
 
+spec fn is_needed_original(lineage: Lineage, licenses: Licenses, original: Size) -> Bool {
+  original < lineage.works.size and any at, work in lineage.works {
+    needs_original(lineage, licenses, at) and is_original_of(lineage.works[original], work)
+  }
+}
+
 // Whether everything that's required is included, or else reported as missing.
 pub spec fn Packing.is_complete(
   self,
@@ -50,14 +56,44 @@ pub spec fn Packing.is_complete(
   has_chosen and has_originals and has_contents
 }
 
+// Whether only what's required is included, and whatever is reported as missing really is.
+pub spec fn Packing.is_justified(
+  self,
+  lineage: Lineage,
+  licenses: Licenses,
+  chosen: [Size],
+) -> Bool {
+  works = lineage.works
+  has_no_extras = every at in @included {
+    chosen.has(at) or is_needed_original(lineage, licenses, at)
+  }
+
+  lacks_originals = every at in @without_original {
+    needs_original(lineage, licenses, at)
+      and every other in works { not is_original_of(other, works[at]) }
+  }
+
+  lacks_contents = every at in @without_content {
+    @included.has(at) and at < works.size and works[at].file.content is none
+  }
+
+  has_no_extras and lacks_originals and lacks_contents
+}
+
 pub fn pack(lineage: Lineage, licenses: Licenses, chosen: [Size]) -> Packing {
   require every at in chosen { at < lineage.works.size }
   claim result.is_complete(lineage, licenses, chosen)
+  claim result.is_justified(lineage, licenses, chosen)
 
   bound_by = lineage.inherit(lineage.works.map(work => licenses[work.license()].requires_source))
   var included = Set.of(chosen), without_original = List<Size>()
   for at, ancestor in bound_by {
+    invariant every other in included {
+      chosen.has(other) or is_needed_original(lineage, licenses, other)
+    }
+
     if ancestor is none { continue }
+    prove needs_original(lineage, licenses, at)
     match editable_original(lineage, at) {
       some(original) => _ = included.add(original)
       none => without_original.push(at)

@@ -18,6 +18,8 @@ pub type Plan {
   claim credits.is_complete(@credits, @lineage, @licenses)
   claim credits.is_deserved(@credits, @lineage, @licenses)
   claim @packing.is_complete(@lineage, @licenses, @chosen)
+  claim @packing.is_justified(@lineage, @licenses, @chosen)
+  claim every conflict in @conflicts { conflicts.is_real(conflict, @lineage, @licenses) }
   claim if @conflicts.is_empty() {
     conflicts.every_remix_is_allowed(@lineage, @licenses)
       and conflicts.nothing_is_excluded(@lineage, @licenses)

@@ -2,7 +2,8 @@
 // the stored rows, so they also cover how the steps of `plan_for` are joined.
 import ./credits { author_key }
 import ./design { Designs }
-import ./lineage { draws_on, follows_every_chain, leads_to }
+import ./lineage { draws_on, follows_every_chain, invents_no_ancestor, leads_to }
+import ./packing { needs_original }
 import ./plan { Plan }
 import ./terms { Terms }
 
@@ -138,4 +139,111 @@ pub proof fn no_two_licenses_clash(
 
   follows_every_chain(plan.lineage, files, to_one)
   follows_every_chain(plan.lineage, files, to_other)
+}
+
+// ## What a member can count on
+
+// Whether the license of the stored file `id`, or of an ancestor, asks for its editable original.
+spec fn owes_original(plan: Plan, files: Designs, id: Text) -> Bool {
+  any ancestor: Text {
+    draws_on(files, [id], ancestor) and terms_of(plan, files, ancestor)?.requires_source == true
+  }
+}
+
+spec fn original_of(files: Designs, id: Text) -> Text? {
+  original: Text = (try files.row(id)).attribution.original else id
+  if files.row(original)?.attribution.editable == true { original } else { none }
+}
+
+spec fn is_required(plan: Plan, files: Designs, chosen: [Text], id: Text) -> Bool {
+  chosen.has(id) or any remix: Text {
+    draws_on(files, chosen, remix)
+      and owes_original(plan, files, remix)
+      and original_of(files, remix) == id
+  }
+}
+
+spec fn breaks_remix_under(plan: Plan, files: Designs, id: Text) -> Bool {
+  files.row(id) is some(remix) and any ancestor: Text {
+    draws_on(files, [id], ancestor)
+      and files.row(ancestor)?.attribution.license != remix.attribution.license
+      and terms_of(plan, files, ancestor)?.remix_under is some(allowed)
+      and not allowed.has(remix.attribution.license)
+  }
+}
+
+spec fn breaks_never_with(plan: Plan, files: Designs, chosen: [Text], id: Text) -> Bool {
+  files.row(id) is some(file) and any other: Text {
+    draws_on(files, chosen, other)
+      and terms_of(plan, files, other) is some(terms)
+      and terms.never_with.has(file.attribution.license)
+  }
+}
+
+pub proof fn nothing_extra_is_included(plan: Plan, files: Designs, chosen: [Text]) {
+  require plan.is_for(files, chosen)
+  claim every at in plan.packing.included {
+    is_required(plan, files, chosen, plan.lineage.works[at].id)
+  }
+
+  needs_are_real(plan, files, chosen)
+}
+
+pub proof fn no_bundle_is_withheld_without_cause(plan: Plan, files: Designs, chosen: [Text]) {
+  require plan.is_for(files, chosen)
+  claim if plan.is_withheld() {
+    any id: Text {
+      draws_on(files, chosen, id)
+        and (breaks_remix_under(plan, files, id)
+          or breaks_never_with(plan, files, chosen, id)
+          or (owes_original(plan, files, id) and original_of(files, id) is none)
+          or (is_required(plan, files, chosen, id) and files.row(id)?.content is none))
+    }
+  }
+
+  spec works = plan.lineage.works
+  needs_are_real(plan, files, chosen)
+  nothing_extra_is_included(plan, files, chosen)
+  match plan.conflicts.first() {
+    some(:remix_not_allowed(remix, ancestor)) => {
+      invents_no_ancestor(plan.lineage, files, remix, ancestor)
+      prove breaks_remix_under(plan, files, works[remix].id)
+    }
+    some(:licenses_clash(first, second)) => {
+      prove breaks_never_with(plan, files, chosen, works[first].id)
+        or breaks_never_with(plan, files, chosen, works[second].id)
+    }
+    none => {}
+  }
+
+  if plan.packing.without_original.first() is some(at) {
+    prove not works[at].file.attribution.editable
+    if works[at].file.attribution.original is some(id) {
+      prove works[at].file.attribution.names(id)
+      prove plan.lineage.position(id) is some(original)
+        and not works[original].file.attribution.editable
+    }
+
+    prove original_of(files, works[at].id) is none
+  }
+
+  if plan.packing.without_content.first() is some(at) {
+    prove files.row(works[at].id)?.content is none
+  }
+}
+
+proof fn needs_are_real(plan: Plan, files: Designs, chosen: [Text]) {
+  require plan.is_for(files, chosen)
+  claim every at, work in plan.lineage.works {
+    if needs_original(plan.lineage, plan.licenses, at) { owes_original(plan, files, work.id) }
+  }
+
+  spec works = plan.lineage.works
+  prove every at, work in works {
+    every ancestor, older in works {
+      if plan.lineage.descends(at, ancestor) { draws_on(files, [work.id], older.id) }
+    }
+  } by {
+    invents_no_ancestor(plan.lineage, files, at, ancestor)
+  }
 }
