@@ -89,6 +89,8 @@ fn download(request: Request, subject: Subject, id: Str, edit out: http.Stream) 
 data Refusal is Json { error: Text, message: Text, problem_count: Int, problems: List<Problem> }
 
 fn refusal(withheld: Plan) -> Response {
+  proved require withheld.is_withheld()
+
   body = Refusal {
     error: "withheld",
     message: "This is withheld until its problems are resolved.",

@@ -172,16 +172,75 @@ pub fn Lineage.first_under_each_license(self) -> List<Size> {
   firsts
 }
 
+// Whether `path` starts at one of `starts`, and goes from each work to a parent until it's at
+// `end`.
+pub spec fn Lineage.is_path(self, starts: [Size], path: [Size], end: Size) -> Bool {
+  path.size > 0
+    and starts.has(path[0])
+    and path[path.size - 1] == end
+    and (every at in path { at < @works.size })
+    and every i in 1..path.size { @works[path[i - 1]].parents.has(path[i]) }
+}
+
 // The shortest way from a bundle's chosen files to each of their ancestors.
-pub type Chains { children: List<Size?> }
+pub type Chains {
+  children: List<Size?>,
+  pub readonly lineage: ProofOnly<Lineage>,
+  pub readonly chosen: ProofOnly<List<Size>>,
+}
+  claim are_real_links(@children, @lineage, @chosen)
+  // The search stopped at no work that has a parent left to reach.
+  claim every at, work in @lineage.works {
+    if is_reached(@children, @chosen, at) {
+      every parent in work.parents { is_reached(@children, @chosen, parent) }
+    }
+  }
+
+spec fn is_reached(children: [Size?], chosen: [Size], at: Int) -> Bool {
+  0 <= at < children.size and (chosen.has(at) or children[at] is not none)
+}
+
+// Whether each work's child really is one, and has been reached itself.
+spec fn are_real_links(children: [Size?], lineage: Lineage, chosen: [Size]) -> Bool {
+  children.size == lineage.works.size and every at, link in children {
+    if link is some(child) {
+      is_reached(children, chosen, child) and lineage.works[child].parents.has(at)
+    }
+  }
+}
 
 pub fn Lineage.chains_from(self, chosen: [Size]) -> Chains {
+  claim identical(result.lineage, self) and result.chosen == chosen
+
   var children = List<Size?>.filled(@works.size, none)
   var reached = Set.of(chosen)
   var waiting = Deque<Size>()
-  for at in chosen { waiting.push_back(at) }
+  for done, at in chosen {
+    invariant waiting.items() == chosen[..done]
+
+    waiting.push_back(at)
+  }
+
   while waiting.pop_front() is some(child) {
-    for parent in @works[child].parents {
+    invariant are_real_links(children, self, chosen)
+    invariant every at in 0..@works.size { reached.has(at) == is_reached(children, chosen, at) }
+    invariant every at in waiting { reached.has(at) }
+    invariant every at, work in @works {
+      not reached.has(at)
+        or waiting.items().has(at)
+        or every parent in work.parents { reached.has(parent) }
+    }
+
+    spec (was_reached, was_waiting) = (reached, waiting.items())
+    for done, parent in @works[child].parents {
+      invariant are_real_links(children, self, chosen)
+      invariant every at in 0..@works.size { reached.has(at) == is_reached(children, chosen, at) }
+      invariant every at in waiting { reached.has(at) }
+      invariant every at in was_reached { reached.has(at) }
+      invariant every at in was_waiting { waiting.items().has(at) }
+      invariant every at in reached { was_reached.has(at) or waiting.items().has(at) }
+      invariant every at in @works[child].parents[..done] { reached.has(at) }
+
       if reached.add(parent) {
         children[parent] = child
         waiting.push_back(parent)
@@ -189,19 +248,44 @@ pub fn Lineage.chains_from(self, chosen: [Size]) -> Chains {
     }
   }
 
-  Chains { children }
+  Chains { children, lineage: proof_only(self), chosen: proof_only(chosen) }
 }
 
 // Starts at a chosen file, and goes from each file to one of its parents until it's at `ancestor`.
 pub fn Chains.to(self, ancestor: Size) -> List<Size> {
+  proved require any start in @chosen { @lineage.descends(start, ancestor) }
+  claim @lineage.is_path(@chosen, result, ancestor)
+
+  prove every start in @chosen {
+    if @lineage.descends(start, ancestor) { is_reached(@children, @chosen, ancestor) }
+  } by {
+    reaches_every_ancestor(self, start, ancestor)
+  }
+
   var chain: List<Size> = [ancestor], at = ancestor
   while @children[at] is some(child) {
+    invariant is_reached(@children, @chosen, at)
+      and @lineage.is_path([at], chain.reversed(), ancestor)
+
     chain.push(child)
     at = child
   }
 
   chain.reverse()
   chain
+}
+
+proof fn reaches_every_ancestor(chains: Chains, remix: Int, ancestor: Int) {
+  require is_reached(chains.children, chains.chosen, remix),
+    chains.lineage.descends(remix, ancestor)
+  claim is_reached(chains.children, chains.chosen, ancestor)
+  decreases remix
+
+  spec lineage = chains.lineage
+  if lineage.works[remix].parents.first_where(at => lineage.descends(at, ancestor))
+      is some(parent) {
+    reaches_every_ancestor(chains, parent, ancestor)
+  }
 }
 
 // ## What a lineage says about the stored files

@@ -3,7 +3,7 @@
 import ./conflicts { Conflict }
 import ./credits { Credits }
 import ./design { Designs }
-import ./lineage { draws_on, Lineage }
+import ./lineage { draws_on, follows_every_chain, leads_to, Lineage }
 import ./packing { Packing }
 import ./terms { Licenses }
 
@@ -15,6 +15,9 @@ pub type Plan {
   pub readonly packing: Packing,
   pub readonly conflicts: List<Conflict>,
 }
+  claim every at in 0..@lineage.works.size {
+    any start in @chosen { @lineage.descends(start, at) }
+  }
   claim credits.is_complete(@credits, @lineage, @licenses)
   claim credits.is_deserved(@credits, @lineage, @licenses)
   claim @packing.is_complete(@lineage, @licenses, @chosen)
@@ -38,6 +41,16 @@ pub fn plan_for(files: Designs, licenses: Licenses, ids: [Text]) -> Plan {
 
   traced = lineage.trace(files, ids) catch _ { panic("the store's rules allow no loop") }
   chosen = ids.map(id => traced.position(id) else panic("it has just been traced"))
+  prove every at, work in traced.works {
+    every chain: List<Text> {
+      if leads_to(files, ids, chain, work.id) {
+        any start in chosen { traced.descends(start, at) }
+      }
+    }
+  } by {
+    follows_every_chain(traced, files, chain)
+  }
+
   Plan {
     credits: credits.credits_for(traced, licenses),
     packing: packing.pack(traced, licenses, chosen),

@@ -34,6 +34,7 @@ pub Report is Json
 
 pub fn report_on(plan: Plan) -> Report {
   claim (result.status is :withheld) == plan.is_withheld()
+  claim explains(result.problems, plan)
 
   works = plan.lineage.works
   Report {
@@ -94,52 +95,124 @@ const max_listed_steps = 10_000
 
 type ProblemList { items: List<Problem> = [], steps: Int = 0 }
 
-fn ProblemList.add_if_room(edit self, describe: fn() -> Problem) {
-  if @items.size >= max_listed_problems or @steps >= max_listed_steps { return }
-  problem = describe()
+fn ProblemList.has_room(self) -> Bool {
+  @items.size < max_listed_problems and @steps < max_listed_steps
+}
+
+fn ProblemList.add(edit self, take problem: Problem) {
   @steps += problem.chains.sum(chain => chain.size)
   @items.push(problem)
 }
 
+// Whether `chain` starts at a chosen file, and goes by sources and originals to the work at `end`.
+spec fn shows_way_to(chain: [WorkView], plan: Plan, end: Size) -> Bool {
+  traced = plan.lineage
+  chain.size > 0
+    and traced.position(chain[0].id) is some(start)
+    and plan.chosen.has(start)
+    and traced.position(chain[chain.size - 1].id) == end
+    and every i in 1..chain.size {
+      traced.position(chain[i - 1].id) is some(at)
+        and traced.works[at].file.attribution.names(chain[i].id)
+    }
+}
+
+spec fn shows_conflict(problem: Problem, plan: Plan, conflict: Conflict) -> Bool {
+  match conflict {
+    :remix_not_allowed(remix, ancestor) => problem.kind is :remix_not_allowed
+      and problem.chains is [chain]
+      and shows_way_to(chain, plan, ancestor)
+      and any step in chain { plan.lineage.position(step.id) == remix }
+    :licenses_clash(first, second) => problem.kind is :licenses_clash
+      and problem.chains is [one, other]
+      and shows_way_to(one, plan, first)
+      and shows_way_to(other, plan, second)
+  }
+}
+
+spec fn shows_one_of(problem: Problem, plan: Plan, missing: [Size]) -> Bool {
+  problem.chains is [chain] and any at in missing { shows_way_to(chain, plan, at) }
+}
+
+// Whether it's one of the plan's problems, and its chains lead to what causes that.
+spec fn is_real(problem: Problem, plan: Plan) -> Bool {
+  match problem.kind {
+    :remix_not_allowed | :licenses_clash => any conflict in plan.conflicts {
+      shows_conflict(problem, plan, conflict)
+    }
+    :missing_original => shows_one_of(problem, plan, plan.packing.without_original)
+    :missing_content => shows_one_of(problem, plan, plan.packing.without_content)
+  }
+}
+
+// Whether these are all real, and a bundle that's withheld has at least one.
+pub spec fn explains(problems: [Problem], plan: Plan) -> Bool {
+  (problems.size > 0) == plan.is_withheld() and every problem in problems { is_real(problem, plan) }
+}
+
 pub fn problems_in(plan: Plan) -> List<Problem> {
+  claim explains(result, plan)
+
   traced = plan.lineage
   chains = traced.chains_from(plan.chosen)
   var list = ProblemList {}
-  for conflict in plan.conflicts { list.add_if_room(() => explain(conflict, traced, chains)) }
+  for done, conflict in plan.conflicts {
+    invariant list.is_sound(plan, done)
 
-  for at in plan.packing.without_original {
-    list.add_if_room(() => Problem {
+    if list.has_room() { list.add(explain(conflict, plan, chains)) }
+  }
+
+  for done, at in plan.packing.without_original {
+    invariant list.is_sound(plan, plan.conflicts.size + done)
+
+    if not list.has_room() { continue }
+    list.add(Problem {
       kind: :missing_original,
       message: "{label(traced, at)} has to come with an editable original, and doesn't name one.",
-      chains: [steps(traced, chains.to(at))],
+      chains: [steps(plan, chains.to(at))],
     })
   }
 
-  for at in plan.packing.without_content {
-    list.add_if_room(() => Problem {
+  for done, at in plan.packing.without_content {
+    invariant list.is_sound(plan, plan.conflicts.size + plan.packing.without_original.size + done)
+
+    if not list.has_room() { continue }
+    list.add(Problem {
       kind: :missing_content,
       message: "{label(traced, at)} has to be included, and its contents haven't been uploaded.",
-      chains: [steps(traced, chains.to(at))],
+      chains: [steps(plan, chains.to(at))],
     })
   }
 
   list.items
 }
 
-fn explain(conflict: Conflict, traced: Lineage, chains: Chains) -> Problem {
+// What's true of the list once it has been offered this many of the plan's problems.
+spec fn ProblemList.is_sound(self, plan: Plan, offered: Int) -> Bool {
+  (@items.size > 0) == (offered > 0)
+    and (offered > 0 or @steps == 0)
+    and every problem in @items { is_real(problem, plan) }
+}
+
+fn explain(conflict: Conflict, plan: Plan, chains: Chains) -> Problem {
+  proved require plan.conflicts.has(conflict)
+  proved require identical(chains.lineage, plan.lineage) and chains.chosen == plan.chosen
+  claim shows_conflict(result, plan, conflict)
+
+  traced = plan.lineage
   match conflict {
     :remix_not_allowed(remix, ancestor) => {
       onward = traced.chains_from([remix]).to(ancestor)
       Problem {
         kind: :remix_not_allowed,
         message: "{label(traced, remix)} descends from {label(traced, ancestor)}, whose license doesn't allow that one for a remix.",
-        chains: [steps(traced, chains.to(remix) + onward[1..])],
+        chains: [steps(plan, chains.to(remix) + onward[1..])],
       }
     }
     :licenses_clash(first, second) => Problem {
       kind: :licenses_clash,
       message: "{label(traced, first)} and {label(traced, second)} have licenses that can't be combined.",
-      chains: [steps(traced, chains.to(first)), steps(traced, chains.to(second))],
+      chains: [steps(plan, chains.to(first)), steps(plan, chains.to(second))],
     }
   }
 }
@@ -148,6 +221,12 @@ fn label(traced: Lineage, at: Size) -> Text {
   "{traced.works[at].file.name} ({traced.works[at].license()})"
 }
 
-fn steps(traced: Lineage, chain: [Size]) -> List<WorkView> {
-  chain.map(at => view(traced.works[at]))
+fn steps(plan: Plan, chain: [Size]) -> List<WorkView> {
+  proved require chain.size > 0 and plan.lineage.is_path(plan.chosen, chain, chain[chain.size - 1])
+  claim shows_way_to(result, plan, chain[chain.size - 1])
+  claim every at in chain {
+    any step in result { plan.lineage.position(step.id) == at }
+  }
+
+  chain.map(at => view(plan.lineage.works[at]))
 }
