@@ -3,6 +3,7 @@
 import codec
 import sha256
 import server/store
+import ./design { Designs }
 
 // A change to the store may write 64 MiB, and a file has to fit in one.
 pub const max_content_bytes = 50 << 20
@@ -18,6 +19,11 @@ pub fn Content.of(bytes: [u8]) -> Content {
 }
 
 pub fn Content.chunk_count(self) -> Int { @size.ceil_div(chunk_bytes) }
+
+// Every chunk but the last is full.
+fn Content.chunk_size(self, number: Int) -> Size? {
+  if 0 <= number < @chunk_count() { min(@size - number * chunk_bytes, chunk_bytes) } else { none }
+}
 
 // The chunks are keyed by their file's id and their number in it.
 pub type Contents { chunks: store.Table<(Text, Int), List<u8>, store.OnDisk> = store.Table() }
@@ -35,4 +41,23 @@ pub fn Contents.chunk(self, id: Str, number: Int) -> List<u8> {
 
 pub fn Contents.keeps_all_of(self, before: Contents) -> Bool {
   @chunks.all_old_rows(before.chunks, _ => false)
+}
+
+// Whether all of a file's chunks are here, and add up to the size that its row gives.
+pub fn Contents.has_all_of(self, id: Str, content: Content) -> Bool {
+  for number in 0..content.chunk_count() {
+    if @chunks.read((id, number), chunk => chunk.size) != content.chunk_size(number) {
+      return false
+    }
+  }
+
+  true
+}
+
+// Whether each chunk that was added since `before` is one that its file's row calls for.
+pub fn Contents.adds_only_for(self, before: Contents, files: Designs) -> Bool {
+  @chunks.all_changes(before.chunks, ((id, number), _, added) => {
+    chunk = added else return true
+    files.get(id)?.content is some(content) and content.chunk_size(number) == chunk.size
+  })
 }

@@ -91,3 +91,15 @@ test "an empty file isn't a missing one" {
     expect unpack(ann.get("/files/{box}/download"))[1..] == ["files/{box}/box.scad: "]
   })
 }
+
+test "contents arrive whole, whether or not they end at the edge of a block or a chunk" {
+  with_collective((Collective { ann, .. }) => {
+    for size in [511, 512, (256 << 10) - 1, 256 << 10, (512 << 10) + 1] {
+      // The pattern's length divides no chunk, so this would notice two that were swapped.
+      content = "0123456".repeat(size / 7 + 1)[..size]
+      box = describe(ann, Draft {})
+      expect supply(ann, box, content).status() == 200
+      expect unpack(ann.get("/files/{box}/download"))[1..] == ["files/{box}/box.scad: {content}"]
+    }
+  })
+}

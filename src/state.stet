@@ -69,6 +69,7 @@ pub State is saved_state.Stored {
     State { licenses: _, files: _, contents: _, bundles: _, corrections: _ } = after
     guard_licenses(before, after, edit tx)
     guard_files(before, after, edit tx)
+    guard_contents(before, after, edit tx)
     guard_bundles(before, after, edit tx)
     guard_corrections(before, after, edit tx)
   }
@@ -115,7 +116,6 @@ fn guard_files(before: State, after: State, edit tx: Tx) {
   })
 
   tx.guard_rule("a file is never removed or replaced", is_lasting)
-  tx.guard_rule("stored bytes are never lost", after.contents.keeps_all_of(before.contents))
 
   is_complete = files.all_new_values(
     before.files,
@@ -151,6 +151,21 @@ fn guard_files(before: State, after: State, edit tx: Tx) {
     "a member has at most 16 GiB",
     has_room,
     message: "That member has no room for more contents.",
+  )
+}
+
+fn guard_contents(before: State, after: State, edit tx: Tx) {
+  contents = after.contents
+  tx.guard_rule("stored bytes are never lost", contents.keeps_all_of(before.contents))
+
+  has_bytes = after.files.all_changes(before.files, (id, old_file, new_file) => {
+    content = new_file?.content else return true
+    old_file?.content is not none or contents.has_all_of(id, content)
+  })
+
+  tx.guard_rule(
+    "a file's size is that of its stored bytes",
+    has_bytes and contents.adds_only_for(before.contents, after.files),
   )
 }
 

@@ -117,6 +117,26 @@ test "stored bytes are never lost" {
   expect refusal("sam", state => state.contents = Contents()) == "stored bytes are never lost"
 }
 
+// Adds a file whose row has this size, and stores this many bytes for it.
+fn add_lid(edit state: State, size: Size, stored: Size) {
+  state.files.put("lid", Design { ..file_of("bo"), content: Content { size, sha256: "" } })
+  state.contents.add("lid", List.filled(stored, u8(0)))
+}
+
+test "a file's size is that of its stored bytes" {
+  rule = "a file's size is that of its stored bytes"
+  chunk = 256 << 10
+  sizes = [0, 1, chunk - 1, chunk, chunk + 1, 2 * chunk]
+  for size in sizes {
+    for stored in sizes {
+      expect refusal("bo", state => add_lid(edit state, size, stored))
+        == if size == stored { none } else { some(rule) }
+    }
+  }
+
+  expect refusal("cy", state => state.contents.add(each("remix", "typo"), "cube();")) == rule
+}
+
 test "a file names a license in the table, and files that were stored" {
   expect is_allowed("bo", state => state.files.put("lid", file_of("bo", ["box"])))
   for lid in [file_of("bo", ["typo"]), file_of("bo", ["lid"]), file_of("bo", license: "typo")] {
@@ -134,8 +154,10 @@ test "a member has at most 10,000 files" {
 
 test "a member has at most 16 GiB" {
   excess = each(0, 1)
-  content = Content { size: (16 << 30) + excess, sha256: "" }
-  expect refusal("bo", state => state.files.put("lid", Design { ..file_of("bo"), content }))
+  var before = sample()
+  content = Content { size: (16 << 30) - 7, sha256: "" }
+  before.files.put("scan", Design { ..file_of("bo"), content })
+  expect refusal_in(before, "bo", state => add_lid(edit state, 7 + excess, 7 + excess))
     == if excess == 0 { none } else { some("That member has no room for more contents.") }
 }
 
