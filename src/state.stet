@@ -4,6 +4,7 @@ import server/store
 import ./access
 import ./contents { Contents }
 import ./design { Attribution, Designs, FileId }
+import ./impact
 import ./lineage
 import ./terms { max_licenses, Sentence, Terms, Title }
 
@@ -202,14 +203,31 @@ fn guard_corrections(before: State, after: State, edit tx: Tx) {
   corrections = after.corrections
   is_recorded = after.files.all_changes(before.files, (id, old_file, new_file) => {
     (some(was), some(now)) = (old_file, new_file) else return true
-    if now.attribution == was.attribution { return true }
+    if now.attribution == was.attribution { return now.revision == was.revision }
     record = corrections.get((id, now.revision)) else return false
-    record.member == tx.user_id
+    now.revision - 1 == was.revision
+      and record.member == tx.user_id
       and record.before == was.attribution
       and record.after == now.attribution
   })
 
   tx.guard_rule("each change to an attribution is recorded", is_recorded)
+
+  is_real = corrections.all_changes(before.corrections, ((id, revision), old_record, _) => {
+    old_record is not none
+      or (after.files.get(id)?.revision == revision
+        and before.files.get(id) is some(was)
+        and was.revision != revision)
+  })
+
+  tx.guard_rule("only a change to an attribution is recorded", is_real)
+
+  names_bundles = corrections.all_changes(before.corrections, ((id, _), old_record, new_record) => {
+    (none, some(record)) = (old_record, new_record) else return true
+    record.affected_bundles == impact.bundles_drawing_on(after.files, after.bundles, id)
+  })
+
+  tx.guard_rule("a correction names just the bundles that it affects", names_bundles)
 
   is_lasting = corrections.all_old_rows(before.corrections, _ => false)
   tx.guard_rule("a correction is never changed or removed", is_lasting)

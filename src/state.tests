@@ -79,7 +79,7 @@ fn correction_by(member: Str, after: Attribution) -> Correction {
     reason: "Oops.",
     before: box().attribution,
     after,
-    affected_bundles: [],
+    affected_bundles: ["kit"],
   }
 }
 
@@ -191,6 +191,49 @@ test "each change to an attribution is recorded" {
   unrecorded = Design { ..box(), attribution: by_bo, revision: 2 }
   expect refusal("ann", state => state.files.put("box", unrecorded)) == rule
   expect refusal("ann", state => correct(edit state, "sam", by_bo)) == rule
+
+  made = correction_by("ann", by_bo)
+  for record in [Correction { ..made, before: by_bo }, Correction { ..made, after: made.before }] {
+    expect refusal("ann", state => correct_as(edit state, 2, record)) == rule
+  }
+}
+
+// Credits the box to Bo, whatever the record says.
+fn correct_as(edit state: State, revision: Int, record: Correction) {
+  state.files.put("box", Design { ..box(), attribution: by_bo, revision })
+  state.corrections.put(("box", revision), record)
+}
+
+test "a file's revision goes up by one with each correction, and at no other time" {
+  rule = "each change to an attribution is recorded"
+  expect refusal("ann", state => correct_as(edit state, each(1, 3), correction_by("ann", by_bo)))
+    == rule
+  expect refusal("ann", state => state.files.put("box", Design { ..box(), revision: 2 })) == rule
+}
+
+test "only a change to an attribution is recorded" {
+  for key in [("box", 1), ("box", 2), ("typo", 2)] {
+    expect refusal("bo", state => state.corrections.put(key, correction_by("ann", by_bo)))
+      == "only a change to an attribution is recorded"
+  }
+}
+
+test "a correction names just the bundles that it affects" {
+  var before = sample()
+  before.files.put("stranger", file_of("bo"))
+  before.bundles.put("remixed", Bundle { ..kit, files: ["remix"] })
+  before.bundles.put("unrelated", Bundle { ..kit, files: ["stranger"] })
+
+  for listed in ["kit remixed", "", "kit", "kit kit remixed", "kit remixed unrelated"] {
+    affected_bundles = listed.words().map(id => Text(id))
+    record = Correction { ..correction_by("ann", by_bo), affected_bundles }
+    expect refusal_in(before, "ann", state => correct_as(edit state, 2, record))
+      == if listed == "kit remixed" {
+        none
+      } else {
+        some("a correction names just the bundles that it affects")
+      }
+  }
 }
 
 test "a correction is never changed or removed" {
@@ -199,8 +242,12 @@ test "a correction is never changed or removed" {
 }
 
 test "a member makes at most 10,000 corrections" {
-  made = correction_by("ann", by_bo)
-  expect is_allowed("ann", state => for i in 0..10_000 { state.corrections.put(("box", i), made) })
-  expect refusal("ann", state => for i in 0..10_001 { state.corrections.put(("box", i), made) })
-    == "You have made too many corrections."
+  earlier = each(9_999, 10_000)
+  var before = sample()
+  for i in 0..earlier {
+    before.corrections.put(("older", i), correction_by("ann", by_bo))
+  }
+
+  expect refusal_in(before, "ann", state => correct(edit state, "ann", by_bo))
+    == if earlier < 10_000 { none } else { some("You have made too many corrections.") }
 }
