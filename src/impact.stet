@@ -1,6 +1,6 @@
 // Follows a file forward, to the bundles that a correction to it affects.
 import ./design { Designs }
-import ./lineage { is_chain }
+import ./lineage { draws_on, is_chain, leads_to }
 import ./state { Bundles }
 
 // The ids of the bundles that hold this file or anything that descends from it, oldest first.
@@ -17,8 +17,12 @@ pub fn bundles_drawing_on(files: Designs, bundles: Bundles, id: Text) -> List<Te
     }
   }
 
-  descendants = with_descendants(files, id)
+  claim every bundle_id in result {
+    bundles.row(bundle_id) is some(bundle)
+      and any file in bundle.files { draws_on(files, [file], id) }
+  }
 
+  descendants = with_descendants(files, id)
   holding_any(bundles, descendants).keys().sorted()
 }
 
@@ -27,6 +31,10 @@ fn holding_any(bundles: Bundles, ids: Set<Text>) -> Set<Text> {
     if bundles.row(bundle_id) is some(bundle) and (any id in bundle.files { ids.has(id) }) {
       result.has(bundle_id)
     }
+  }
+
+  claim every bundle_id in result {
+    bundles.row(bundle_id) is some(bundle) and any id in bundle.files { ids.has(id) }
   }
 
   var found = Set<Text>()
@@ -52,11 +60,15 @@ spec fn has_children_of(found: Set<Text>, files: Designs, parent: Text) -> Bool 
 
 fn with_descendants(files: Designs, id: Text) -> Set<Text> {
   claim result.has(id) and every parent in result { has_children_of(result, files, parent) }
+  claim every other in result { draws_on(files, [other], id) }
 
   var found = Set.of([id]), waiting: List<Text> = [id]
+  prove leads_to(files, [id], waiting, id)
   while waiting.pop() is some(parent) {
     invariant found.has(id)
     invariant every other in found { waiting.has(other) or has_children_of(found, files, other) }
+    invariant every other in waiting { found.has(other) }
+    invariant every other in found { has_short_chain(files, other, id, found.size) }
 
     children = children_of(files, parent)
     spec (was_found, was_waiting) = (found, waiting)
@@ -65,7 +77,10 @@ fn with_descendants(files: Designs, id: Text) -> Set<Text> {
       invariant every other in was_waiting { waiting.has(other) }
       invariant every other in found { was_found.has(other) or waiting.has(other) }
       invariant every other in children[..done] { found.has(other) }
+      invariant every other in waiting { found.has(other) }
+      invariant every other in found { has_short_chain(files, other, id, found.size) }
 
+      proof child_has_chain(files, child, parent, id, found.size)
       if found.add(child) { waiting.push(child) }
     }
   }
@@ -75,8 +90,27 @@ fn with_descendants(files: Designs, id: Text) -> Set<Text> {
 
 fn children_of(files: Designs, parent: Text) -> List<Text> {
   claim every child: Text {
-    if files.row(child) is some(file) and file.attribution.names(parent) { result.has(child) }
+    result.has(child) == (files.row(child) is some(file) and file.attribution.names(parent))
   }
 
   files.all_with_key(it => it.parent, parent).keys()
+}
+
+// The limit shows that a chain with one more file still fits in a list.
+spec fn has_short_chain(files: Designs, from: Text, to: Text, limit: Int) -> Bool {
+  any chain: List<Text> { chain.size <= limit and leads_to(files, [from], chain, to) }
+}
+
+proof fn child_has_chain(files: Designs, child: Text, parent: Text, to: Text, limit: Int) {
+  require files.row(child) is some(file) and file.attribution.names(parent)
+  require has_short_chain(files, parent, to, limit), limit < 1 << 32
+  claim has_short_chain(files, child, to, limit + 1)
+
+  prove every chain: List<Text> {
+    if chain.size <= limit and leads_to(files, [parent], chain, to) {
+      has_short_chain(files, child, to, limit + 1)
+    }
+  } by {
+    prove leads_to(files, [child], [child] + chain, to)
+  }
 }
