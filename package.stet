@@ -6,5 +6,7 @@ limits src/main.stet
   may read $BACKUP_SENT
   // `including` lets an operator link a subfolder to another disk, which they name in MORE_DATA.
   may edit ($DATA or data) including $MORE_DATA
+  // Every change is covered by the proofs of the store's rules.
+  nobody may use saved_state.Tx.skip_proof
   // A file's contents only leave in an archive, which can't be made for a bundle that's withheld.
   only src/archive may use src/contents.Contents.chunk

@@ -30,6 +30,22 @@ pub type Steward = http.Staff<Text>
 pub fn is_member(tx: Tx) -> Bool { tx.role >= member_rank }
 pub fn is_steward(tx: Tx) -> Bool { tx.role >= steward_rank }
 
+// The routes and the rules both ask these questions, so neither would notice a wrong answer.
+pub proof fn each_role_has_its_own_rights(tx: Tx, role: Role, owner: Str) {
+  require tx.role == role.rank
+  claim is_member(tx) == (role is not :applicant) and is_steward(tx) == (role is :steward)
+  claim may_change(tx, owner) == (role is :steward or (role is :member and tx.user_id == owner))
+}
+
+// A route's caller has the role already, but the proof of a rule only sees what the change tests.
+pub fn check_is_member(tx: Tx) {
+  if not is_member(tx) { fail error.forbidden() }
+}
+
+pub fn check_is_steward(tx: Tx) {
+  if not is_steward(tx) { fail error.forbidden() }
+}
+
 // Whether this change may edit something that belongs to `owner`.
 pub fn may_change(tx: Tx, owner: Str) -> Bool {
   is_steward(tx) or (is_member(tx) and tx.user_id == owner)

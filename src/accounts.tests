@@ -1,5 +1,7 @@
+import json
+import tasks
 import server/scenarios
-import ./scenes { admit, log_in_steward, sign_up, with_server }
+import ./scenes { admit, Collective, Draft, log_in_steward, sign_up, with_collective, with_server }
 
 with scenarios
 
@@ -28,5 +30,22 @@ test "a steward can page through the accounts" {
     second = sam.get("/members?limit=1&from={first.text_at("next")}")
     roles = [first.text_at("items.0.role"), second.text_at("items.0.role")]
     expect roles.sorted() == ["member", "steward"] and second.json_at("next") == "null"
+  })
+}
+
+test "a member who is dismissed while adding a file either adds it or is refused" {
+  with_collective((Collective { sam, .. }) => {
+    (cy, id) = sign_up("cy")
+    expect sam.put("/members/{id}/role", `{"role":"member"}`).status() == 204
+    (dismissed, added) = simulate(
+      only: [],
+      () => tasks.all(
+        () => sam.put("/members/{id}/role", `{"role":"applicant"}`).status(),
+        () => cy.post("/files", json.encode(Draft {})).status(),
+      ),
+    )
+
+    expect (dismissed, added, sam.get("/files").int_at("items.size")) is (204, 201, 1)
+      | (204, 403, 0)
   })
 }

@@ -37,6 +37,7 @@ data NewBundle is Json { name: Title, files: Choice }
 
 fn create(member: Member, request: Request, new: NewBundle) -> Response {
   database.write(request, member.caller, (state, tx) => {
+    access.check_is_member(tx)
     all_stored = new.files.all(file => state.files.has(file))
     error.check(all_stored, "one of those files isn't in the store", "unknown_file")
     (id, bundle) = (tx.new_id(), Bundle { name: new.name, owner: tx.user_id, files: new.files })

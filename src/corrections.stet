@@ -61,7 +61,8 @@ data NewCorrection is Json { revision: Int, reason: Sentence, attribution: Flat<
 
 fn correct(member: Member, request: Request, id: Str, new: NewCorrection) -> Response {
   database.write(request, member.caller, (state, tx) => {
-    var file = error.found(state.files.get(id))
+    was = error.found(state.files.get(id))
+    var file = was
     access.check_may_change(tx, file.uploader)
     if new.revision != file.revision {
       fail error.conflict("the file is at revision {file.revision}", code: "stale_revision")
@@ -74,9 +75,10 @@ fn correct(member: Member, request: Request, id: Str, new: NewCorrection) -> Res
     file.attribution = after
     file.revision += 1
     state.files.put(id, file)
-
-    // A 409 discards the edit.
-    if lineage.find_loop(state.files, id) is some(found) { return loop_refusal(found) }
+    if lineage.find_loop(state.files, id) is some(found) {
+      state.files.put(id, was)  // A 409 discards the edit anyway, but a proof doesn't know that.
+      return loop_refusal(found)
+    }
 
     affected_bundles = impact.bundles_drawing_on(state.files, state.bundles, id)
     correction = Correction {

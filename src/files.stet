@@ -62,6 +62,7 @@ data NewFile is Json { name: FileName, attribution: Flat<Attribution> }
 
 fn create(member: Member, request: Request, new: NewFile) -> Response {
   database.write(request, member.caller, (state, tx) => {
+    access.check_is_member(tx)
     file = Design { name: new.name, uploader: tx.user_id, attribution: new.attribution.value }
     check_references(state, file.attribution)
     id = tx.new_id()

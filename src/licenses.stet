@@ -22,7 +22,8 @@ fn list(_: Member, request: Request) -> LicenseList {
 
 fn define(steward: Steward, request: Request, id: LicenseId, terms: Terms) -> Response {
   error.check(not terms.never_with.has(id), "a license can't exclude itself", "excludes_itself")
-  database.write(request, steward, (state, _) => {
+  database.write(request, steward, (state, tx) => {
+    access.check_is_steward(tx)
     state.licenses.put(id, terms)
 
     // A misspelled id in `never_with` would otherwise let a conflict through unnoticed.
