@@ -1,6 +1,6 @@
 // The tests' table of terms, and a small store of files for those that need no server. There, a
 // file's id is also its name.
-import ./contents { Content }
+import ./contents { Content, digest_of }
 import ./design { Attribution, Design, Designs, Sources }
 import ./terms { Licenses, Terms }
 
@@ -34,11 +34,13 @@ pub fn export_of(original: Str, license: Str = "BY") -> Attribution {
   Attribution { ..editable(license: license), editable: false, original }
 }
 
+pub fn content_of(bytes: [u8]) -> Content { Content { size: bytes.size, sha256: digest_of(bytes) } }
+
 // Each file has contents, unless it's listed in `empty`.
 pub fn stored(entries: [(Str, Attribution)], empty: [Str] = []) -> Designs {
   var files = Designs.new()
   for (id, attribution) in entries {
-    content = if not empty.has(id) { Content.of(id) } else { none }
+    content = if not empty.has(id) { content_of(id) } else { none }
     files.put(id, Design { name: id, uploader: "ann", attribution, content })
   }
 

@@ -14,9 +14,7 @@ const chunk_bytes = 256 << 10
 // What a file's row says about its bytes.
 pub data Content { size: Size, sha256: Text }
 
-pub fn Content.of(bytes: [u8]) -> Content {
-  Content { size: bytes.size, sha256: codec.hex(sha256.sha256(bytes)) }
-}
+pub fn digest_of(bytes: [u8]) -> Text { codec.hex(sha256.sha256(bytes)) }
 
 pub fn Content.chunk_count(self) -> Int { @size.ceil_div(chunk_bytes) }
 
@@ -31,8 +29,20 @@ pub Contents is store.Tables
 
 pub fn Contents.new() -> Contents { Contents {} }
 
+// Whether the chunks under `id` are these bytes, in order.
+spec fn Contents.holds(self, id: Text, bytes: [u8]) -> Bool {
+  every number in 0..bytes.size.ceil_div(chunk_bytes) {
+    @chunks.row((id, number)) is some(chunk)
+      and chunk == bytes[number * chunk_bytes..min((number + 1) * chunk_bytes, bytes.size)]
+  }
+}
+
 pub fn Contents.add(edit self, id: Str, bytes: [u8]) {
-  for number, chunk in bytes.chunks(chunk_bytes) { @chunks.insert((id, number), copy chunk) }
+  claim @holds(id, bytes)
+
+  for number in 0..bytes.size.ceil_div(chunk_bytes) {
+    @chunks.insert((id, number), copy bytes[number * chunk_bytes..].first_items(chunk_bytes))
+  }
 }
 
 pub fn Contents.chunk(self, id: Str, number: Int) -> List<u8> {

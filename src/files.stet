@@ -80,7 +80,7 @@ pub fn check_references(state: State, attribution: Attribution) {
 }
 
 fn upload(member: Member, request: Request, id: Str, body: http.Body) -> Response {
-  content = Content.of(body.bytes)
+  sha256 = contents.digest_of(body.bytes)  // Other writers would wait for this inside the change.
   database.write(request, member.caller, (state, tx) => {
     var file = error.found(state.files.get(id))
     access.check_may_change(tx, file.uploader)
@@ -88,7 +88,7 @@ fn upload(member: Member, request: Request, id: Str, body: http.Body) -> Respons
       fail error.conflict("contents never change, so add a new file instead", code: "has_content")
     }
 
-    file.content = content
+    file.content = Content { size: body.bytes.size, sha256 }
     state.files.put(id, file)
     state.contents.add(id, body.bytes)
     http.json_of(200, view(id, file))

@@ -1,7 +1,7 @@
 // Compares the server's answers with a slow model of the spec, in small random collections. The
 // model calls none of the server's code.
 import random
-import ./contents { Content }
+import ./catalog { content_of }
 import ./design { Attribution, Design, Designs }
 import ./impact
 import ./lineage
@@ -165,7 +165,7 @@ fn World.designs(self) -> Designs {
       original: file.original.map(original => "{original}"),
     }
 
-    content = if file.has_content { Content.of("") } else { none }
+    content = if file.has_content { content_of("") } else { none }
     designs.put("{number}", Design { name: "{number}", uploader: "ann", attribution, content })
   }
 

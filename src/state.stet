@@ -107,7 +107,9 @@ pub State is saved_state.Stored {
       tx.keeps_rule("stored bytes are never lost", after.contents.keeps_all_of(before.contents))
     proved require kept_bytes
 
-    tx.guard_rule("a file's size is that of its stored bytes", has_true_sizes(before, after))
+    kept_sizes =
+      tx.keeps_rule("a file's size is that of its stored bytes", has_true_sizes(before, after))
+    proved require kept_sizes
 
     kept_owners = tx.keeps_rule(
       "only its owner or a steward can change a bundle",

@@ -1,6 +1,7 @@
 // These tests break each rule in `State.rules` on purpose. The routes never do, so nothing else
 // would notice if a rule were weakened or removed. Each names the rule that it expects, since a bad
 // change often breaks a second one too.
+import ./catalog { content_of }
 import ./contents { Content }
 import ./design { Attribution, Design, Sources }
 
@@ -12,7 +13,7 @@ fn file_of(uploader: Str, sources: Sources = [], license: Str = "BY") -> Design 
   Design { name: "box.scad", uploader, attribution }
 }
 
-fn box() -> Design { Design { ..file_of("ann"), content: Content.of("cube();") } }
+fn box() -> Design { Design { ..file_of("ann"), content: content_of("cube();") } }
 
 // Ann has uploaded the file "box" and saved the bundle "kit". Cy has remixed the box, and made a
 // correction.
@@ -107,7 +108,7 @@ test "a file is never removed or replaced" {
     Design { ..box(), uploader: "sam" },
     Design { ..box(), name: "lid.scad" },
     Design { ..box(), content: none },
-    Design { ..box(), content: Content.of("sphere();") },
+    Design { ..box(), content: content_of("sphere();") },
   ] {
     expect refusal(each("ann", "sam"), state => state.files.put("box", replacement)) == rule
   }
