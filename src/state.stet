@@ -2,6 +2,7 @@
 import server/saved_state { Tx }
 import server/store
 import ./access
+import ./acyclic { is_acyclic }
 import ./contents { Contents }
 import ./design { Attribution, Designs, FileId }
 import ./impact
@@ -146,8 +147,15 @@ pub State is saved_state.Stored {
     proved require kept_history
 
     guard_quotas(before, after, edit tx)
+
+    if not tx.skips_proof {
+      proof if is_acyclic(before.files) { acyclic.stays_acyclic(before.files, after.files) }
+      proved require if is_acyclic(before.files) { is_acyclic(after.files) }
+    }
   }
 }
+
+pub proof fn a_new_store_has_no_loop() { claim is_acyclic(State {}.files) }
 
 // ## Licenses
 
@@ -193,7 +201,7 @@ fn names_stored_rows(before: State, after: State) -> Bool {
   )
 }
 
-// By the rule above, nothing can name a new file yet. So only a correction could close a loop.
+// Nothing can name a new file yet, so only a correction could close a loop (acyclic.stet).
 fn closes_no_loop(before: State, after: State) -> Bool {
   after.files.all_changes(before.files, (id, old_file, new_file) => {
     (some(was), some(now)) = (old_file, new_file) else return true
