@@ -46,6 +46,17 @@ pub fn add_routes(edit router: http.Router<Text>) {
 type Subject = bundle | file
 
 fn look_up(state: State, subject: Subject, id: Str) -> Plan {
+  claim if succeeds {
+    match subject {
+      :bundle => state.bundles.row(id) is some(bundle) and result.is_for(state.files, bundle.files)
+      :file => result.is_for(state.files, [id])
+    }
+  }
+
+  claim if succeeds {
+    every license: Text { result.licenses.get(license) == state.licenses.row(license) }
+  }
+
   licenses = state.licenses.all().to_map()
   match subject {
     :bundle => plan.plan_for(state.files, licenses, error.found(state.bundles.get(id)).files)

@@ -1,5 +1,6 @@
 // What an author can count on, whichever files are stored and chosen. These are worded in terms of
 // the stored rows, so they also cover how the steps of `plan_for` are joined.
+import ./archive { archive_for }
 import ./credits { author_key }
 import ./design { Designs }
 import ./lineage { draws_on, follows_every_chain, invents_no_ancestor, leads_to }
@@ -92,6 +93,11 @@ pub proof fn no_required_original_is_missing(
 
   follows_every_chain(plan.lineage, files, to_remix)
   follows_every_chain(plan.lineage, files, to_ancestor)
+}
+
+pub proof fn whatever_ships_is_in_the_archive(plan: Plan, files: Designs, id: Text) {
+  require not plan.is_withheld(), ships(plan, files, id)
+  claim if archive_for(plan) returns archive { archive.has_entry(id, files.row(id)?.content) }
 }
 
 pub proof fn no_remix_breaks_an_ancestors_terms(
