@@ -1,5 +1,8 @@
+import tasks
 import server/scenarios
-import ./scenes { bundle_of, Collective, describe, Draft, supply, unpack, upload, with_collective }
+import ./scenes {
+  bundle_of, Collective, describe, Draft, revise, supply, unpack, upload, with_collective,
+}
 
 with scenarios
 
@@ -101,5 +104,25 @@ test "contents arrive whole, whether or not they end at the edge of a block or a
       expect supply(ann, box, content).status() == 200
       expect unpack(ann.get("/files/{box}/download"))[1..] == ["files/{box}/box.scad: {content}"]
     }
+  })
+}
+
+test "a download during a correction is wholly from before it, or wholly from after it" {
+  with_collective((Collective { ann, bo, .. }) => {
+    box = upload(ann, Draft {})
+    draft = Draft { name: "box.stl", editable: false, original: box }
+    mesh = upload(ann, draft)
+    path = "/files/{mesh}/download"
+    before = unpack(bo.get(path))
+
+    // This adds both a credit and an original.
+    corrected = Draft { ..draft, authors: ["Cy Okoro"], license: "SA" }
+    (status, during) = simulate(only: [], () => {
+      tasks.all(() => revise(ann, mesh, 1, corrected).status(), () => bo.get(path))
+    })
+
+    after = unpack(bo.get(path))
+    expect status == 201 and before.size == 2 and after.size == 3
+    expect [before, after].has(unpack(during))
   })
 }

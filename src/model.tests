@@ -1,6 +1,8 @@
 // Compares the server's answers with a slow model of the spec, in small random collections. The
 // model calls none of the server's code.
+import json
 import random
+import server/scenarios { TestClient }
 import ./catalog { content_of }
 import ./design { Attribution, Design, Designs }
 import ./impact
@@ -8,6 +10,7 @@ import ./lineage
 import ./notice
 import ./plan
 import ./report { Problem, Report }
+import ./scenes { bundle_of, describe, Draft, log_in_steward, supply, unpack, with_server }
 import ./state { Bundle, Bundles }
 import ./terms { LicenseIds, Licenses, Terms }
 
@@ -172,7 +175,7 @@ fn World.designs(self) -> Designs {
   designs
 }
 
-fn World.plan(self, chosen: [Int]) -> plan.Plan {
+fn World.table(self) -> Licenses {
   var table = Licenses()
   for number, license in @licenses {
     table["{number}"] = Terms {
@@ -184,7 +187,39 @@ fn World.plan(self, chosen: [Int]) -> plan.Plan {
     }
   }
 
-  plan.plan_for(@designs(), table, ids(chosen))
+  table
+}
+
+fn World.plan(self, chosen: [Int]) -> plan.Plan { plan.plan_for(@designs(), @table(), ids(chosen)) }
+
+// Sends the world to a running server, and returns the id that it gave each file.
+fn World.publish(self, steward: TestClient) -> List<Text> {
+  // Terms can only mention licenses that are there already, so each is first defined without any.
+  for id, terms in @table() {
+    plain = Terms { ..terms, remix_under: none, never_with: [] }
+    expect steward.put("/licenses/{id}", json.encode(plain)).status() == 200
+  }
+
+  for id, terms in @table() {
+    expect steward.put("/licenses/{id}", json.encode(terms)).status() == 200
+  }
+
+  var given = List<Text>()
+  for number, file in @files {
+    id = describe(steward, Draft {
+      name: "{number}",
+      authors: file.authors.map(author => spellings[author][number % 2]),
+      license: "{file.license}",
+      sources: file.sources.map(source => given[source]),
+      editable: file.is_editable,
+      original: file.original.map(original => given[original]),
+    })
+
+    if file.has_content { expect supply(steward, id, "part {number}").status() == 200 }
+    given.push(id)
+  }
+
+  given
 }
 
 // Reads a notice as a person would: each author in the credits, and the names of the works that
@@ -228,6 +263,32 @@ test "a bundle's report and notice agree with the model" (seed: u64) {
   for author, surname in ["lee", "chen", "okoro"] {
     expect text.lower_ascii().count(surname) == if world.owed(chosen).has(author) { 1 } else { 0 }
   }
+}
+
+test "what the server sends for a bundle agrees with the model" (seed: u64) with scenarios {
+  var rng = random.new(seed)
+  world = random_world(edit rng)
+  with_server(() => {
+    sam = log_in_steward()
+    given = world.publish(sam)
+    for _ in 0..6 {
+      chosen = draw(edit rng, 1 + rng.below(2), file_count)
+      reply = sam.get("/bundles/{bundle_of(sam, chosen.map(file => given[file]))}/download")
+      if world.is_withheld(chosen) {
+        expect reply.status() == 409
+        continue
+      }
+
+      entries = unpack(reply)
+      owed = world.owed(chosen).map(author => (author, ids(world.works_of(author, chosen))))
+      expect entries[0].starts_with("NOTICE.txt: ") and credits_in(entries[0]).sorted() == owed
+      expected = world.included(chosen).map(file => {
+        "{if chosen.has(file) { "files" } else { "sources" }}/{given[file]}/{file}: part {file}"
+      })
+
+      expect entries[1..].sorted() == expected.sorted()
+    }
+  })
 }
 
 test "a correction is a loop just when the model says so, and changes no bundle that it doesn't name" (
