@@ -34,6 +34,7 @@ pub proof fn stays_acyclic(before: Designs, after: Designs) {
   prove every chain: List<Text> {
     if is_loop(after, chain) { is_loop(before, chain) }
   } by {
+    // Each file on a loop is named by another, so none of them is new.
     prove every i in 0..chain.size - 1 { before.row(chain[i]) is not none } by {
       prove after.row(chain[if i > 0 { i - 1 } else { chain.size - 2 }]) is some(child)
         and child.attribution.names(chain[i])

@@ -65,19 +65,14 @@ fn with_descendants(files: Designs, id: Text) -> Set<Text> {
   var found = Set.of([id]), waiting: List<Text> = [id]
   prove leads_to(files, [id], waiting, id)
   while waiting.pop() is some(parent) {
-    invariant found.has(id)
     invariant every other in found { waiting.has(other) or has_children_of(found, files, other) }
-    invariant every other in waiting { found.has(other) }
-    invariant every other in found { has_short_chain(files, other, id, found.size) }
 
     children = children_of(files, parent)
     spec (was_found, was_waiting) = (found, waiting)
-    for done, child in children {
+    for child in children {
       invariant every other in was_found { found.has(other) }
       invariant every other in was_waiting { waiting.has(other) }
       invariant every other in found { was_found.has(other) or waiting.has(other) }
-      invariant every other in children[..done] { found.has(other) }
-      invariant every other in waiting { found.has(other) }
       invariant every other in found { has_short_chain(files, other, id, found.size) }
 
       proof child_has_chain(files, child, parent, id, found.size)

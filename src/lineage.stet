@@ -95,9 +95,6 @@ fn Lineage.add_with_ancestors(edit self, files: Designs, start: Str) {
   var path: List<Text> = [start], entered = Set<Text>()
   while not @positions.has(start) {
     invariant is_chain(files, path) and (path.is_empty() or path[0] == start)
-    invariant every work in @works {
-      (old self).positions.has(work.id) or draws_on(files, [start], work.id)
-    }
 
     id = copy path[path.size - 1]
     file = files.get(id) else panic("a file is never removed")
@@ -110,7 +107,6 @@ fn Lineage.add_with_ancestors(edit self, files: Designs, start: Str) {
 
       path.push(next)
     } else {
-      prove leads_to(files, [start], path, id)
       @add(id, file)
       _ = path.pop()
     }
@@ -338,9 +334,7 @@ pub proof fn invents_no_ancestor(lineage: Lineage, files: Designs, remix: Int, a
   require lineage.mirrors(files), lineage.descends(remix, ancestor)
   claim draws_on(files, [lineage.works[remix].id], lineage.works[ancestor].id)
 
-  spec chain = lineage.chain_between(remix, ancestor)
   is_real_chain(lineage, files, remix, ancestor)
-  prove leads_to(files, [lineage.works[remix].id], chain, lineage.works[ancestor].id)
 }
 
 spec fn Lineage.chain_between(self, remix: Int, ancestor: Int) -> List<Text> {

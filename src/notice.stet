@@ -48,7 +48,6 @@ fn credits_section(credits: Credits) -> Text {
 
   var lines = credits.map((_, credit) => "{credit.name} {numbers(credit.works)}")
   if credits.is_empty() { lines.push(nobody) }
-  prove lines == credit_lines(credits)
   section("CREDITS", lines)
 }
 

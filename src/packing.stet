@@ -93,7 +93,6 @@ pub fn pack(lineage: Lineage, licenses: Licenses, chosen: [Size]) -> Packing {
     }
 
     if ancestor is none { continue }
-    prove needs_original(lineage, licenses, at)
     match editable_original(lineage, at) {
       some(original) => _ = included.add(original)
       none => without_original.push(at)

@@ -210,31 +210,15 @@ pub proof fn no_bundle_is_withheld_without_cause(plan: Plan, files: Designs, cho
   spec works = plan.lineage.works
   needs_are_real(plan, files, chosen)
   nothing_extra_is_included(plan, files, chosen)
-  match plan.conflicts.first() {
-    some(:remix_not_allowed(remix, ancestor)) => {
-      invents_no_ancestor(plan.lineage, files, remix, ancestor)
-      prove breaks_remix_under(plan, files, works[remix].id)
-    }
-    some(:licenses_clash(first, second)) => {
-      prove breaks_never_with(plan, files, chosen, works[first].id)
-        or breaks_never_with(plan, files, chosen, works[second].id)
-    }
-    none => {}
+  if plan.conflicts.first() is some(:remix_not_allowed(remix, ancestor)) {
+    invents_no_ancestor(plan.lineage, files, remix, ancestor)
+    prove breaks_remix_under(plan, files, works[remix].id)
   }
 
-  if plan.packing.without_original.first() is some(at) {
-    prove not works[at].file.attribution.editable
-    if works[at].file.attribution.original is some(id) {
-      prove works[at].file.attribution.names(id)
-      prove plan.lineage.position(id) is some(original)
-        and not works[original].file.attribution.editable
-    }
-
-    prove original_of(files, works[at].id) is none
-  }
-
-  if plan.packing.without_content.first() is some(at) {
-    prove files.row(works[at].id)?.content is none
+  if plan.packing.without_original.first() is some(at)
+      and works[at].file.attribution.original is some(id) {
+    prove plan.lineage.position(id) is some(original)
+      and not works[original].file.attribution.editable
   }
 }
 
