@@ -49,3 +49,20 @@ test "a long list of problems is cut short, and still counted" {
   report = report_on(plan_for(files, licenses, ids))
   expect report.problem_count == 150 and report.problems.size == 100
 }
+
+test "a list of problems also ends once its chains have 10,000 steps" {
+  // Each scan is a remix of the one before and lacks an original, so the oldest has a chain of
+  // 1,000.
+  ids = List.filled_by(1_000, i => "{i}")
+  scans = List.filled_by(ids.size, i => {
+    (
+      ids[i][..],
+      Attribution { ..editable(if i > 0 { [ids[i - 1]] } else { [] }, "SA"), editable: false },
+    )
+  })
+
+  report = report_on(plan_for(stored(scans), licenses, ["999"]))
+  expect report.problem_count == 1_000
+  expect report.problems.map(problem => problem.chains[0].size)
+    == List.filled_by(11, i => 1_000 - i)
+}
