@@ -46,6 +46,8 @@ pub fn Contents.add(edit self, id: Str, bytes: [u8]) {
 }
 
 pub fn Contents.chunk(self, id: Str, number: Int) -> List<u8> {
+  claim @chunks.row((id, number)) == result
+
   @chunks.get((id, number)) else panic("a file's chunks are saved with its Content")
 }
 
