@@ -91,26 +91,40 @@ all of theirs.
 
 ## What's proved, and what's only tested
 
-These are proved for any stored files and any table of terms (src/promises.stet, src/conflicts.stet
-and src/impact.stet), assuming that the store's library works as it says:
-- A bundle's credits have everyone who is owed credit, however distant the ancestor, and nobody
-  twice. Telling whether two spellings are one name, and printing the credits in the notice, are
-  only tested.
-- Unless a bundle is withheld, its list of files has each chosen file and each required original,
-  all with contents. Writing that list as an archive is only tested.
-- Unless a bundle is withheld, nothing in its ancestry breaks a `remix_under` or a `never_with`. Each
-  conflict that's found is a real one.
-- No notice or archive is made for a bundle that's withheld.
-- The search for affected bundles misses none that holds the corrected file or a descendant of it.
+The proofs assume that the store's library works as it says, and say nothing of a request that
+panics or runs out of time.
 
-These are checked on every change, before it's saved (src/state.stet):
-- No file is its own ancestor. The search that checks a corrected file is proved to miss no loop
-  through it.
-- Who may change what, that files and their contents are never removed or replaced, and that each
-  correction stays on record.
+**Proved of a bundle,** for any stored files and any table of terms (src/promises.stet, and the
+claims in src/notice.stet, src/archive.stet, src/report.stet and src/downloads.stet):
 
-The rest is only tested. That includes the chains, the sharing conditions, that no bundle is withheld
-without cause, and that nothing extra is credited, included or called affected, all of which are
-compared with a slow model (src/model.tests). Other tests cover each route, simultaneous requests,
-crashes and disk faults. test/largest.py runs the built server with an ancestry of 10,000 files, each
-with 64 authors and 64 sources.
+| What's proved | Where the proof stops |
+|-|-|
+| The notice's credits have one line for each author who is owed credit, however distant the ancestor, and no other lines. Each line has the numbers of just the works that owe it, and each work is listed under its number | Whether two spellings are one name is only tested. So is the rest of the notice, including the sharing conditions and that it names no author again |
+| Unless it's withheld, its archive has the notice, each chosen file and each required original, and no other file. When the archive is written in full, that includes each file's header and every chunk of its contents | That those are written once each and in order, the tar format, and sending them to the client are only tested |
+| Unless it's withheld, nothing in its ancestry breaks a `remix_under` or a `never_with` | A license's `conditions` are only repeated, and nothing checks that they're met |
+| It's only withheld if its terms really conflict, or a required original or contents really are missing. No notice or archive is made for one that's withheld | The routes' statuses are only tested |
+| If it's withheld, at least one problem is listed. Each is real, and its chains go from a chosen file, by sources and originals, to the cause | A problem's message, which problems a long list keeps, and that a chain is the shortest are only tested. So are a report's other lists, and its JSON |
+
+**Proved of every route that saves,** including any that's added later (`State.rules` in
+src/state.stet). No change skips these proofs.
+- No file is its own ancestor. A new store has no loop, and no change can add one
+  (src/acyclic.stet). A loop that's found is a real one.
+- Each change to an attribution is recorded, and no record is made up, changed or removed. The
+  record names every bundle that holds the file or a descendant of it, and no other (src/impact.stet).
+- A file's recorded size is that of the chunks that are stored for it. That they're the bytes which
+  the client sent, and that the SHA-256 is theirs, is only tested.
+- Files, their contents and licenses are never removed, and contents are never replaced. Whatever a
+  file, a bundle or a license refers to is in the store.
+- Only a steward changes the table of terms, and only its owner or a steward changes a file or a
+  bundle. Signing in, giving out roles and who may read are only tested.
+
+A server that refused every change would keep those rules too, so it's the tests that show that a
+valid request is accepted. Nothing looks again at rows that were saved before a rule was added.
+
+**Checked as each change is saved:** the quotas, which aren't proved, and the rules above once more.
+Each rule has a test that breaks it on purpose (src/state.tests).
+
+**Tested:** reports, notices, corrections and the running server's downloads are compared with a
+slow model (src/model.tests). Other tests cover each route, simultaneous requests, crashes and disk
+faults. test/largest.py runs the built server with an ancestry of 10,000 files, each with 64 authors
+and 64 sources, and reads its download with Python's tar reader.

@@ -2,13 +2,19 @@
 // and source files to every download.
 //
 // What must never happen, and what stops it:
-// - An author who is owed credit is left out, or named twice. promises.stet proves that of a plan.
+// - An author who is owed credit is left out or named twice, or someone is credited for another's
+//   work. promises.stet rules that out for a plan, and notice.stet proves that it's printed as it
+//   is.
 // - A bundle goes out without a required source file, or with terms that conflict. promises.stet
-//   proves that its plan is withheld, and archive.stet can't be given such a plan.
-// - A file becomes its own ancestor. `State.rules` refuses that, whichever route tries.
-// - A correction overlooks a bundle. impact.stet proves that it doesn't.
-// - A file is removed or replaced, a correction goes unrecorded, or someone changes what isn't
-//   theirs. `State.rules` refuses those too.
+//   proves that its plan is withheld, and archive.stet can't be given such a plan, or skip a file.
+// - A bundle is withheld without cause, or for a made-up reason. promises.stet and report.stet
+//   prove that it isn't.
+// - A file becomes its own ancestor. `State.rules` and acyclic.stet prove that no route can do
+//   that.
+// - A correction overlooks a bundle. impact.stet proves that its search doesn't, and `State.rules`
+//   that the record has what the search found.
+// - A file is removed or replaced, its size isn't that of its bytes, a correction goes unrecorded,
+//   or someone changes what isn't theirs. `State.rules` proves that no route does those either.
 
 import cores
 import settings
