@@ -36,8 +36,8 @@
 - Two names are the same if they have the same words in the same order. Invisible characters are
   dropped first, and then any run of white space ends a word. Case doesn't count, by Unicode's
   default rules ("Straße" is "STRASSE", but "Işık" isn't "IŞIK"), and nor does how an accent was
-  typed. Everything else is kept, including accents, punctuation and where the words break. So "J.
-  Smith" is "J. Smith", but "J.Smith" and "J Smith" each get a credit of their own.
+  typed. Everything else is kept, including accents, punctuation and where the words break. So a
+  second space in "J. Smith" changes nothing, but "J.Smith" and "J Smith" each get their own credit.
 - The notice uses the spelling of the first work that credits the author.
 - An author is left out of the notice if none of their works in it asks for credit.
 - A correction can't change a file's name, and is refused if it changes nothing.
