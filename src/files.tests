@@ -67,6 +67,16 @@ test "a file's contents are supplied once, by its uploader or a steward" {
   })
 }
 
+test "the rest of a resumed upload isn't taken for the whole file" {
+  with_collective((Collective { ann, .. }) => {
+    box = describe(ann, Draft {})
+    resuming = ann.with_header("content-range", "bytes 10-19/20")  // as `curl -C 10 -T` sends
+    expect supply(resuming, box, "sphere(5);").status() == 400
+    expect ann.get("/files/{box}/download").status() == 409
+    expect supply(ann, box, "cube(20); sphere(5);").status() == 200
+  })
+}
+
 test "when two people supply a file's contents at once, one of them is refused" {
   with_collective((Collective { sam, ann, .. }) => {
     box = describe(ann, Draft {})
