@@ -1,6 +1,8 @@
+import gzip
+import multipart
 import tasks
-import server/scenarios
-import ./scenes { Collective, describe, Draft, supply, with_collective }
+import server/scenarios { TestClient }
+import ./scenes { Collective, describe, Draft, supply, unpack, with_collective }
 
 with scenarios
 
@@ -74,6 +76,56 @@ test "the rest of a resumed upload isn't taken for the whole file" {
     expect supply(resuming, box, "sphere(5);").status() == 400
     expect ann.get("/files/{box}/download").status() == 409
     expect supply(ann, box, "cube(20); sphere(5);").status() == 200
+  })
+}
+
+// The ways that HTTP clients send a file.
+table Sending | is_plain: Bool {
+  bare        | true
+  labeled     | true
+  uncoded     | true
+  first_half  | false
+  second_half | false
+  gzipped     | false
+  in_a_form   | false
+}
+
+fn Sending.send(self, client: TestClient, id: Str, file: [u8]) -> scenarios.Reply {
+  half = file.size / 2
+  (header, value, body): (Str, Text, List<u8>) = match self {
+    :bare => return supply(client, id, file)
+    // This is what `curl --data-binary` calls any file.
+    :labeled => ("content-type", "application/x-www-form-urlencoded", file)
+    :uncoded => ("content-encoding", "Identity", file)
+    :first_half => ("content-range", "bytes 0-{half - 1}/{file.size}", file[..half])
+    :second_half => ("content-range", "bytes {half}-{file.size - 1}/{file.size}", file[half..])
+    :gzipped => ("content-encoding", "gzip", gzip.compress(file, :gzip))
+    :in_a_form => {
+      form = multipart.encode([:file("file", "box.scad", "", file)])
+      ("content-type", form.content_type, form.body)
+    }
+  }
+
+  supply(client.with_header(header, value), id, body)
+}
+
+test "however a file is sent, a download has that file or is withheld" (
+  file: Text,
+  tries: List<Sending>,
+) {
+  with_collective((Collective { ann, .. }) => {
+    for sending in tries {
+      box = describe(ann, Draft {})
+      status = sending.send(ann, box, file).status()
+      if not sending.is_plain and 400 <= status < 500 {
+        expect ann.get("/files/{box}/download").status() == 409
+        expect supply(ann, box, file).status() == 200
+      } else {
+        expect status == 200
+      }
+
+      expect unpack(ann.get("/files/{box}/download"))[1..] == ["files/{box}/box.scad: {file}"]
+    }
   })
 }
 
