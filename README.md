@@ -55,7 +55,7 @@ api /bundles/$kit/download | tar t
 | `GET /licenses` | Members | Returns the table of terms |
 | `PUT /licenses/:id` | Stewards | Adds or replaces a license's terms |
 | `POST /files` | Members | Describes a file, with a `name` and an attribution |
-| `PUT /files/:id/content` | Its uploader, or a steward | Supplies its contents, once |
+| `PUT /files/:id/content` | Its uploader, or a steward | Supplies its contents, once. The body is the file's own bytes, so a `Content-Range`, a `Content-Encoding` or a multipart form is refused |
 | `GET /files`, `GET /files/:id` | Members | Returns descriptions |
 | `POST /files/:id/corrections` | Its uploader, or a steward | Takes the file's current `revision`, a `reason` and a whole new attribution. Returns the `affected_bundles`, or 409 and the `chain` if the file would be its own ancestor |
 | `GET /files/:id/corrections` | Members | Lists its corrections, each with the bundles that it affected |

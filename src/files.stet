@@ -79,7 +79,19 @@ pub fn check_references(state: State, attribution: Attribution) {
   error.check(has_parents, "a source or the original isn't in the store", "unknown_file")
 }
 
+// Contents never change, so part of a file, or a wrapper around it, mustn't be taken for the file.
+fn check_is_plain_file(request: Request) {
+  is_whole = request.header("content-range") is none
+  error.check(is_whole, "send the whole file in one request", "partial_upload")
+
+  coding = request.header("content-encoding") else "identity"
+  if not coding.equals_no_case_ascii("identity") or request.media_type() == "multipart/form-data" {
+    fail error.new(415, "send the file's own bytes, with no form or encoding", "wrapped_upload")
+  }
+}
+
 fn upload(member: Member, request: Request, id: Str, body: http.Body) -> Response {
+  check_is_plain_file(request)
   sha256 = contents.digest_of(body.bytes)  // Other writers would wait for this inside the change.
   database.write(request, member.caller, (state, tx) => {
     var file = error.found(state.files.get(id))
