@@ -34,6 +34,23 @@ test "a correction is refused if it's stale, changes nothing or names what isn't
   })
 }
 
+test "a correction that forgets to mention an export's original doesn't drop its credit" {
+  with_collective((Collective { ann, bo, .. }) => {
+    box = upload(ann, Draft {})
+    mesh = upload(bo, Draft { authors: ["Bo Chn"], editable: false, original: box })
+    respelled = `{"revision":1,"reason":"A typo.","authors":["Bo Chen"],"license":"BY","sources":[],"editable":false}`
+    status = bo.post("/files/{mesh}/corrections", respelled).status()
+    expect bo.get("/files/{mesh}/notice").body.starts_with("CREDITS\nAnn Lee [1]\n")
+    expect status == 400
+
+    // It can still be dropped on purpose.
+    expect bo.post("/files/{mesh}/corrections", respelled.replace("}", `,"original":null}`))
+        .status()
+      == 201
+    expect bo.get("/files/{mesh}/notice").body.starts_with("CREDITS\nBo Chen [1]\n\n")
+  })
+}
+
 test "no file can become its own ancestor, by its sources or by its original" {
   with_collective((Collective { ann, .. }) => {
     box = describe(ann, Draft {})
