@@ -51,6 +51,35 @@ test "a correction that forgets to mention an export's original doesn't drop its
   })
 }
 
+// The fields come from the server's own type, so this also covers any that's added to it.
+test "no field of an attribution changes by being left out of a correction" {
+  with_collective((Collective { ann, .. }) => {
+    (box, logo) = (describe(ann, Draft {}), describe(ann, Draft {}))
+    draft = Draft { sources: [logo], editable: false, original: each(some(box), none) }
+    wanted = Attribution {
+      authors: ["Bo Chen"],
+      license: "NC",
+      sources: [],
+      editable: each(true, false),
+    }
+
+    fields = json.parse(json.encode(wanted))
+    for field in fields.root().entries() {
+      id = describe(ann, draft)
+      was = ann.get("/files/{id}").json_at(field.name)
+
+      var body = json.object().put("revision", 1).put("reason", "It was wrong.")
+      for other in fields.root().entries() {
+        if other.name != field.name { body = body.put(other.name, other.value.raw()) }
+      }
+
+      status = ann.post("/files/{id}/corrections", body.finish()).status()
+      expect ann.get("/files/{id}").json_at(field.name) == was
+      expect status == if was == "null" { 201 } else { 400 }
+    }
+  })
+}
+
 test "no file can become its own ancestor, by its sources or by its original" {
   with_collective((Collective { ann, .. }) => {
     box = describe(ann, Draft {})
