@@ -57,7 +57,7 @@ api /bundles/$kit/download | tar t
 | `POST /files` | Members | Describes a file, with a `name` and an attribution |
 | `PUT /files/:id/content` | Its uploader, or a steward | Supplies its contents, once. The body is the file's own bytes, so a `Content-Range`, a `Content-Encoding` or a multipart form is refused |
 | `GET /files`, `GET /files/:id` | Members | Returns descriptions |
-| `POST /files/:id/corrections` | Its uploader, or a steward | Takes the file's current `revision`, a `reason` and a whole new attribution. Returns the `affected_bundles`, or 409 and the `chain` if the file would be its own ancestor |
+| `POST /files/:id/corrections` | Its uploader, or a steward | Takes the file's current `revision`, a `reason` and a whole new attribution. If the file has an `original`, that has to be sent again, or sent as null. Returns the `affected_bundles`, or 409 and the `chain` if the file would be its own ancestor |
 | `GET /files/:id/corrections` | Members | Lists its corrections, each with the bundles that it affected |
 | `GET /files/:id/bundles` | Members | Lists the bundles that a correction would affect now |
 | `POST /bundles` | Members | Saves a `name` and the ids of some `files` |

@@ -59,7 +59,14 @@ fn preview(_: Member, request: Request, id: Str) -> Preview {
 // `revision` is the one that the sender saw, so that they can't undo a correction by accident.
 data NewCorrection is Json { revision: Int, reason: Sentence, attribution: Flat<Attribution> }
 
-fn correct(member: Member, request: Request, id: Str, new: NewCorrection) -> Response {
+fn correct(
+  member: Member,
+  request: Request,
+  id: Str,
+  new: NewCorrection,
+  body: http.Later<json.Doc>,
+) -> Response {
+  mentions_original = body.read().root().get("original") is not none
   database.write(request, member.caller, (state, tx) => {
     was = error.found(state.files.get(id))
     var file = was
@@ -69,6 +76,11 @@ fn correct(member: Member, request: Request, id: Str, new: NewCorrection) -> Res
     }
 
     (before, after) = (copy file.attribution, new.attribution.value)
+    error.check(
+      mentions_original or before.original is none,
+      "the file has an original, so name it again, or send null to drop it and its credits",
+      "original_left_out",
+    )
     error.check(after != before, "that's what the file already says", "unchanged")
     files.check_references(state, after)
 

@@ -22,7 +22,8 @@ pub type AuthorName = Text
 pub type Authors = List<AuthorName> where 1 <= it.size <= 64, "must have 1 to 64 names"
 pub type Sources = List<FileId> where it.size <= 64, "must have at most 64 ids"
 
-// `sources` has no default, so that nobody drops a credit just by leaving it out.
+// Nobody should drop a credit just by leaving it out. So `sources` has no default, and a correction
+// has to mention `original` if the file has one.
 pub data Attribution {
   authors: Authors,
   license: LicenseId,
