@@ -34,6 +34,14 @@ test "one name has one key, however it was typed" {
   }
 }
 
+test "an author is credited once, whichever keyboard typed their name" {
+  expect credited([
+    ("box", editable(author: "J. R. O'Neil-Roy")),
+    ("lid", editable(["box"], author: "J. R. O\u{2019}Neil-Roy")),
+    ("clip", editable(["lid"], author: "J.R.O'Neil\u{2011}Roy")),
+  ]) == ["J. R. O'Neil-Roy: box lid clip"]
+}
+
 test "different names have different keys" {
   names = ["Renee Roy", "Ren\u{e9}e Roy", "ReneeRoy", "Renee Roy (Leeds)", "李明", "李鸣"]
   expect Set.of(names.map(name => author_key(name))).size == names.size
