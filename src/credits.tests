@@ -57,29 +57,33 @@ test "case follows Unicode's default rules" {
   expect author_key("Straße") == author_key("STRASSE") and author_key("Işık") != author_key("IŞIK")
 }
 
-// Some of these words make another when they're run together.
-table Word | plain: Str  | shouted: Str {
-  jo       | "Jo"        | "JO"
-  anne     | "Anne"      | "AN\u{200b}NE"
-  joanne   | "Joanne"    | "JOANNE"
-  accented | "Ann\u{e9}" | "ANNE\u{301}"
+// Some of these words make another when they're run together, or lose their punctuation.
+table Word | spellings: [Str] {
+  jo       | ["Jo", "JO"]
+  anne     | ["Anne", "AN\u{200b}NE"]
+  joanne   | ["Joanne", "JOANNE"]
+  accented | ["Ann\u{e9}", "ANNE\u{301}"]
+  initial  | ["Jo.", "JO."]
+  elided   | ["Jo'anne", "Jo\u{2018}Anne", "JO\u{2019}ANNE", "Jo\u{2bc}anne"]
+  joined   | ["Jo-Anne", "Jo\u{2010}anne", "JO\u{2011}ANNE", "Jo\u{2013}Anne"]
 }
 
 table Gap  | text: Str {
+  least    | ""
   one      | " "
   two      | "  "
   no_break | "\u{a0}"
   hidden   | " \u{200b} "
 }
 
-data TypedWord { word: Word, is_shouted: Bool, gap: Gap }
+data TypedWord { word: Word, variant: u8, gap: Gap }
 type TypedName = List<TypedWord> where 1 <= it.size <= 3
 
 fn spelling(name: TypedName) -> Text {
   var text = ""
-  for TypedWord { word, is_shouted, gap } in name {
-    text.add(if is_shouted { word.shouted } else { word.plain })
-    text.add(gap.text)
+  for TypedWord { word, variant, gap } in name {
+    text.add(word.spellings[Int(variant) % word.spellings.size])
+    text.add(if gap is :least and word is not :initial { " " } else { gap.text })
   }
 
   text
@@ -92,4 +96,9 @@ test "two names have one key just when they have the same words" (names: List<Ty
       expect (author_key(spelling(one)) == author_key(spelling(other))) == has_same_words
     }
   }
+}
+
+test "a name has the same key when each of its words is typed another way" (name: TypedName) {
+  plain = name.map(typed => typed.word.spellings[0]).join(" ")
+  expect author_key(spelling(name)) == author_key(plain)
 }
