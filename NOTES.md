@@ -9,8 +9,8 @@
   the table can't say "no derivatives".
 - **When are two authors the same?** Authors needn't be members, so they're known by name alone. Two
   people who share a name have to be told apart in it, as in "Ann Lee (Leeds)". And one person who
-  is typed as both "J. Smith" and "J.Smith" gets two credits until a correction makes them agree.
-  Ignoring every space would mend that, but would merge "Li Nan" with "Lin An", and lose a credit.
+  is typed as both "J. Smith" and "J Smith", or with letters that only look alike, gets two credits
+  until a correction makes them agree. A list of authors with ids would mend both.
 - **Which bundles does a correction affect?** Every saved bundle that holds the file or a descendant
   of it. That can include one whose notice reads the same afterward, as when the file's license asks
   for no credit. Downloads aren't logged, so nobody who has an earlier one is told.
@@ -34,10 +34,11 @@
   which has to include it. An empty file counts as present.
 - An `original` that isn't editable is accepted, and counts as missing wherever one is required.
 - Two names are the same if they have the same words in the same order. Invisible characters are
-  dropped first, and then any run of white space ends a word. Case doesn't count, by Unicode's
-  default rules ("Straße" is "STRASSE", but "Işık" isn't "IŞIK"), and nor does how an accent was
-  typed. Everything else is kept, including accents, punctuation and where the words break. So a
-  second space in "J. Smith" changes nothing, but "J.Smith" and "J Smith" each get their own credit.
+  dropped first, and then a full stop or any run of white space ends a word. Case doesn't count, by
+  Unicode's default rules ("Straße" is "STRASSE", but "Işık" isn't "IŞIK"), and nor does how an
+  accent was typed, or the shape of an apostrophe (' ‘ ’ ʼ) or a hyphen (- ‐ ‑ –). Everything else
+  is kept, including accents, punctuation and where the words break. So "J.Smith" is "J. Smith", but
+  "J Smith" isn't, and "Li Nan" isn't "Lin An".
 - The notice uses the spelling of the first work that credits the author.
 - An author is left out of the notice if none of their works in it asks for credit.
 - A correction can't change a file's name, and is refused if it changes nothing.

@@ -4,15 +4,21 @@ import ./lineage { Lineage, Work }
 import ./terms { Licenses }
 
 // Two names are the same author's if they have the same key. It ignores case, invisible characters,
-// the kind and amount of space around each word, and whether an accented letter was typed as one
-// character or two. It keeps the breaks between words, since "Li Nan" isn't "Lin An".
+// the kind and amount of space around each word, the shape of an apostrophe or a hyphen, and
+// whether an accented letter was typed as one character or two. It keeps the breaks between words,
+// since "Li Nan" isn't "Lin An".
 pub fn author_key(name: Str) -> Text {
-  var visible = ""
+  var plain = ""
   for char in name.chars {
-    if not unicode.is_default_ignorable(char) { visible.push_char(char) }
+    match char {
+      '.' => plain.add(". ")  // It ends a word, so "J.Smith" is "J. Smith".
+      '\u{2018}' | '\u{2019}' | '\u{2bc}' => plain.add("'")
+      '\u{2010}' | '\u{2011}' | '\u{2013}' => plain.add("-")
+      else => if not unicode.is_default_ignorable(char) { plain.push_char(char) }
+    }
   }
 
-  unicode.name_key(unicode.words(visible).join(" "))
+  unicode.name_key(unicode.words(plain).join(" "))
 }
 
 // `works` are the positions of the works that the author is credited for, in order.
