@@ -1,11 +1,16 @@
 #!/usr/bin/env python3
-"""Checks that a member's small requests can't use up the memory that everyone's writes need."""
+"""Checks that a member's small requests can't use up the memory that everyone's writes need.
+
+It makes each kind of write as often as its quota allows, under an idempotency key, so that the
+reply is stored too. A new route that saves belongs in `use_every_quota`.
+"""
 import http.client
 import json
 import os
 import subprocess
+import uuid
 
-BUNDLES, CORRECTIONS = 1_000, 10_000
+FILES, BUNDLES, CORRECTIONS = 10_000, 1_000, 10_000
 PASSWORD = "a long password"
 
 
@@ -18,7 +23,8 @@ class Client:
         self.headers["authorization"] = f"Bearer {account['token']}"
 
     def call(self, method, path, body=None):
-        self.connection.request(method, path, body and json.dumps(body), self.headers)
+        headers = {**self.headers, "idempotency-key": str(uuid.uuid4())}
+        self.connection.request(method, path, body and json.dumps(body), headers)
         reply = self.connection.getresponse()
         content = reply.read()
         assert reply.status < 300, (method, path, reply.status, content[:500])
@@ -31,27 +37,39 @@ def admit(steward, name):
     return client
 
 
-def attribution(author):
-    return {"authors": [author], "license": "BY", "sources": [], "editable": True}
+def attribution(author, sources=()):
+    return {"authors": [author], "license": "BY", "sources": sources, "editable": True}
 
 
-def add_file(client):
-    return client.call("POST", "/files", {"name": "a", **attribution("A")})["id"]
+def add_file(client, sources=()):
+    file = client.call("POST", "/files", {"name": "a", **attribution("A", sources)})["id"]
+    client.call("PUT", f"/files/{file}/content", "cube();")
+    return file
+
+
+def use_every_quota(member):
+    """Each bundle draws on every file, so a write that saves what follows from it saves a lot."""
+    logo, newest = add_file(member), add_file(member)
+    for _ in range(FILES - 2):
+        newest = add_file(member, [newest])
+
+    def add_bundle():
+        return member.call("POST", "/bundles", {"name": "Kit", "files": [logo, newest]})["id"]
+
+    for _ in range(BUNDLES):
+        member.call("DELETE", f"/bundles/{add_bundle()}")
+        add_bundle()
+
+    for revision in range(1, CORRECTIONS + 1):
+        body = {"revision": revision, "reason": "Oops.", **attribution(f"A{revision}")}
+        saved = member.call("POST", f"/files/{logo}/corrections", body)
+        assert len(saved["affected_bundles"]) == BUNDLES
 
 
 def check():
     sam = Client("/login", "sam")
     sam.call("PUT", "/licenses/BY", {"title": "BY", "requires_credit": True, "requires_source": False})
-    ann = admit(sam, "ann")
-    box = add_file(ann)
-    for _ in range(BUNDLES):
-        ann.call("POST", "/bundles", {"name": "Kit", "files": [box]})
-
-    # Each of these is about 100 bytes, and its record names every bundle.
-    for revision in range(1, CORRECTIONS + 1):
-        body = {"revision": revision, "reason": "Oops.", **attribution(f"A{revision}")}
-        ann.call("POST", f"/files/{box}/corrections", body)
-
+    use_every_quota(admit(sam, "ann"))
     add_file(admit(sam, "bo"))
 
 
