@@ -127,4 +127,5 @@ Each rule has a test that breaks it on purpose (src/state.tests).
 **Tested:** reports, notices, corrections and the running server's downloads are compared with a
 slow model (src/model.tests). Other tests cover each route, simultaneous requests, crashes and disk
 faults. test/largest.py runs the built server with an ancestry of 10,000 files, each with 64 authors
-and 64 sources, and reads its download with Python's tar reader.
+and 64 sources, and reads its download with Python's tar reader. test/quotas.py has a member use up
+the quotas on files, bundles and corrections with small requests, on a server with 256 MB.

@@ -47,8 +47,9 @@ pub CorrectionIndexes is store.Indexes<(Text, Int), Correction> {
   }
 }
 
-// By the file's id, and the revision that the correction gave it.
-pub type Corrections = store.Table<(Text, Int), Correction, store.InMemory, CorrectionIndexes>
+// By the file's id, and the revision that the correction gave it. They're on disk, since each stays
+// for good, and its list of bundles can be hundreds of times the size of its request.
+pub type Corrections = store.Table<(Text, Int), Correction, store.OnDisk, CorrectionIndexes>
 
 pub type State {
   pub licenses: store.Table<Text, Terms> = store.Table(),
