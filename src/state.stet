@@ -247,6 +247,7 @@ fn records_corrections(before: State, after: State, tx: Tx) -> Bool {
     record = after.corrections.get((id, now.revision)) else return false
     now.revision - 1 == was.revision
       and record.member == tx.user_id
+      and record.at == tx.now
       and record.before == was.attribution
       and record.after == now.attribution
   })

@@ -194,7 +194,11 @@ test "each change to an attribution is recorded" {
   expect refusal("ann", state => correct(edit state, "sam", by_bo)) == rule
 
   made = correction_by("ann", by_bo)
-  for record in [Correction { ..made, before: by_bo }, Correction { ..made, after: made.before }] {
+  for record in [
+    Correction { ..made, before: by_bo },
+    Correction { ..made, after: made.before },
+    Correction { ..made, at: made.at - 1s },
+  ] {
     expect refusal("ann", state => correct_as(edit state, 2, record)) == rule
   }
 }
