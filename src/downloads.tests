@@ -126,3 +126,17 @@ test "a download during a correction is wholly from before it, or wholly from af
     expect [before, after].has(unpack(during))
   })
 }
+
+test "whatever fails, a download that ends normally is the whole archive" {
+  set_time_limit(5m)
+  with_collective((Collective { ann, bo, .. }) => {
+    box = describe(ann, Draft { license: "SA" })
+    expect supply(ann, box, "0123456".repeat(80_000)).status() == 200
+    path = "/files/{upload(ann, Draft { license: "SA", editable: false, original: box })}/download"
+    whole = bo.get(path).bytes()
+
+    reply = simulate(() => bo.get(path))
+    if reply.end is :status(200) { expect reply.bytes() == whole }
+    expect bo.get(path).bytes() == whole
+  })
+}
