@@ -16,6 +16,16 @@
   for no credit. Downloads aren't logged, so nobody who has an earlier one is told.
 - **Can a file be taken down?** The spec doesn't say so, and rule 7 forbids it. So contents that were
   uploaded by mistake stay, and count against their uploader's quota.
+- **Is an empty file a source file?** It counts as present. So a `PUT` that was sent with no body by
+  mistake can't be undone, and bundles then go out with an empty original. It could be refused.
+- **Should the original of an export's original count?** G-code that names a mesh as its original is
+  withheld, even if the mesh names an editable file, until it's corrected to name that file itself.
+- **Should a license's terms be lifted by leaving them out?** A `PUT` replaces them all, so one that
+  only means to change the title drops `remix_under`, `never_with` and `conditions`, and releases
+  the bundles that they withheld. The old terms aren't kept. It could be refused, as a correction
+  that leaves out an `original` is.
+- **Who can dismiss a steward?** Nobody can, not even that steward, and no password can be changed.
+  So a steward who has left, or whose password is stolen, can still change any file or license.
 
 ## Rules that must always hold
 1. Every author who is owed credit appears exactly once in a bundle's notice.
@@ -44,8 +54,8 @@
 - A correction can't change a file's name, and is refused if it changes nothing.
 - A license is never removed, can't exclude itself, and can only mention those already in the table.
   Its id has up to 64 letters, digits, dots, plus signs and hyphens, and case counts.
-- A steward can't change another steward's role. A member who is made an applicant again keeps their
-  files and credits.
+- A member who is made an applicant again keeps their files and credits. A download of theirs that's
+  under way is cut off within 30 seconds.
 - In a download, the notice is NOTICE.txt, a chosen file is at files/ID/NAME, and an added original
   is at sources/ID/NAME. If stored contents can't be read from the disk, the download fails.
 - The list of problems ends after 100 of them, or once its chains have 10,000 steps.

@@ -69,7 +69,8 @@ api /bundles/$kit/download | tar t
 | `GET /healthz` | Anyone | Says whether the server is up |
 
 A list with `items` takes `?limit=`, and `?from=` with the `next` of the page before. An error has a
-code in `error`, and a `message`. A write can be retried safely with an `Idempotency-Key` header.
+code in `error`, and a `message`. A write can be retried safely with an `Idempotency-Key` header,
+though a repeat of `POST /join` finds its name taken, and has to log in.
 
 **An attribution** has `authors`, a `license`, `sources` (the ids of the files that it borrows from)
 and `editable`. If that's false, the file is an export, such as a mesh or a PDF, and `original` may
@@ -100,7 +101,7 @@ claims in src/notice.stet, src/archive.stet, src/report.stet and src/downloads.s
 | What's proved | Where the proof stops |
 |-|-|
 | The notice's credits have one line for each author who is owed credit, however distant the ancestor, and no other lines. Each line has the numbers of just the works that owe it, and each work is listed under its number | Whether two spellings are one name is only tested. So is the rest of the notice, including the sharing conditions and that it names no author again |
-| Unless it's withheld, its archive has the notice, each chosen file and each required original, and no other file. When the archive is written in full, that includes each file's header and every chunk of its contents | That those are written once each and in order, the tar format, and sending them to the client are only tested |
+| Unless it's withheld, its archive has the notice, each chosen file and each required original, and no other file. When the archive is written in full, that includes each file's header and every chunk of its contents | That those are written once each and in order, that no two have the same path, the tar format, and sending them to the client are only tested |
 | Unless it's withheld, nothing in its ancestry breaks a `remix_under` or a `never_with` | A license's `conditions` are only repeated, and nothing checks that they're met |
 | It's only withheld if its terms really conflict, or a required original or contents really are missing. No notice or archive is made for one that's withheld | The routes' statuses are only tested |
 | If it's withheld, at least one problem is listed. Each is real, and its chains go from a chosen file, by sources and originals, to the cause | A problem's message, which problems a long list keeps, and that a chain is the shortest are only tested. So are a report's other lists, and its JSON |
@@ -119,7 +120,8 @@ src/state.stet). No change skips these proofs.
   bundle. Signing in, giving out roles and who may read are only tested.
 
 A server that refused every change would keep those rules too, so it's the tests that show that a
-valid request is accepted. Nothing looks again at rows that were saved before a rule was added.
+valid request is accepted, and that what's saved is what it said. Nothing looks again at rows that
+were saved before a rule was added.
 
 **Checked as each change is saved:** the quotas, which aren't proved, and the rules above once more.
 Each rule has a test that breaks it on purpose (src/state.tests).
