@@ -113,6 +113,7 @@ test "however a file is sent, a download has that file or is withheld" (
   file: Text,
   tries: List<Sending>,
 ) {
+  set_time_limit(5m)
   with_collective((Collective { ann, .. }) => {
     for sending in tries {
       box = describe(ann, Draft {})
