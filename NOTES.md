@@ -1,21 +1,6 @@
 # Notes
 
 ## Open questions about the spec
-- **Who is a member, and may outsiders download?** The spec only speaks of members. Anyone can make
-  an account, but it can do nothing until a steward admits it. Nothing is public.
-- **What does the table of terms hold?** For each license: whether it asks for credit, whether it
-  asks for editable originals, which licenses a remix may have, which licenses it can't share a
-  bundle with, and further conditions in words. A license always allows remixes under itself, so
-  the table can't say "no derivatives".
-- **When are two authors the same?** Authors needn't be members, so they're known by name alone. Two
-  people who share a name have to be told apart in it, as in "Ann Lee (Leeds)". And one person who
-  is typed as both "J. Smith" and "J Smith", or with letters that only look alike, gets two credits
-  until a correction makes them agree. A list of authors with ids would mend both.
-- **Which bundles does a correction affect?** Every saved bundle that holds the file or a descendant
-  of it. That can include one whose notice reads the same afterward, as when the file's license asks
-  for no credit. Downloads aren't logged, so nobody who has an earlier one is told.
-- **Can a file be taken down?** The spec doesn't say so, and rule 7 forbids it. So contents that were
-  uploaded by mistake stay, and count against their uploader's quota.
 - **Is an empty file a source file?** It counts as present. So a `PUT` that was sent with no body by
   mistake can't be undone, and bundles then go out with an empty original. It could be refused.
 - **Should the original of an export's original count?** G-code that names a mesh as its original is
@@ -35,14 +20,20 @@
 5. A correction names every bundle that it affects, and stays on record.
 6. Only a file's uploader or a steward can change what it says, and only a steward can change the
    table of terms.
-7. A file that others may have built on never disappears, and its contents never change.
+7. No file is taken down, and its contents never change.
+8. Only admitted members read or download. Anyone can make an account, but nothing is public.
 
 ## Other rules
 - A bundle is worked out afresh for each request, so a correction or a change to the table of terms
   applies at once to bundles that were saved before it.
+- A correction affects every saved bundle that holds the file or a descendant of it, even one whose
+  notice reads the same afterward. Nobody who has an earlier download is told.
+- Contents that were uploaded by mistake stay, and count against their uploader's quota.
+- A license always allows remixes under itself, so the table can't say "no derivatives".
 - A file can be described without contents, as for an outside work. That only withholds a bundle
   which has to include it. An empty file counts as present.
 - An `original` that isn't editable is accepted, and counts as missing wherever one is required.
+- Authors needn't be members, so they're known by name alone.
 - Two names are the same if they have the same words in the same order. Invisible characters are
   dropped first, and then a full stop or any run of white space ends a word. Case doesn't count, by
   Unicode's default rules ("Straße" is "STRASSE", but "Işık" isn't "IŞIK"), and nor does how an

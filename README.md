@@ -77,6 +77,10 @@ and `editable`. If that's false, the file is an export, such as a mesh or a PDF,
 name the editable file that it was made from. A file's ancestors are its sources, its original, and
 all of theirs.
 
+**Authors are known by name alone.** "J. Smith" isn't "J Smith", and letters that only look alike
+differ too, so someone who is typed both ways gets two credits until a correction makes them agree.
+Two people who share a name get one credit, unless it tells them apart, as in "Ann Lee (Leeds)".
+
 **A license's terms** have a `title`, and these:
 
 | Term | What it means for a bundle that holds a file under this license, or a descendant of one |
