@@ -1,5 +1,5 @@
-import server/scenarios { anonymous, kill, start }
-import ./scenes { admit, log_in_steward, with_server }
+import server/scenarios { Reply, anonymous, kill, start }
+import ./scenes { admit, Collective, Draft, log_in_steward, upload, with_collective, with_server }
 
 with scenarios
 
@@ -41,5 +41,42 @@ test "terms that make no sense are refused" {
     expect sam.put("/licenses/BY", plain_with(`"conditions":["one\ntwo"]`)).status() == 400
     expect sam.put("/licenses/BY", `{"title":"Silent on credit"}`).status() == 400
     expect sam.get("/licenses").json_at("licenses") == `{}`
+  })
+}
+
+// The optional terms that a refusal says were left out.
+fn named_in(refusal: Reply) -> List<Str> {
+  expect refusal.status() == 400 and refusal.text_at("error") == "terms_left_out"
+  message = refusal.text_at("message")
+  ["remix_under", "never_with", "conditions"].filter(term => message.contains(term))
+}
+
+test "retitling a license doesn't release a bundle that it forbids" {
+  with_collective((Collective { sam, ann, .. }) => {
+    strict = `{"title":"Share alike","requires_credit":true,"requires_source":true,"remix_under":[],"conditions":["Say what you changed."]}`
+    expect sam.put("/licenses/SA", strict).status() == 200
+    lid = upload(ann, Draft { name: "lid.scad", sources: [upload(ann, Draft { license: "SA" })] })
+
+    retitled = `{"title":"Share and share alike","requires_credit":true,"requires_source":true}`
+    refusal = sam.put("/licenses/SA", retitled)
+    expect ann.get("/files/{lid}/download").status() == 409
+    expect named_in(refusal) == ["remix_under", "conditions"]
+    expect sam.get("/licenses").text_at("licenses.SA.title") == "Share alike"
+
+    // They can still be lifted on purpose.
+    partly = retitled.replace("}", `,"remix_under":null}`)
+    expect named_in(sam.put("/licenses/SA", partly)) == ["conditions"]
+    expect sam.put("/licenses/SA", partly.replace("}", `,"conditions":[]}`)).status() == 200
+    expect ann.get("/files/{lid}/download").status() == 200
+  })
+}
+
+test "a license's terms have to be repeated, and those that it lacks needn't be" {
+  with_collective((Collective { sam, .. }) => {
+    picky = plain_with(`"never_with":["SA"]`)
+    expect sam.put("/licenses/Picky", picky).status() == 200
+    expect named_in(sam.put("/licenses/Picky", plain)) == ["never_with"]
+    expect sam.put("/licenses/Picky", picky.replace("Plain", "Retitled")).status() == 200
+    expect sam.put("/licenses/BY", plain).status() == 200
   })
 }
