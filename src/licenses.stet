@@ -4,13 +4,11 @@ import json { Json }
 import server/http { Request, Response }
 import server/verbs { Verbs }
 import ./access { Member, Steward }
-import ./state { database }
-import ./terms { LicenseId, Terms }
+import ./state { database, State }
+import ./terms { Conditions, LicenseId, LicenseIds, Terms, Title }
 
 pub fn add_routes(edit router: http.Router<Text>) {
   router.read("GET /licenses", list)
-
-  // allow(mass-assignment): a steward sets every one of the terms.
   router.write("PUT /licenses/:id", define)
 }
 
@@ -20,11 +18,24 @@ fn list(_: Member, request: Request) -> LicenseList {
   database.read(request, state => LicenseList { licenses: state.licenses.all().to_map() })
 }
 
-fn define(steward: Steward, request: Request, id: LicenseId, terms: Terms) -> Response {
-  error.check(not terms.never_with.has(id), "a license can't exclude itself", "excludes_itself")
+// What a steward's request says. An optional term is none if it's left out.
+data NewTerms {
+  title: Title,
+  requires_credit: Bool,
+  requires_source: Bool,
+  remix_under: LicenseIds??,
+  never_with: LicenseIds?,
+  conditions: Conditions?,
+}
+
+NewTerms is Json { null_is_none = false }
+
+fn define(steward: Steward, request: Request, id: LicenseId, new: NewTerms) -> Response {
+  excludes_itself = new.never_with is some(others) and others.has(id)
+  error.check(not excludes_itself, "a license can't exclude itself", "excludes_itself")
   database.write(request, steward, (state, tx) => {
     access.check_is_steward(tx)
-    state.licenses.put(id, terms)
+    terms = save(edit state, id, new)
 
     // A misspelled id in `never_with` would otherwise let a conflict through unnoticed.
     all_known = terms.references().all(other => state.licenses.has(other))
@@ -35,4 +46,32 @@ fn define(steward: Steward, request: Request, id: LicenseId, terms: Terms) -> Re
     )
     http.json_of(200, terms)
   })
+}
+
+fn save(edit state: State, id: Str, new: NewTerms) -> Terms {
+  claim if succeeds { state.licenses.row(id) == result }
+
+  // Each term is what the request says, or else what it was.
+  claim if succeeds and (old state).licenses.row(id) is some(was) {
+    result == Terms {
+      title: new.title,
+      requires_credit: new.requires_credit,
+      requires_source: new.requires_source,
+      remix_under: new.remix_under else was.remix_under,
+      never_with: new.never_with else was.never_with,
+      conditions: new.conditions else was.conditions,
+    }
+  }
+
+  terms = Terms {
+    title: new.title,
+    requires_credit: new.requires_credit,
+    requires_source: new.requires_source,
+    remix_under: new.remix_under else none,
+    never_with: new.never_with else [],
+    conditions: new.conditions else [],
+  }
+
+  state.licenses.put(id, terms)
+  terms
 }

@@ -1,3 +1,5 @@
+import json
+import random
 import server/scenarios { Reply, anonymous, kill, start }
 import ./scenes { admit, Collective, Draft, log_in_steward, upload, with_collective, with_server }
 
@@ -78,5 +80,49 @@ test "a license's terms have to be repeated, and those that it lacks needn't be"
     expect named_in(sam.put("/licenses/Picky", plain)) == ["never_with"]
     expect sam.put("/licenses/Picky", picky.replace("Plain", "Retitled")).status() == 200
     expect sam.put("/licenses/BY", plain).status() == 200
+  })
+}
+
+// Terms with each optional one absent or present, and a `remix_under` that may be empty.
+fn random_terms(edit rng: random.Rng) -> Terms {
+  Terms {
+    title: "Title {rng.below(9)}",
+    requires_credit: rng.below(2) == 0,
+    requires_source: rng.below(2) == 0,
+    remix_under: if rng.below(2) == 0 { List.filled(rng.below(2), "BY") } else { none },
+    never_with: List.filled(rng.below(2), "SA"),
+    conditions: List.filled(rng.below(2), "Be kind."),
+  }
+}
+
+// The fields come from the stored type, so this also covers any term that's added to it.
+test "a term only changes to what a request says, and is only refused for being left out" (
+  seed: u64,
+) {
+  set_time_limit(5m)
+  var rng = random.new(seed)
+  with_collective((Collective { sam, .. }) => {
+    for _ in 0..8 {
+      expect sam.put("/licenses/L", json.encode(random_terms(edit rng))).status() == 200
+      before = sam.get("/licenses")
+      wanted = json.parse(json.encode(random_terms(edit rng)))
+
+      var body = json.object(), expected = json.object(), is_complete = true
+      for field in wanted.root().entries() {
+        if rng.below(4) > 0 {
+          body = body.put(field.name, field.value.raw())
+          expected = expected.put(field.name, field.value.raw())
+        } else {
+          was = before.json_at("licenses.L.{field.name}")
+          expected = expected.put(field.name, json.parse(was).root().raw())
+          if was != if field.name == "remix_under" { "null" } else { "[]" } { is_complete = false }
+        }
+      }
+
+      status = sam.put("/licenses/L", body.finish()).status()
+      after = sam.get("/licenses").json_at("licenses.L")
+      expect after == if status == 200 { expected.finish() } else { before.json_at("licenses.L") }
+      expect status == if is_complete { 200 } else { 400 }
+    }
   })
 }
