@@ -5,10 +5,6 @@
   mistake can't be undone, and bundles then go out with an empty original. It could be refused.
 - **Should the original of an export's original count?** G-code that names a mesh as its original is
   withheld, even if the mesh names an editable file, until it's corrected to name that file itself.
-- **Should a license's terms be lifted by leaving them out?** A `PUT` replaces them all, so one that
-  only means to change the title drops `remix_under`, `never_with` and `conditions`, and releases
-  the bundles that they withheld. The old terms aren't kept. It could be refused, as a correction
-  that leaves out an `original` is.
 - **Who can dismiss a steward?** Nobody can, not even that steward, and no password can be changed.
   So a steward who has left, or whose password is stolen, can still change any file or license.
 
@@ -22,6 +18,7 @@
    table of terms.
 7. No file is taken down, and its contents never change.
 8. Only admitted members read or download. Anyone can make an account, but nothing is public.
+9. No term of a license is lifted unless a steward's request says so.
 
 ## Other rules
 - A bundle is worked out afresh for each request, so a correction or a change to the table of terms

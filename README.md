@@ -53,7 +53,7 @@ api /bundles/$kit/download | tar t
 | `GET /members` | Stewards | Lists the accounts |
 | `PUT /members/:id/role` | Stewards | Sets the `role` to `applicant`, as a new account is, or `member` or `steward` |
 | `GET /licenses` | Members | Returns the table of terms |
-| `PUT /licenses/:id` | Stewards | Adds or replaces a license's terms |
+| `PUT /licenses/:id` | Stewards | Adds or replaces a license's terms. Each term that it has now has to be sent again, or lifted |
 | `POST /files` | Members | Describes a file, with a `name` and an attribution |
 | `PUT /files/:id/content` | Its uploader, or a steward | Supplies its contents, once. The body is the file's own bytes, so a `Content-Range`, a `Content-Encoding` or a multipart form is refused |
 | `GET /files`, `GET /files/:id` | Members | Returns descriptions |
@@ -91,6 +91,10 @@ Two people who share a name get one credit, unless it tells them apart, as in "A
 | `never_with` (optional) | Nothing in the bundle's ancestry may be under a license in this list |
 | `conditions` (optional) | The notice repeats these sentences |
 
+A license has `remix_under` unless it's null, so an empty list counts, and has `never_with` or
+`conditions` unless that list is empty. A `PUT` that leaves out one that it has gets 400
+`terms_left_out`. To lift a term, send null for `remix_under`, or `[]` for the others.
+
 **A problem** has a `kind` (`remix_not_allowed`, `licenses_clash`, `missing_original` or
 `missing_content`), a `message`, and `chains` that lead from a chosen file to its cause.
 
@@ -126,6 +130,9 @@ src/state.stet). No change skips these proofs.
 A server that refused every change would keep those rules too, so it's the tests that show that a
 valid request is accepted, and that what's saved is what it said. Nothing looks again at rows that
 were saved before a rule was added.
+
+**Proved of replacing a license** (src/licenses.stet): each term is saved as the request gives it, or
+else as it was. Reading the request's JSON, and which requests are refused, are only tested.
 
 **Checked as each change is saved:** the quotas, which aren't proved, and the rules above once more.
 Each rule has a test that breaks it on purpose (src/state.tests).

@@ -63,6 +63,8 @@ fn save(edit state: State, id: Str, new: NewTerms) -> Terms {
     }
   }
 
+  if state.licenses.get(id) is some(was) { check_none_left_out(new, was) }
+
   terms = Terms {
     title: new.title,
     requires_credit: new.requires_credit,
@@ -74,4 +76,22 @@ fn save(edit state: State, id: Str, new: NewTerms) -> Terms {
 
   state.licenses.put(id, terms)
   terms
+}
+
+type OptionalTerm = remix_under | never_with | conditions
+
+fn check_none_left_out(new: NewTerms, was: Terms) {
+  var left_out = List<OptionalTerm>()
+  if new.remix_under is none and was.remix_under is not none { left_out.push(:remix_under) }
+  if new.never_with is none and not was.never_with.is_empty() { left_out.push(:never_with) }
+  if new.conditions is none and not was.conditions.is_empty() { left_out.push(:conditions) }
+
+  first = left_out.first() else return
+  var names: error.Sentence = "{first}"
+  for term in left_out[1..] { names = "{names} and {term}" }
+
+  fail error.bad_request(
+    "the license has {names}, which you have to repeat or lift",
+    "terms_left_out",
+  )
 }

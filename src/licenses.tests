@@ -1,5 +1,6 @@
 import json
 import random
+import tasks
 import server/scenarios { Reply, anonymous, kill, start }
 import ./scenes { admit, Collective, Draft, log_in_steward, upload, with_collective, with_server }
 
@@ -41,6 +42,7 @@ test "terms that make no sense are refused" {
     own = plain_with(`"never_with":["BY"]`)
     expect sam.put("/licenses/BY", own).text_at("error") == "excludes_itself"
     expect sam.put("/licenses/BY", plain_with(`"conditions":["one\ntwo"]`)).status() == 400
+    expect sam.put("/licenses/BY", plain_with(`"never_with":null`)).status() == 400
     expect sam.put("/licenses/BY", `{"title":"Silent on credit"}`).status() == 400
     expect sam.get("/licenses").json_at("licenses") == `{}`
   })
@@ -80,6 +82,21 @@ test "a license's terms have to be repeated, and those that it lacks needn't be"
     expect named_in(sam.put("/licenses/Picky", plain)) == ["never_with"]
     expect sam.put("/licenses/Picky", picky.replace("Plain", "Retitled")).status() == 200
     expect sam.put("/licenses/BY", plain).status() == 200
+  })
+}
+
+test "a term that's added while a license is being retitled isn't lost" {
+  with_collective((Collective { sam, .. }) => {
+    statuses = simulate(
+      only: [],
+      () => tasks.all(
+        () => sam.put("/licenses/BY", plain_with(`"never_with":["SA"]`)).status(),
+        () => sam.put("/licenses/BY", plain).status(),
+      ),
+    )
+
+    expect statuses is (200, 200) | (200, 400)
+    expect sam.get("/licenses").json_at("licenses.BY.never_with") == `["SA"]`
   })
 }
 
