@@ -79,6 +79,28 @@ test "the rest of a resumed upload isn't taken for the whole file" {
   })
 }
 
+test "an upload with no body isn't taken for a required source file" {
+  with_collective((Collective { ann, .. }) => {
+    box = describe(ann, Draft { license: "SA" })
+    mesh =
+      scenes.upload(ann, Draft { name: "box.stl", license: "SA", editable: false, original: box })
+    credentials = ann.headers.map(((name, value)) => "{name}: {value}\r\n").join("")
+    for ending in ["content-length: 0\r\n", "transfer-encoding: chunked\r\n\r\n0\r\n", ""] {
+      request = "PUT /files/{box}/content HTTP/1.1\r\nhost: 127.0.0.1\r\n{credentials}{ending}\r\n"
+      refusal = scenarios.write("ann", request, 2s)[0]
+
+      withheld = ann.get("/files/{mesh}/download")
+      expect withheld.status() == 409 and withheld.int_at("problems.size") == 1
+      expect withheld.text_at("problems.0.kind") == "missing_content"
+      expect refusal.status() == 400 and refusal.text_at("error") == "empty_upload"
+      expect ann.get("/files/{box}").json_at("content") == "null"
+    }
+
+    expect supply(ann, box, "cube(20);").status() == 200
+    expect unpack(ann.get("/files/{mesh}/download"))[2] == "sources/{box}/box.scad: cube(20);"
+  })
+}
+
 // The ways that HTTP clients send a file.
 table Sending | is_plain: Bool {
   bare        | true
