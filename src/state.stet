@@ -113,6 +113,10 @@ pub State is saved_state.Stored {
       tx.keeps_rule("a file's size is that of its stored bytes", has_true_sizes(before, after))
     proved require kept_sizes
 
+    kept_substance =
+      tx.keeps_rule("no file is given empty contents", adds_no_empty_content(before, after))
+    proved require kept_substance
+
     kept_owners = tx.keeps_rule(
       "only its owner or a steward can change a bundle",
       may_change_bundles(before, after, tx),
@@ -217,6 +221,11 @@ fn has_true_sizes(before: State, after: State) -> Bool {
   })
 
   has_bytes and after.contents.adds_only_for(before.contents, after.files)
+}
+
+// An older store may have empty contents, and those files can still be corrected.
+fn adds_no_empty_content(before: State, after: State) -> Bool {
+  after.files.all_new_values(before.files, file => file.content, content => content?.size != 0)
 }
 
 // ## Bundles

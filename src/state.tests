@@ -130,12 +130,29 @@ test "a file's size is that of its stored bytes" {
   sizes = [0, 1, chunk - 1, chunk, chunk + 1, 2 * chunk]
   for size in sizes {
     for stored in sizes {
+      if size == 0 and stored == 0 { continue }  // The next test has this.
       expect refusal("bo", state => add_lid(edit state, size, stored))
         == if size == stored { none } else { some(rule) }
     }
   }
 
   expect refusal("cy", state => state.contents.add(each("remix", "typo"), "cube();")) == rule
+}
+
+test "no file is given empty contents, and one that has them can still be corrected" {
+  rule = "no file is given empty contents"
+  expect refusal("bo", state => add_lid(edit state, 0, 0)) == rule
+  emptied = Design { ..file_of("cy", ["box"]), content: content_of("") }
+  expect refusal(each("cy", "sam"), state => state.files.put("remix", emptied)) == rule
+
+  var before = sample()
+  empty_box = Design { ..box(), content: content_of("") }
+  before.files.put("box", empty_box)
+  before.contents = Contents()
+  expect refusal_in(before, "ann", state => {
+    state.files.put("box", Design { ..empty_box, attribution: by_bo, revision: 2 })
+    state.corrections.put(("box", 2), correction_by("ann", by_bo))
+  }) is none
 }
 
 test "a file names a license in the table, and files that were stored" {
