@@ -1,8 +1,6 @@
 # Notes
 
 ## Open questions about the spec
-- **Is an empty file a source file?** It counts as present. So a `PUT` that was sent with no body by
-  mistake can't be undone, and bundles then go out with an empty original. It could be refused.
 - **Should the original of an export's original count?** G-code that names a mesh as its original is
   withheld, even if the mesh names an editable file, until it's corrected to name that file itself.
 - **Who can dismiss a steward?** Nobody can, not even that steward, and no password can be changed.
@@ -28,7 +26,7 @@
 - Contents that were uploaded by mistake stay, and count against their uploader's quota.
 - A license always allows remixes under itself, so the table can't say "no derivatives".
 - A file can be described without contents, as for an outside work. That only withholds a bundle
-  which has to include it. An empty file counts as present.
+  which has to include it.
 - An `original` that isn't editable is accepted, and counts as missing wherever one is required.
 - Authors needn't be members, so they're known by name alone.
 - Two names are the same if they have the same words in the same order. Invisible characters are

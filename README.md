@@ -55,7 +55,7 @@ api /bundles/$kit/download | tar t
 | `GET /licenses` | Members | Returns the table of terms |
 | `PUT /licenses/:id` | Stewards | Adds or replaces a license's terms. Each term that it has now has to be sent again, or lifted |
 | `POST /files` | Members | Describes a file, with a `name` and an attribution |
-| `PUT /files/:id/content` | Its uploader, or a steward | Supplies its contents, once. The body is the file's own bytes, so a `Content-Range`, a `Content-Encoding` or a multipart form is refused |
+| `PUT /files/:id/content` | Its uploader, or a steward | Supplies its contents, once. The body is the file's own bytes, so a `Content-Range`, a `Content-Encoding` or a multipart form is refused. An empty body gets 400 `empty_upload`, and the file can still be supplied later. Empty contents that an earlier version stored stay as they are, and count as present |
 | `GET /files`, `GET /files/:id` | Members | Returns descriptions |
 | `POST /files/:id/corrections` | Its uploader, or a steward | Takes the file's current `revision`, a `reason` and a whole new attribution. If the file has an `original`, that has to be sent again, or sent as null. Returns the `affected_bundles`, or 409 and the `chain` if the file would be its own ancestor |
 | `GET /files/:id/corrections` | Members | Lists its corrections, each with the bundles that it affected |
@@ -122,8 +122,8 @@ src/state.stet). No change skips these proofs.
   record names every bundle that holds the file or a descendant of it, and no other (src/impact.stet).
 - A file's recorded size is that of the chunks that are stored for it. That they're the bytes which
   the client sent, and that the SHA-256 is theirs, is only tested.
-- Files, their contents and licenses are never removed, and contents are never replaced. Whatever a
-  file, a bundle or a license refers to is in the store.
+- Files, their contents and licenses are never removed, contents are never replaced, and no
+  file is given empty ones. Whatever a file, a bundle or a license refers to is in the store.
 - Only a steward changes the table of terms, and only its owner or a steward changes a file or a
   bundle. Signing in, giving out roles and who may read are only tested.
 

@@ -1,8 +1,16 @@
 import tasks
+import server/rules
+import server/saved_state
+import server/saved_state_disk
 import server/scenarios
+import server/store
+import ./catalog
+import ./design { Design, Designs }
+import ./main
 import ./scenes {
   bundle_of, Collective, describe, Draft, revise, supply, unpack, upload, with_collective,
 }
+import ./terms { Terms }
 
 with scenarios
 
@@ -87,11 +95,45 @@ test "a download has the notice, each chosen file once, and the required origina
   })
 }
 
-test "an empty file isn't a missing one" {
-  with_collective((Collective { ann, .. }) => {
-    box = describe(ann, Draft {})
-    expect supply(ann, box, "").status() == 200
-    expect unpack(ann.get("/files/{box}/download"))[1..] == ["files/{box}/box.scad: "]
+// These are the tables of a server that took empty uploads. Today's rules allow no new one.
+type OlderState {
+  licenses: store.Table<Text, Terms> = store.Table(),
+  files: Designs = store.Table(),
+}
+
+OlderState is store.Tables
+
+OlderState is saved_state.Stored {
+  keeps_members = true
+  fn rules(_before: OlderState, _after: OlderState, edit _tx: saved_state.Tx) {}
+}
+
+fn store_an_empty_box() {
+  older = saved_state.Database<OlderState>.new()
+  with saved_state.Store = saved_state_disk.open(older) {
+    older.change(rules.no_caller(), (state, _) => {
+      state.licenses.put("BY", catalog.licenses["BY"])
+      state.files.put("box", Design {
+        name: "box.scad",
+        uploader: "ann",
+        attribution: catalog.editable(),
+        content: catalog.content_of(""),
+      })
+    })
+  }
+}
+
+fn serve_older_data() -> u8 {
+  store_an_empty_box() catch e { panic("the store didn't open: {e}") }
+  main.main()
+}
+
+test "empty contents that are already stored stay as they are, and aren't missing" {
+  scenarios.run(serve_older_data, settings: scenes.steward_settings, () => {
+    sam = scenes.log_in_steward()
+    expect supply(sam, "box", "cube();").text_at("error") == "has_content"
+    expect revise(sam, "box", 1, Draft { authors: ["Bo Chen"] }).status() == 201
+    expect unpack(sam.get("/files/box/download"))[1..] == ["files/box/box.scad: "]
   })
 }
 

@@ -91,6 +91,7 @@ fn check_is_plain_file(request: Request) {
 }
 
 fn upload(member: Member, request: Request, id: Str, body: http.Body) -> Response {
+  error.check(not body.bytes.is_empty(), "the body is empty, so send the file", "empty_upload")
   check_is_plain_file(request)
   sha256 = contents.digest_of(body.bytes)  // Other writers would wait for this inside the change.
   database.write(request, member.caller, (state, tx) => {

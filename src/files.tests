@@ -61,7 +61,7 @@ test "a file's contents are supplied once, by its uploader or a steward" {
     expect supply(bo, box, "mine").status() == 403
     expect supply(ann, "typo", "abc").status() == 404
 
-    expect supply(ann, box, "abc").status() == 200 and supply(sam, lid, "").status() == 200
+    expect supply(ann, box, "abc").status() == 200 and supply(sam, lid, "a").status() == 200
     expect supply(ann, box, "other").text_at("error") == "has_content"
     shown = bo.get("/files/{box}")
     expect shown.int_at("content.size") == 3
@@ -140,6 +140,12 @@ test "however a file is sent, a download has that file or is withheld" (
     for sending in tries {
       box = describe(ann, Draft {})
       status = sending.send(ann, box, file).status()
+      if file.is_empty() {
+        expect status == if sending is :gzipped | :in_a_form { 415 } else { 400 }
+        expect ann.get("/files/{box}/download").status() == 409
+        continue
+      }
+
       if not sending.is_plain and 400 <= status < 500 {
         expect ann.get("/files/{box}/download").status() == 409
         expect supply(ann, box, file).status() == 200

@@ -13,8 +13,9 @@
 //   that.
 // - A correction overlooks a bundle. impact.stet proves that its search doesn't, and `State.rules`
 //   that the record has what the search found.
-// - A file is removed or replaced, its size isn't that of its bytes, a correction goes unrecorded,
-//   or someone changes what isn't theirs. `State.rules` proves that no route does those either.
+// - A file is removed, replaced or given empty contents, its size isn't that of its bytes, a
+//   correction goes unrecorded, or someone changes what isn't theirs. `State.rules` proves that no
+//   route does those either.
 // - A license loses a term that no steward's request lifted. licenses.stet proves that it doesn't.
 // - A fragment is kept as a file's contents, or a correction drops a credit just by leaving a field
 //   out. files.stet and corrections.stet refuse those requests, which is only tested.

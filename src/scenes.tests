@@ -4,9 +4,9 @@ import server/scenarios { Reply, TestClient, anonymous, as_user }
 import ./catalog
 import ./main
 
-pub fn with_server(scene: fn()) {
-  scenarios.run(main.main, settings: ["STEWARD_NAME=sam", "STEWARD_PASSWORD=sam password"], scene)
-}
+pub const steward_settings = ["STEWARD_NAME=sam", "STEWARD_PASSWORD=sam password"]
+
+pub fn with_server(scene: fn()) { scenarios.run(main.main, settings: steward_settings, scene) }
 
 // Returns a client who is still only an applicant, and their id.
 pub fn sign_up(name: Str) -> (TestClient, Text) {

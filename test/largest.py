@@ -101,7 +101,7 @@ def fill(client):
     bundles = timed("add the bundles", lambda: add_bundles(client, ids[-CHOSEN:]))
     hashes = {}
     for file in ids[-CHOSEN:]:
-        content = os.urandom(CONTENT_BYTES if file == ids[-1] else len(hashes) * 4096 + len(hashes) % 3)
+        content = os.urandom(CONTENT_BYTES if file == ids[-1] else (len(hashes) + 1) * 4096 + len(hashes) % 3)
         client.call("PUT", f"/files/{file}/content", content)
         hashes[f"files/{file}/{'é' * 50}"] = hashlib.sha256(content).hexdigest()
     return ids, bundles, hashes
