@@ -2,7 +2,7 @@ import tasks
 import server/rules
 import server/saved_state
 import server/saved_state_disk
-import server/scenarios
+import server/scenarios { Reply }
 import server/store
 import ./catalog
 import ./design { Design, Designs }
@@ -92,6 +92,51 @@ test "a download has the notice, each chosen file once, and the required origina
 
     both = unpack(bo.get("/bundles/{bundle_of(bo, [box, mesh])}/download"))
     expect both[1..] == ["files/{box}/box.scad: box.scad", "files/{mesh}/box.stl: box.stl"]
+  })
+}
+
+const mesh_by_bo = Draft { name: "box.stl", authors: ["Bo Chen"], editable: false }
+const gcode_by_bo = Draft { ..mesh_by_bo, name: "box.gcode", license: "SA" }
+
+test "G-code comes with the editable file behind its mesh, and without the mesh" {
+  with_collective((Collective { ann, bo, .. }) => {
+    box = upload(ann, Draft {})
+    mesh = describe(bo, Draft { ..mesh_by_bo, original: box })
+    gcode = upload(bo, Draft { ..gcode_by_bo, original: mesh })
+
+    entries = unpack(bo.get("/files/{gcode}/download"))
+    expect entries[0].starts_with("NOTICE.txt: CREDITS\nAnn Lee [1]\nBo Chen [2, 3]\n\n")
+    expect entries[1..]
+      == ["files/{gcode}/box.gcode: box.gcode", "sources/{box}/box.scad: box.scad"]
+  })
+}
+
+// The names on each problem's chain, and its message.
+fn missing_originals(refusal: Reply) -> List<Text> {
+  expect refusal.status() == 409
+  json.parse(refusal.body).at("problems").decode<List<Problem>>().map(problem => {
+    expect problem.kind is :missing_original and problem.chains.size == 1
+    "{problem.chains[0].map(step => step.name).join(" > ")}: {problem.message}"
+  })
+}
+
+test "G-code is withheld while its originals lead to no editable file, whatever their sources are" {
+  with_collective((Collective { ann, bo, .. }) => {
+    box = upload(ann, Draft {})
+    remix = Draft { ..mesh_by_bo, sources: [box] }
+    mesh = describe(bo, remix)
+    gcode = upload(bo, Draft { ..gcode_by_bo, original: mesh })
+    path = "/files/{gcode}/download"
+
+    of_gcode = "box.gcode: box.gcode (SA) has to come with an editable original, and names an export that doesn't lead to one."
+    of_mesh = "box.gcode > box.stl: box.stl (SA) has to come with an editable original, and doesn't name one."
+    expect missing_originals(bo.get(path)) == [of_gcode]
+    expect revise(bo, mesh, 1, Draft { ..remix, license: "SA" }).status() == 201
+    expect missing_originals(bo.get(path)) == [of_mesh, of_gcode]
+
+    expect revise(bo, mesh, 2, Draft { ..remix, license: "SA", original: box }).status() == 201
+    expect unpack(bo.get(path))[1..]
+      == ["files/{gcode}/box.gcode: box.gcode", "sources/{box}/box.scad: box.scad"]
   })
 }
 
