@@ -59,9 +59,9 @@ fn World.owed(self, chosen: [Int]) -> List<Int> {
   numbers(spellings.size).filter(author => not @works_of(author, chosen).is_empty())
 }
 
+// The first editable file that's reached by following `original`.
 fn World.original_of(self, file: Int) -> Int? {
-  original = @files[file].original else file
-  if @files[original].is_editable { original } else { none }
+  if @files[file].is_editable { file } else { @original_of(try @files[file].original) }
 }
 
 fn World.needing_originals(self, chosen: [Int]) -> List<Int> {
@@ -144,7 +144,16 @@ fn random_world(edit rng: random.Rng) -> World {
     never_with: draw(edit rng, rng.below(5) / 4, license_count).filter(other => other != own),
   })
 
-  World { files: List.filled_by(file_count, i => random_file(edit rng, i)), licenses }
+  // Long runs of exports seldom come up by chance, so some worlds are given one.
+  var files = List.filled_by(file_count, i => random_file(edit rng, i))
+  if rng.below(2) == 0 {
+    for i in 1 + rng.below(file_count - 2)..file_count {
+      files[i].is_editable = false
+      files[i].original = i - 1
+    }
+  }
+
+  World { files, licenses }
 }
 
 // ## The same worlds, as the server stores them

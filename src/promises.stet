@@ -21,6 +21,21 @@ spec fn ships(plan: Plan, files: Designs, id: Str) -> Bool {
     and identical(plan.lineage.works[at].file, file)
 }
 
+// Whether `chain` goes from the stored file `id` to an editable one, by `original` alone. An editable
+// file names no original, so that's the first one on the way.
+spec fn leads_to_original(files: Designs, id: Text, chain: [Text]) -> Bool {
+  chain.size > 0
+    and chain[0] == id
+    and files.row(chain[chain.size - 1])?.attribution.editable == true
+    and every i in 1..chain.size {
+      files.row(chain[i - 1])?.attribution.original is some(next) and next == chain[i]
+    }
+}
+
+spec fn is_original_of(files: Designs, original: Text, id: Text) -> Bool {
+  any chain: List<Text> { leads_to_original(files, id, chain) and chain[chain.size - 1] == original }
+}
+
 pub proof fn every_owed_author_is_credited_once(
   plan: Plan,
   files: Designs,
@@ -82,14 +97,7 @@ pub proof fn no_required_original_is_missing(
   require terms_of(plan, files, ancestor)?.requires_source == true
 
   claim plan.is_withheld()
-    or (files.row(remix) is some(file)
-      and if file.attribution.editable {
-        ships(plan, files, remix)
-      } else {
-        file.attribution.original is some(original)
-          and files.row(original)?.attribution.editable == true
-          and ships(plan, files, original)
-      })
+    or any original: Text { is_original_of(files, original, remix) and ships(plan, files, original) }
 
   follows_every_chain(plan.lineage, files, to_remix)
   follows_every_chain(plan.lineage, files, to_ancestor)
@@ -156,16 +164,15 @@ spec fn owes_original(plan: Plan, files: Designs, id: Text) -> Bool {
   }
 }
 
-spec fn original_of(files: Designs, id: Text) -> Text? {
-  original: Text = (try files.row(id)).attribution.original else id
-  if files.row(original)?.attribution.editable == true { original } else { none }
+spec fn lacks_original(files: Designs, id: Text) -> Bool {
+  every chain: List<Text> { not leads_to_original(files, id, chain) }
 }
 
 spec fn is_required(plan: Plan, files: Designs, chosen: [Text], id: Text) -> Bool {
   chosen.has(id) or any remix: Text {
     draws_on(files, chosen, remix)
       and owes_original(plan, files, remix)
-      and original_of(files, remix) == id
+      and is_original_of(files, id, remix)
   }
 }
 
@@ -202,7 +209,7 @@ pub proof fn no_bundle_is_withheld_without_cause(plan: Plan, files: Designs, cho
       draws_on(files, chosen, id)
         and (breaks_remix_under(plan, files, id)
           or breaks_never_with(plan, files, chosen, id)
-          or (owes_original(plan, files, id) and original_of(files, id) is none)
+          or (owes_original(plan, files, id) and lacks_original(files, id))
           or (is_required(plan, files, chosen, id) and files.row(id)?.content is none))
     }
   }
