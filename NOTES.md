@@ -1,14 +1,13 @@
 # Notes
 
 ## Open questions about the spec
-- **Should the original of an export's original count?** G-code that names a mesh as its original is
-  withheld, even if the mesh names an editable file, until it's corrected to name that file itself.
 - **Who can dismiss a steward?** Nobody can, not even that steward, and no password can be changed.
   So a steward who has left, or whose password is stolen, can still change any file or license.
 
 ## Rules that must always hold
 1. Every author who is owed credit appears exactly once in a bundle's notice.
-2. Nobody gets a bundle that lacks a required source file.
+2. Nobody gets a bundle that lacks a required source file. One that requires an editable original
+   goes out with it, however many exports lie between, or is withheld.
 3. Nobody gets a bundle whose terms conflict under the collective's table.
 4. No file can become its own ancestor.
 5. A correction names every bundle that it affects, and stays on record.
@@ -27,7 +26,6 @@
 - A license always allows remixes under itself, so the table can't say "no derivatives".
 - A file can be described without contents, as for an outside work. That only withholds a bundle
   which has to include it.
-- An `original` that isn't editable is accepted, and counts as missing wherever one is required.
 - Authors needn't be members, so they're known by name alone.
 - Two names are the same if they have the same words in the same order. Invisible characters are
   dropped first, and then a full stop or any run of white space ends a word. Case doesn't count, by

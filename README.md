@@ -74,8 +74,13 @@ though a repeat of `POST /join` finds its name taken, and has to log in.
 
 **An attribution** has `authors`, a `license`, `sources` (the ids of the files that it borrows from)
 and `editable`. If that's false, the file is an export, such as a mesh or a PDF, and `original` may
-name the editable file that it was made from. A file's ancestors are its sources, its original, and
-all of theirs.
+name the file that it was made from. A file's ancestors are its sources, its original, and all of
+theirs.
+
+**An export's editable original** is the first editable file that's reached by following `original`,
+as from G-code through its mesh to the drawing. `sources` never lead to it. The exports on the way
+need no contents, and are only included if they're chosen. If the way ends with no editable file,
+each export on it that needs an original gets `missing_original`.
 
 **Authors are known by name alone.** "J. Smith" isn't "J Smith", and letters that only look alike
 differ too, so someone who is typed both ways gets two credits until a correction makes them agree.
@@ -109,7 +114,7 @@ claims in src/notice.stet, src/archive.stet, src/report.stet and src/downloads.s
 | What's proved | Where the proof stops |
 |-|-|
 | The notice's credits have one line for each author who is owed credit, however distant the ancestor, and no other lines. Each line has the numbers of just the works that owe it, and each work is listed under its number | Whether two spellings are one name is only tested. So is the rest of the notice, including the sharing conditions and that it names no author again |
-| Unless it's withheld, its archive has the notice, each chosen file and each required original, and no other file. When the archive is written in full, that includes each file's header and every chunk of its contents | That those are written once each and in order, that no two have the same path, the tar format, and sending them to the client are only tested |
+| Unless it's withheld, its archive has the notice, each chosen file and each required original, however many exports lie between, and no other file. When the archive is written in full, that includes each file's header and every chunk of its contents | That those are written once each and in order, that no two have the same path, the tar format, and sending them to the client are only tested |
 | Unless it's withheld, nothing in its ancestry breaks a `remix_under` or a `never_with` | A license's `conditions` are only repeated, and nothing checks that they're met |
 | It's only withheld if its terms really conflict, or a required original or contents really are missing. No notice or archive is made for one that's withheld | The routes' statuses are only tested |
 | If it's withheld, at least one problem is listed. Each is real, and its chains go from a chosen file, by sources and originals, to the cause | A problem's message, which problems a long list keeps, and that a chain is the shortest are only tested. So are a report's other lists, and its JSON |
@@ -140,5 +145,5 @@ Each rule has a test that breaks it on purpose (src/state.tests).
 **Tested:** reports, notices, corrections and the running server's downloads are compared with a
 slow model (src/model.tests). Other tests cover each route, simultaneous requests, crashes and disk
 faults. test/largest.py runs the built server with an ancestry of 10,000 files, each with 64 authors
-and 64 sources, and reads its download with Python's tar reader. test/quotas.py has a member use up
-the quotas on files, bundles and corrections with small requests, on a server with 256 MB.
+and 64 sources, and with a run of 9,999 exports, and reads their downloads with Python's tar reader.
+test/quotas.py has a member use up the quotas on files, bundles and corrections with small requests, on a server with 256 MB.

@@ -29,7 +29,7 @@ pub data Attribution {
   license: LicenseId,
   sources: Sources,
   editable: Bool,            // This is false for an export, such as a mesh or a PDF.
-  original: FileId? = none,  // The editable file that an export was made from.
+  original: FileId? = none,  // The file that an export was made from, which may be another export.
 } where not editable or original is none, "an editable file is its own original"
 
 pub Attribution is Json { writes_null = true }

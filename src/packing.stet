@@ -20,15 +20,19 @@ pub spec fn needs_original(lineage: Lineage, licenses: Licenses, at: Int) -> Boo
   }
 }
 
-pub spec fn is_original_of(original: Work, work: Work) -> Bool {
-  original.file.attribution.editable
-    and (original.id == work.id
-      or (work.file.attribution.original is some(id) and id == original.id))
+// The first editable work that's reached by following `original`, which may be the work itself.
+pub spec fn original_of(lineage: Lineage, at: Int) -> Size? {
+  claim if result is some(original) { original <= at < lineage.works.size }
+  decreases at
+
+  attribution = (try lineage.works.get(at)).file.attribution
+  if attribution.editable { return at }
+  original_of(lineage, try lineage.position(try attribution.original))
 }
 
 spec fn is_needed_original(lineage: Lineage, licenses: Licenses, original: Size) -> Bool {
-  original < lineage.works.size and any at, work in lineage.works {
-    needs_original(lineage, licenses, at) and is_original_of(lineage.works[original], work)
+  any at in 0..lineage.works.size {
+    needs_original(lineage, licenses, at) and original_of(lineage, at) == original
   }
 }
 
@@ -41,11 +45,10 @@ pub spec fn Packing.is_complete(
 ) -> Bool {
   works = lineage.works
   has_chosen = every at in chosen { @included.has(at) }
-  has_originals = every at, work in works {
+  has_originals = every at in 0..works.size {
     if needs_original(lineage, licenses, at) {
-      @without_original.has(at) or any original in @included {
-        original < works.size and is_original_of(works[original], work)
-      }
+      @without_original.has(at)
+        or (original_of(lineage, at) is some(original) and @included.has(original))
     }
   }
 
@@ -69,8 +72,7 @@ pub spec fn Packing.is_justified(
   }
 
   lacks_originals = every at in @without_original {
-    needs_original(lineage, licenses, at)
-      and every other in works { not is_original_of(other, works[at]) }
+    needs_original(lineage, licenses, at) and original_of(lineage, at) is none
   }
 
   lacks_contents = every at in @without_content {
@@ -86,6 +88,7 @@ pub fn pack(lineage: Lineage, licenses: Licenses, chosen: [Size]) -> Packing {
   claim result.is_justified(lineage, licenses, chosen)
 
   bound_by = lineage.inherit(lineage.works.map(work => licenses[work.license()].requires_source))
+  originals = editable_originals(lineage)
   var included = Set.of(chosen), without_original = List<Size>()
   for at, ancestor in bound_by {
     invariant every other in included {
@@ -93,7 +96,7 @@ pub fn pack(lineage: Lineage, licenses: Licenses, chosen: [Size]) -> Packing {
     }
 
     if ancestor is none { continue }
-    match editable_original(lineage, at) {
+    match originals[at] {
       some(original) => _ = included.add(original)
       none => without_original.push(at)
     }
@@ -103,17 +106,22 @@ pub fn pack(lineage: Lineage, licenses: Licenses, chosen: [Size]) -> Packing {
   Packing { included, without_original, without_content }
 }
 
-// An editable file is its own original. Another export won't do as one.
-fn editable_original(lineage: Lineage, at: Size) -> Size? {
-  require at < lineage.works.size
-  claim match result {
-    some(original) =>
-      original < lineage.works.size and is_original_of(lineage.works[original], lineage.works[at])
-    none => every other in lineage.works { not is_original_of(other, lineage.works[at]) }
+// An editable file is its own original, and an export shares that of the file which it names. This
+// takes one pass, however long a run of exports is.
+fn editable_originals(lineage: Lineage) -> List<Size?> {
+  claim result.size == lineage.works.size
+  claim every at, original in result { original == original_of(lineage, at) }
+
+  var originals = List<Size?>()
+  for at, work in lineage.works {
+    if work.file.attribution.editable {
+      originals.push(at)
+    } else if work.file.attribution.original is some(id) {
+      originals.push(originals[lineage.position(id) else panic("an original is a parent")])
+    } else {
+      originals.push(none)
+    }
   }
 
-  attribution = lineage.works[at].file.attribution
-  if attribution.editable { return at }
-  original = lineage.position(try attribution.original) else panic("an original is a parent")
-  if lineage.works[original].file.attribution.editable { original } else { none }
+  originals
 }

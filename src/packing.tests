@@ -1,5 +1,5 @@
 import ./catalog { editable, export_of, licenses, stored }
-import ./design { Attribution }
+import ./design { Attribution, Sources }
 import ./lineage { trace }
 
 // What a bundle of just the last file includes, which exports lack an original, and which files
@@ -34,14 +34,30 @@ test "the demand for originals passes down to remixes, and not up to their sourc
   ]) == ("lid_mesh box lid", "", "")
 }
 
-test "an export lacks an original if it names none, or names another export" {
-  scan = Attribution { ..editable([], "SA"), editable: false }
-  expect packed([("scan", scan), ("remix", editable(["scan"], "SA"))]) == ("remix", "scan", "")
+fn scan(sources: Sources = []) -> Attribution {
+  Attribution { ..editable(sources, "SA"), editable: false }
+}
+
+test "an export's original is found through other exports, which needn't have contents" {
+  files = [
+    ("cad", editable([], "SA")),
+    ("step", export_of("cad")),
+    ("mesh", export_of("step")),
+    ("gcode", export_of("mesh", "SA")),
+  ]
+
+  expect packed(files, empty: ["step", "mesh"]) == ("gcode cad", "", "")
+  expect packed(files, empty: ["cad"]) == ("gcode cad", "", "cad")
+}
+
+test "an export lacks an original if it names none, or only exports that end with none" {
+  expect packed([("scan", scan()), ("remix", editable(["scan"], "SA"))]) == ("remix", "scan", "")
   expect packed([
     ("cad", editable()),
-    ("mesh", export_of("cad")),
-    ("gcode", export_of("mesh", "SA")),
-  ]) == ("gcode", "gcode", "")
+    ("scan", scan(["cad"])),
+    ("mesh", export_of("scan")),
+    ("gcode", export_of("mesh")),
+  ]) == ("gcode", "scan mesh gcode", "")
 }
 
 test "a chosen file and a required original both need contents" {

@@ -3,8 +3,8 @@
 import ./archive { archive_for }
 import ./credits { author_key }
 import ./design { Designs }
-import ./lineage { draws_on, follows_every_chain, invents_no_ancestor, leads_to }
-import ./packing { needs_original }
+import ./lineage { draws_on, follows_every_chain, invents_no_ancestor, leads_to, Lineage }
+import ./packing { needs_original, original_of }
 import ./plan { Plan }
 import ./terms { Terms }
 
@@ -21,8 +21,8 @@ spec fn ships(plan: Plan, files: Designs, id: Str) -> Bool {
     and identical(plan.lineage.works[at].file, file)
 }
 
-// Whether `chain` goes from the stored file `id` to an editable one, by `original` alone. An editable
-// file names no original, so that's the first one on the way.
+// Whether `chain` goes from the stored file `id` to an editable one, by `original` alone. An
+// editable file names no original, so that's the first one on the way.
 spec fn leads_to_original(files: Designs, id: Text, chain: [Text]) -> Bool {
   chain.size > 0
     and chain[0] == id
@@ -33,7 +33,9 @@ spec fn leads_to_original(files: Designs, id: Text, chain: [Text]) -> Bool {
 }
 
 spec fn is_original_of(files: Designs, original: Text, id: Text) -> Bool {
-  any chain: List<Text> { leads_to_original(files, id, chain) and chain[chain.size - 1] == original }
+  any chain: List<Text> {
+    leads_to_original(files, id, chain) and chain[chain.size - 1] == original
+  }
 }
 
 pub proof fn every_owed_author_is_credited_once(
@@ -96,11 +98,18 @@ pub proof fn no_required_original_is_missing(
   require leads_to(files, chosen, to_remix, remix), leads_to(files, [remix], to_ancestor, ancestor)
   require terms_of(plan, files, ancestor)?.requires_source == true
 
-  claim plan.is_withheld()
-    or any original: Text { is_original_of(files, original, remix) and ships(plan, files, original) }
+  claim plan.is_withheld() or any original: Text {
+    is_original_of(files, original, remix) and ships(plan, files, original)
+  }
 
   follows_every_chain(plan.lineage, files, to_remix)
   follows_every_chain(plan.lineage, files, to_ancestor)
+  originals_are_real(plan.lineage, files)
+  if not plan.is_withheld() and plan.lineage.position(remix) is some(at) {
+    prove needs_original(plan.lineage, plan.licenses, at)
+    prove original_of(plan.lineage, at) is some(original)
+      and ships(plan, files, plan.lineage.works[original].id)
+  }
 }
 
 pub proof fn whatever_ships_is_in_the_archive(plan: Plan, files: Designs, id: Text) {
@@ -200,6 +209,7 @@ pub proof fn nothing_extra_is_included(plan: Plan, files: Designs, chosen: [Text
   }
 
   needs_are_real(plan, files, chosen)
+  originals_are_real(plan.lineage, files)
 }
 
 pub proof fn no_bundle_is_withheld_without_cause(plan: Plan, files: Designs, chosen: [Text]) {
@@ -222,10 +232,12 @@ pub proof fn no_bundle_is_withheld_without_cause(plan: Plan, files: Designs, cho
     prove breaks_remix_under(plan, files, works[remix].id)
   }
 
-  if plan.packing.without_original.first() is some(at)
-      and works[at].file.attribution.original is some(id) {
-    prove plan.lineage.position(id) is some(original)
-      and not works[original].file.attribution.editable
+  if plan.packing.without_original.first() is some(at) {
+    prove every chain: List<Text> { not leads_to_original(files, works[at].id, chain) } by {
+      if leads_to_original(files, works[at].id, chain) {
+        misses_no_original(plan.lineage, files, at, chain)
+      }
+    }
   }
 }
 
@@ -242,5 +254,55 @@ proof fn needs_are_real(plan: Plan, files: Designs, chosen: [Text]) {
     }
   } by {
     invents_no_ancestor(plan.lineage, files, at, ancestor)
+  }
+}
+
+// ## A lineage has the same originals as the stored files
+
+proof fn misses_no_original(traced: Lineage, files: Designs, at: Size, chain: [Text]) {
+  require traced.mirrors(files), at < traced.works.size
+  require leads_to_original(files, traced.works[at].id, chain)
+  claim original_of(traced, at) is not none
+  decreases chain.size
+
+  if chain.size > 1 and traced.position(chain[1]) is some(next) {
+    misses_no_original(traced, files, next, chain[1..])
+  }
+}
+
+proof fn originals_are_real(traced: Lineage, files: Designs) {
+  require traced.mirrors(files)
+  claim every at, work in traced.works {
+    if original_of(traced, at) is some(original) {
+      is_original_of(files, traced.works[original].id, work.id)
+    }
+  } by {
+    is_real_way(traced, files, at)
+  }
+}
+
+spec fn way_to_original(traced: Lineage, at: Int) -> List<Text> {
+  decreases at
+
+  work = traced.works.get(at) else return []
+  id = work.file.attribution.original else return [work.id]
+  next = traced.position(id) else return []
+  [work.id] + way_to_original(traced, next)
+}
+
+proof fn is_real_way(traced: Lineage, files: Designs, at: Size) {
+  require traced.mirrors(files), at < traced.works.size
+
+  spec chain = way_to_original(traced, at)
+  claim chain.size <= at + 1
+  claim if original_of(traced, at) is some(original) {
+    leads_to_original(files, traced.works[at].id, chain)
+      and chain[chain.size - 1] == traced.works[original].id
+  }
+
+  decreases at
+
+  if traced.works[at].file.attribution.original is some(id) and traced.position(id) is some(next) {
+    is_real_way(traced, files, next)
   }
 }

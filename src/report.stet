@@ -168,7 +168,7 @@ pub fn problems_in(plan: Plan) -> List<Problem> {
     if not list.has_room() { continue }
     list.add(Problem {
       kind: :missing_original,
-      message: "{label(traced, at)} has to come with an editable original, and doesn't name one.",
+      message: "{label(traced, at)} has to come with an editable original, and {why_no_original(traced.works[at])}.",
       chains: [steps(plan, chains.to(at))],
     })
   }
@@ -214,6 +214,13 @@ fn explain(conflict: Conflict, plan: Plan, chains: Chains) -> Problem {
       message: "{label(traced, first)} and {label(traced, second)} have licenses that can't be combined.",
       chains: [steps(plan, chains.to(first)), steps(plan, chains.to(second))],
     }
+  }
+}
+
+fn why_no_original(work: Work) -> Str {
+  match work.file.attribution.original {
+    some(_) => "names an export that doesn't lead to one"
+    none => "doesn't name one"
   }
 }
 

@@ -22,10 +22,11 @@ def start():
 
 
 class Client:
-    def __init__(self):
+    def __init__(self, route="/login", name="sam"):
         self.connection = http.client.HTTPConnection("127.0.0.1", int(os.environ["PORT"]), timeout=120)
         self.token = None
-        self.token = self.call("POST", "/login", {"name": "sam", "password": "a long password"})["token"]
+        account = self.call("POST", route, {"name": name, "password": "a long password"})
+        self.id, self.token = account["id"], account["token"]
 
     def send(self, method, path, body=None, status=200):
         headers = {"authorization": f"Bearer {self.token}"} if self.token else {}
@@ -132,6 +133,28 @@ def check(client, ids, bundles, hashes):
     assert refused["problem_count"] > 900_000 and refused["problems"]
 
 
+def check_exports(steward):
+    """Each file but the first is an export of the one before, and has to come with its original."""
+    member = Client("/join", "ann")
+    steward.send("PUT", f"/members/{member.id}/role", {"role": "member"}, 204).read()
+    define_licenses(steward, remix_under=None, requires_source=True)
+    said, ids = {"authors": ["Ann Lee"], "license": "L0", "sources": []}, []
+    for _ in range(FILES):
+        body = {"name": "box", **said, "editable": not ids, "original": ids[-1] if ids else None}
+        ids.append(member.call("POST", "/files", body, 201)["id"])
+    for file in ids[0], ids[-1]:
+        member.call("PUT", f"/files/{file}/content", file.encode())
+
+    path = f"/files/{ids[-1]}/download"
+    _, received = timed("download the last export", lambda: member.download(path))
+    assert list(received) == [f"files/{ids[-1]}/box", f"sources/{ids[0]}/box"]
+
+    body = {"revision": 1, "reason": "It's a scan.", **said, "editable": False}
+    member.call("POST", f"/files/{ids[0]}/corrections", body, 201)
+    refused = timed("withhold the last export", lambda: member.call("GET", path, status=409))
+    assert refused["problem_count"] == FILES
+
+
 def main():
     server = start()
     try:
@@ -140,6 +163,7 @@ def main():
         server.wait()
         server = timed("restart", start)
         check(Client(), *stored)
+        check_exports(Client())
         server.terminate()
         assert server.wait(30) == 0
     finally:
