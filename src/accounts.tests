@@ -1,6 +1,6 @@
 import json
 import tasks
-import server/scenarios
+import server/scenarios { start, TestClient }
 import ./scenes { admit, Collective, Draft, log_in_steward, sign_up, with_collective, with_server }
 
 with scenarios
@@ -47,5 +47,58 @@ test "a member who is dismissed while adding a file either adds it or is refused
 
     expect (dismissed, added, sam.get("/files").int_at("items.size")) is (204, 201, 1)
       | (204, 403, 0)
+  })
+}
+
+fn give_role(steward: TestClient, id: Str, role: Str) -> Int {
+  steward.put("/members/{id}/role", json.object().put("role", role).finish()).status()
+}
+
+// The id of each account, by its name.
+fn ids(steward: TestClient) -> Map<Text, Text> {
+  Map.of(people(steward), person => (person.name, person.id))
+}
+
+fn people(steward: TestClient) -> List<Person> {
+  json.parse(steward.get("/members").body).at("items").decode<List<Person>>()
+}
+
+fn stewards(steward: TestClient) -> List<Text> {
+  people(steward).filter(person => person.role is :steward).map(person => person.name).sorted()
+}
+
+const lax_terms = `{"title":"Lax","requires_credit":false,"requires_source":false}`
+
+test "a steward can dismiss another, at once and for good, but not themselves" {
+  with_collective((Collective { sam, ann, .. }) => {
+    id = ids(sam)
+    expect give_role(sam, id["ann"], "steward") == 204
+    expect give_role(ann, id["ann"], "member") == 403
+    expect give_role(ann, id["sam"], "member") == 204
+    expect sam.put("/licenses/BY", lax_terms).status() == 403
+    expect sam.get("/licenses").status() == 200
+
+    start([])
+    expect stewards(ann) == ["ann"]
+    expect log_in_steward().put("/licenses/BY", lax_terms).status() == 403
+    expect give_role(ann, id["sam"], "steward") == 204
+    expect give_role(ann, "typo", "member") == 404
+  })
+}
+
+test "of two stewards who dismiss each other at once, only one succeeds" {
+  with_collective((Collective { sam, ann, .. }) => {
+    id = ids(sam)
+    expect give_role(sam, id["ann"], "steward") == 204
+    statuses = simulate(only: [], () => {
+      tasks.all(
+        () => give_role(sam, id["ann"], "member"),
+        () => give_role(ann, id["sam"], "member"),
+      )
+    })
+
+    expect statuses is (204, 403) | (403, 204)
+    winner = if statuses.0 == 204 { sam } else { ann }
+    expect stewards(winner) == [winner.name]
   })
 }
