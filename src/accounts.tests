@@ -102,3 +102,61 @@ test "of two stewards who dismiss each other at once, only one succeeds" {
     expect stewards(winner) == [winner.name]
   })
 }
+
+type Who = sam | ann | bo
+data RoleChange { by: Who, of: Who, to: Role }
+
+fn Collective.client(self, who: Who) -> TestClient {
+  match who {
+    :sam => @sam
+    :ann => @ann
+    :bo => @bo
+  }
+}
+
+// Runs a scene in which all three begin as stewards. It's also given their ids.
+fn with_stewards(scene: fn(Collective, Map<Text, Text>)) {
+  with_collective(all => {
+    id = ids(all.sam)
+    for name in ["ann", "bo"] { expect give_role(all.sam, id[name], "steward") == 204 }
+    scene(all, id)
+  })
+}
+
+fn RoleChange.send(self, all: Collective, id: Map<Text, Text>) -> Int {
+  give_role(all.client(@by), id[@of.name], @to.name)
+}
+
+// The role that a session has, going by what it's allowed to read.
+fn role_shown_by(client: TestClient) -> Role {
+  match (client.get("/members").status(), client.get("/licenses").status()) {
+    (200, 200) => :steward
+    (403, 200) => :member
+    (403, 403) => :applicant
+    else => panic("no role has those rights")
+  }
+}
+
+test "a role changes just when a steward sets another's, and open sessions follow it" (
+  changes: List<RoleChange>,
+) {
+  set_time_limit(5m)
+  with_stewards((all, id) => {
+    var roles = Map.of(Who.all, who => (who, Role.steward))
+    for change in changes {
+      is_allowed = roles[change.by] is :steward and change.by != change.of
+      expect change.send(all, id) == if is_allowed { 204 } else { 403 }
+      if is_allowed { roles[change.of] = change.to }
+      for who, role in roles { expect role_shown_by(all.client(who)) == role }
+    }
+  })
+}
+
+test "whichever roles are set at once, a steward is left" (changes: List<RoleChange>) {
+  set_time_limit(5m)
+  with_stewards((all, id) => {
+    statuses = simulate(only: [], () => tasks.map(changes, change => change.send(all, id)))
+    expect statuses.all(status => status is 204 | 403)
+    expect Who.all.any(who => role_shown_by(all.client(who)) is :steward)
+  })
+}
