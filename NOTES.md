@@ -1,8 +1,7 @@
 # Notes
 
 ## Open questions about the spec
-- **Who can dismiss a steward?** Nobody can, not even that steward, and no password can be changed.
-  So a steward who has left, or whose password is stolen, can still change any file or license.
+- **How is a stolen password changed?** It can't be yet.
 
 ## Rules that must always hold
 1. Every author who is owed credit appears exactly once in a bundle's notice.
@@ -16,6 +15,7 @@
 7. No file is taken down, and its contents never change.
 8. Only admitted members read or download. Anyone can make an account, but nothing is public.
 9. No term of a license is lifted unless a steward's request says so.
+10. No change of roles leaves the collective without a steward.
 
 ## Other rules
 - A bundle is worked out afresh for each request, so a correction or a change to the table of terms

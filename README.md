@@ -44,6 +44,13 @@ api /bundles/$kit/notice
 api /bundles/$kit/download | tar t
 ```
 
+**If a thief has dismissed the other stewards,** stop the server, and start it on the same `DATA` with
+a new `STEWARD_NAME` and `STEWARD_PASSWORD`. That adds a steward. The name has to be one that no
+account has, since those settings never give an existing account a role or a password. The thief
+could dismiss the new steward too, so choose a `HOST` and `PORT` that only you can reach. Log in, look
+through `GET /members`, make applicants of the stolen account and any that it admitted or promoted,
+and restore the real stewards. Then start the server as usual.
+
 ## Routes
 
 | Route | Who | What it does |
@@ -51,7 +58,7 @@ api /bundles/$kit/download | tar t
 | `POST /join`, `POST /login` | Anyone | Takes a `name` and a `password`, and returns an `id` and a `token` |
 | `POST /logout` | Any account | Ends the session |
 | `GET /members` | Stewards | Lists the accounts |
-| `PUT /members/:id/role` | Stewards | Sets the `role` to `applicant`, as a new account is, or `member` or `steward` |
+| `PUT /members/:id/role` | Stewards | Sets another account's `role` to `applicant`, as a new account is, or `member` or `steward`. That applies at once, even to a steward who is logged in. Setting their own gets 403 |
 | `GET /licenses` | Members | Returns the table of terms |
 | `PUT /licenses/:id` | Stewards | Adds or replaces a license's terms. Each term that it has now has to be sent again, or lifted |
 | `POST /files` | Members | Describes a file, with a `name` and an attribution |
@@ -130,7 +137,7 @@ src/state.stet). No change skips these proofs.
 - Files, their contents and licenses are never removed, contents are never replaced, and no
   file is given empty ones. Whatever a file, a bundle or a license refers to is in the store.
 - Only a steward changes the table of terms, and only its owner or a steward changes a file or a
-  bundle. Signing in, giving out roles and who may read are only tested.
+  bundle. Signing in and who may read are only tested.
 
 A server that refused every change would keep those rules too, so it's the tests that show that a
 valid request is accepted, and that what's saved is what it said. Nothing looks again at rows that
@@ -139,7 +146,9 @@ were saved before a rule was added.
 **Proved of replacing a license** (src/licenses.stet): each term is saved as the request gives it, or
 else as it was. Reading the request's JSON, and which requests are refused, are only tested.
 
-**Checked as each change is saved:** the quotas, which aren't proved, and the rules above once more.
+**Checked as each change is saved:** the rules above once more, and two that aren't proved. Those are
+the quotas, and that only a steward sets a role, and never their own. So a steward is always left,
+given that the library refuses a change whose caller has just been dismissed, which is only tested.
 Each rule has a test that breaks it on purpose (src/state.tests).
 
 **Tested:** reports, notices, corrections and the running server's downloads are compared with a

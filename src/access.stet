@@ -35,6 +35,7 @@ pub proof fn each_role_has_its_own_rights(tx: Tx, role: Role, owner: Str) {
   require tx.role == role.rank
   claim is_member(tx) == (role is not :applicant) and is_steward(tx) == (role is :steward)
   claim may_change(tx, owner) == (role is :steward or (role is :member and tx.user_id == owner))
+  claim may_set_role(tx, owner) == (role is :steward and tx.user_id != owner)
 }
 
 // A route's caller has the role already, but the proof of a rule only sees what the change tests.
@@ -54,5 +55,15 @@ pub fn may_change(tx: Tx, owner: Str) -> Bool {
 pub fn check_may_change(tx: Tx, owner: Str) {
   if not may_change(tx, owner) {
     fail error.forbidden("only whoever added this, or a steward, can change it", code: "not_yours")
+  }
+}
+
+// The store refuses a change whose caller has lost their role since the request began. So whoever
+// sets a role is still a steward afterward, even if two of them try to dismiss each other.
+pub fn may_set_role(tx: Tx, id: Str) -> Bool { is_steward(tx) and tx.user_id != id }
+
+pub fn check_may_set_role(tx: Tx, id: Str) {
+  if not may_set_role(tx, id) {
+    fail error.forbidden("only another steward can set that role", code: "outranked")
   }
 }

@@ -47,7 +47,8 @@ data NewRole is Json { role: Role }
 
 fn set_role(steward: Steward, request: Request, id: Str, new: NewRole) -> Response {
   database.write(request, steward, (_, tx) => {
-    members.set_role(edit tx, id, new.role.rank, members.as_staff(steward), database)
+    access.check_may_set_role(tx, id)
+    members.set_role(edit tx, id, new.role.rank, members.allowed_by_app(), database)
     http.empty(204)
   })
 }

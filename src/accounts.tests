@@ -1,6 +1,6 @@
 import json
 import tasks
-import server/scenarios { start, TestClient }
+import server/scenarios { start, TestClient, wait }
 import ./scenes { admit, Collective, Draft, log_in_steward, sign_up, with_collective, with_server }
 
 with scenarios
@@ -82,7 +82,7 @@ test "a steward can dismiss another, at once and for good, but not themselves" {
     expect stewards(ann) == ["ann"]
     expect log_in_steward().put("/licenses/BY", lax_terms).status() == 403
     expect give_role(ann, id["sam"], "steward") == 204
-    expect give_role(ann, "typo", "member") == 404
+    expect give_role(ann, id["ann"].upper_ascii(), "member") == 404
   })
 }
 
@@ -100,6 +100,42 @@ test "of two stewards who dismiss each other at once, only one succeeds" {
     expect statuses is (204, 403) | (403, 204)
     winner = if statuses.0 == 204 { sam } else { ann }
     expect stewards(winner) == [winner.name]
+  })
+}
+
+test "a steward who is dismissed during an upload to another's file can't finish it" {
+  // After a slow body, the library signs the caller in again, and it's that which refuses them.
+  (duration, refusal) = each((1s, 403), (10s, 401))
+  with_collective((Collective { sam, ann, bo }) => {
+    (id, box) = (ids(sam), scenes.describe(bo, Draft {}))
+    expect give_role(sam, id["ann"], "steward") == 204
+    statuses = tasks.all(
+      () => scenes.supply(ann.with_slow_body(duration), box, "cube(20);").status(),
+      () => {
+        wait(duration / 2)
+        give_role(sam, id["ann"], "member")
+      },
+    )
+
+    expect statuses == (refusal, 204) and ann.get("/files/{box}").json_at("content") == "null"
+  })
+}
+
+test "whoever runs the server can add a steward, who can dismiss a thief" {
+  with_collective((Collective { sam, ann, .. }) => {
+    id = ids(sam)
+    expect give_role(sam, id["ann"], "steward") == 204
+    expect give_role(ann, id["sam"], "applicant") == 204
+
+    // A name that an account already has won't do.
+    start(["STEWARD_NAME=bo", "STEWARD_PASSWORD=bo password"])
+    expect stewards(ann) == ["ann"]
+
+    start(["STEWARD_NAME=cy", "STEWARD_PASSWORD=cy password"])
+    cy = scenes.log_in("cy")
+    expect give_role(cy, id["ann"], "applicant") == 204
+      and give_role(cy, id["sam"], "steward") == 204
+    expect stewards(sam) == ["cy", "sam"] and role_shown_by(ann) is :applicant
   })
 }
 

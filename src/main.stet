@@ -17,6 +17,8 @@
 //   correction goes unrecorded, or someone changes what isn't theirs. `State.rules` proves that no
 //   route does those either.
 // - A license loses a term that no steward's request lifted. licenses.stet proves that it doesn't.
+// - The collective is left without a steward. `State.rules` checks that whoever sets a role is a
+//   steward, and that it isn't their own.
 // - A fragment is kept as a file's contents, or a correction drops a credit just by leaving a field
 //   out. files.stet and corrections.stet refuse those requests, which is only tested.
 

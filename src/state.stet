@@ -151,6 +151,12 @@ pub State is saved_state.Stored {
     )
     proved require kept_history
 
+    // A proof doesn't know that a change begins with no new roles, so this one is only checked.
+    tx.guard_rule(
+      "only a steward sets a role, and never their own",
+      tx.members.new_roles().all(new => access.may_set_role(tx, new.id)),
+    )
+
     guard_quotas(before, after, edit tx)
 
     if not tx.skips_proof {

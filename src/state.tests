@@ -1,6 +1,7 @@
 // These tests break each rule in `State.rules` on purpose. The routes never do, so nothing else
 // would notice if a rule were weakened or removed. Each names the rule that it expects, since a bad
 // change often breaks a second one too.
+import server/members
 import ./catalog { content_of }
 import ./contents { Content }
 import ./design { Attribution, Design, Sources }
@@ -49,6 +50,25 @@ fn refusal(user_id: Str, make_edit: fn(edit State)) -> Text? {
 
 fn is_allowed(user_id: Str, make_edit: fn(edit State)) -> Bool {
   refusal(user_id, make_edit) is none
+}
+
+// Returns the rule that a caller would break by making an applicant of themselves, or of another.
+fn refusal_to_dismiss(role: access.Role, is_own: Bool) -> Text? {
+  var earlier = saved_state.fake_tx("", Moment.epoch())
+  id = members.add_account(edit earlier, "ann", members.no_password(), database).id
+  members.set_role(edit earlier, id, 0, members.allowed_by_app(), database)
+
+  var tx = saved_state.fake_tx(if is_own { id } else { "sam" }, Moment.epoch(), role.rank)
+  tx.members = earlier.members
+  saved_state.run_rules(sample(), sample(), edit tx)
+  tx.broken_rule.map(broken => "{broken.text()}")
+}
+
+test "only a steward sets a role, and never their own" {
+  rule = "only a steward sets a role, and never their own"
+  expect refusal_to_dismiss(:steward, is_own: false) is none
+  expect refusal_to_dismiss(:steward, is_own: true) == rule
+  expect refusal_to_dismiss(each(:applicant, :member), is_own: false) == rule
 }
 
 test "only a steward can change the table of terms" {
