@@ -1,7 +1,7 @@
 # Notes
 
 ## Open questions about the spec
-- **How is a stolen password changed?** It can't be yet.
+None.
 
 ## Rules that must always hold
 1. Every author who is owed credit appears exactly once in a bundle's notice.

@@ -57,6 +57,7 @@ and restore the real stewards. Then start the server as usual.
 |-|-|-|
 | `POST /join`, `POST /login` | Anyone | Takes a `name` and a `password`, and returns an `id` and a `token` |
 | `POST /logout` | Any account | Ends the session |
+| `POST /password` | Any account | Takes the `old_password` and a `new_password`. Ends all of the account's sessions, and returns a new `token`. A wrong old password gets 403 `bad_password`, and a new one that joining would refuse gets 400 |
 | `GET /members` | Stewards | Lists the accounts |
 | `PUT /members/:id/role` | Stewards | Sets another account's `role` to `applicant`, as a new account is, or `member` or `steward`. That applies at once, even to a steward who is logged in. Setting their own gets 403 |
 | `GET /licenses` | Members | Returns the table of terms |
@@ -77,7 +78,8 @@ and restore the real stewards. Then start the server as usual.
 
 A list with `items` takes `?limit=`, and `?from=` with the `next` of the page before. An error has a
 code in `error`, and a `message`. A write can be retried safely with an `Idempotency-Key` header,
-though a repeat of `POST /join` finds its name taken, and has to log in.
+though a repeat of `POST /join` finds its name taken, and one of `POST /password` finds its session
+ended. Both then have to log in.
 
 **An attribution** has `authors`, a `license`, `sources` (the ids of the files that it borrows from)
 and `editable`. If that's false, the file is an export, such as a mesh or a PDF, and `original` may

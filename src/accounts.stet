@@ -1,5 +1,6 @@
-// Signing up, logging in and out, and being admitted to the collective.
+// Signing up, logging in and out, changing a password, and being admitted to the collective.
 import json { Json }
+import server/account
 import server/http { Anyone, NoLimit, Request, Response, SignedIn }
 import server/members
 import server/verbs { Verbs }
@@ -16,6 +17,7 @@ pub fn add_routes(edit router: http.Router<Text>) {
   router.with(members.slow, group => {
     group.write("POST /join", join)
     group.write("POST /login", log_in)
+    group.write("POST /password", change_password)
   })
 }
 
@@ -30,6 +32,13 @@ fn log_in(_: Anyone<NoLimit>, request: Request) -> Response {
 
 fn log_out(caller: SignedIn<Text>, request: Request) -> Response {
   members.log_out(request, caller, database)
+}
+
+// The library ends the account's sessions, and adds a new one's token to the reply.
+fn change_password(caller: SignedIn<Text>, request: Request) -> Response {
+  was = account.password_in(request, "old_password")
+  wanted = account.password_in(request, "new_password")
+  members.new_password(request, caller, was, wanted, database, (_, member) => member.to_response())
 }
 
 data Person is Json { id: Text, name: Text, role: Role }

@@ -1,6 +1,6 @@
 import json
 import tasks
-import server/scenarios { start, TestClient, wait }
+import server/scenarios { Reply, anonymous, as_user, start, TestClient, wait }
 import ./scenes { admit, Collective, Draft, log_in_steward, sign_up, with_collective, with_server }
 
 with scenarios
@@ -194,5 +194,100 @@ test "whichever roles are set at once, a steward is left" (changes: List<RoleCha
     statuses = simulate(only: [], () => tasks.map(changes, change => change.send(all, id)))
     expect statuses.all(status => status is 204 | 403)
     expect Who.all.any(who => role_shown_by(all.client(who)) is :steward)
+  })
+}
+
+fn try_log_in(name: Str, password: Str) -> Reply {
+  anonymous().post("/login", json.object().put("name", name).put("password", password).finish())
+}
+
+fn try_password(client: TestClient, was: Str, wanted: Str) -> Reply {
+  body = json.object().put("old_password", was).put("new_password", wanted)
+  client.post("/password", body.finish())
+}
+
+test "a new password ends its account's earlier sessions, and outlasts a restart" {
+  with_collective((Collective { ann, bo, .. }) => {
+    (spare, wanted) = (scenes.log_in("ann"), "another long password")
+    wrong = try_password(ann, "not her password", wanted)
+    expect wrong.status() == 403 and wrong.text_at("error") == "bad_password"
+    expect try_password(ann, "ann password", "x").status() == 400
+    expect [ann, spare, bo].all(client => client.get("/licenses").status() == 200)
+
+    changed = try_password(ann, "ann password", wanted)
+    expect changed.status() == 200
+    renewed = as_user("ann").with_header("authorization", "Bearer {changed.text_at("token")}")
+    clients = [ann, spare, renewed, bo]
+    expect clients.map(client => client.get("/licenses").status()) == [401, 401, 200, 200]
+
+    start([])
+    expect clients.map(client => client.get("/licenses").status()) == [401, 401, 200, 200]
+    expect try_log_in("ann", "ann password").status() == 401
+    expect try_log_in("ann", wanted).status() == 200
+  })
+}
+
+test "even an applicant can change their password, to any that joining would take" {
+  with_server(() => {
+    wanted = each(
+      "",
+      "seven..",
+      "eight...",
+      "password",
+      "annabelle",
+      "Annabelle",
+      "xy".repeat(2_048),
+      "xyz".repeat(1_366),
+    )
+    joining = json.object().put("name", "annabelle").put("password", wanted).finish()
+    status = anonymous().post("/join", joining).status()
+    expect status is 200 | 400
+
+    start(["DATA=other"])
+    expect try_password(sign_up("annabelle").0, "annabelle password", wanted).status() == status
+  })
+}
+
+test "a password can't be changed without a session and the old one" {
+  with_collective((Collective { ann, .. }) => {
+    expect try_password(anonymous(), "ann password", "another long password").status() == 401
+    expect ann.post("/password", `{"new_password":"another long password"}`).status() == 400
+    expect try_log_in("ann", "ann password").status() == 200
+  })
+}
+
+test "a thief who logs in while a password is being changed has no session afterward" {
+  with_collective((Collective { ann, .. }) => {
+    (changed, stolen) = simulate(
+      only: [],
+      () => tasks.all(
+        () => try_password(ann, "ann password", "another long password").status(),
+        () => try_log_in("ann", "ann password"),
+      ),
+    )
+
+    expect changed == 200 and stolen.status() is 200 | 401
+    if stolen.status() == 200 {
+      expect as_user("thief").with_login(stolen).get("/licenses").status() == 401
+    }
+  })
+}
+
+test "of two changes to a password at once, only one succeeds" {
+  with_collective((Collective { ann, .. }) => {
+    thief = scenes.log_in("ann")
+    statuses = simulate(
+      only: [],
+      () => tasks.all(
+        () => try_password(ann, "ann password", "the owner's choice").status(),
+        () => try_password(thief, "ann password", "the thief's choice").status(),
+      ),
+    )
+
+    // The loser finds that their session has ended, or else that their old password is now wrong.
+    expect statuses is (200, 401 | 403) | (401 | 403, 200)
+    logins = (try_log_in("ann", "the owner's choice"), try_log_in("ann", "the thief's choice"))
+    expect (logins.0.status(), logins.1.status())
+      == if statuses.0 == 200 { (200, 401) } else { (401, 200) }
   })
 }

@@ -2,7 +2,7 @@
 import json
 import server/access_test { Customer }
 import server/request_search
-import server/scenarios { anonymous, power_loss, Reply, start, TestClient }
+import server/scenarios { anonymous, as_user, power_loss, Reply, start, TestClient }
 import ./catalog
 import ./scenes {
   admit, bundle_of, Collective, describe, Draft, log_in_steward, revise, sign_up, supply, unpack,
@@ -29,12 +29,14 @@ fn set_up_member(name: Str) -> Customer {
   expect revise(member, drawing, 1, corrected).status() == 201
   expect sam.put("/licenses/NC", json.encode(catalog.licenses["NC"])).status() == 200
 
-  (applicant, _) = sign_up("{name}-applicant")
+  (joined, _) = sign_up("{name}-applicant")
+  passwords = "old_password={name}-applicant+password&new_password=a+new+password"
+  applicant = as_user(joined.name).with_login(joined.post("/password", passwords, :form))
   Customer {
     people: [member, applicant],
     staff: [sam],
     staff_only: ["PUT /licenses/:id", "/members/*"],
-    refused: [(applicant, "/* except /join /login /logout /healthz")],
+    refused: [(applicant, "/* except /join /login /logout /password /healthz")],
   }
 }
 
