@@ -207,6 +207,15 @@ test "only its owner or a steward can change a bundle" {
   expect refusal("di", state => state.bundles.put("new", Bundle { ..kit, owner: "di" })) == rule
 }
 
+test "a bundle stays its owner's" {
+  editor = each("ann", "sam")
+  handed_over = Bundle { ..kit, owner: each("bo", "sam", "") }
+  expect refusal(editor, state => state.bundles.put("kit", handed_over))
+    == "a bundle stays its owner's"
+  expect is_allowed(editor, state => state.bundles.put("kit", Bundle { ..kit, name: "Renamed" }))
+  expect is_allowed(editor, state => state.bundles.remove("kit"))
+}
+
 test "a bundle names only stored files" {
   expect refusal("ann", state => state.bundles.put("new", Bundle { ..kit, files: ["typo"] }))
     == "a bundle names only stored files"
