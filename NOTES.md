@@ -16,6 +16,7 @@ None.
 8. Only admitted members read or download. Anyone can make an account, but nothing is public.
 9. No term of a license is lifted unless a steward's request says so.
 10. No change of roles leaves the collective without a steward.
+11. A bundle stays its owner's.
 
 ## Other rules
 - A bundle is worked out afresh for each request, so a correction or a change to the table of terms

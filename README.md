@@ -139,7 +139,7 @@ src/state.stet). No change skips these proofs.
 - Files, their contents and licenses are never removed, contents are never replaced, and no
   file is given empty ones. Whatever a file, a bundle or a license refers to is in the store.
 - Only a steward changes the table of terms, and only its owner or a steward changes a file or a
-  bundle. Signing in and who may read are only tested.
+  bundle. Neither ever gets another owner. Signing in and who may read are only tested.
 
 A server that refused every change would keep those rules too, so it's the tests that show that a
 valid request is accepted, and that what's saved is what it said. Nothing looks again at rows that

@@ -14,8 +14,8 @@
 // - A correction overlooks a bundle. impact.stet proves that its search doesn't, and `State.rules`
 //   that the record has what the search found.
 // - A file is removed, replaced or given empty contents, its size isn't that of its bytes, a
-//   correction goes unrecorded, or someone changes what isn't theirs. `State.rules` proves that no
-//   route does those either.
+//   correction goes unrecorded, a bundle gets another owner, or someone changes what isn't theirs.
+//   `State.rules` proves that no route does those either.
 // - A license loses a term that no steward's request lifted. licenses.stet proves that it doesn't.
 // - The collective is left without a steward. `State.rules` checks that whoever sets a role is a
 //   steward, and that it isn't their own.

@@ -123,6 +123,10 @@ pub State is saved_state.Stored {
     )
     proved require kept_owners
 
+    kept_ownership =
+      tx.keeps_rule("a bundle stays its owner's", hands_over_no_bundle(before, after))
+    proved require kept_ownership
+
     kept_choices =
       tx.keeps_rule("a bundle names only stored files", chooses_stored_files(before, after))
     proved require kept_choices
@@ -242,6 +246,13 @@ fn may_change_bundles(before: State, after: State, tx: Tx) -> Bool {
       some(bundle) => access.may_change(tx, bundle.owner)
       none => access.is_member(tx) and new_bundle?.owner == tx.user_id
     }
+  })
+}
+
+fn hands_over_no_bundle(before: State, after: State) -> Bool {
+  after.bundles.all_changes(before.bundles, (_, old_bundle, new_bundle) => {
+    (some(was), some(now)) = (old_bundle, new_bundle) else return true
+    now.owner == was.owner
   })
 }
 
