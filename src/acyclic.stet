@@ -36,6 +36,7 @@ pub proof fn stays_acyclic(before: Designs, after: Designs) {
   } by {
     // Each file on a loop is named by another, so none of them is new.
     prove every i in 0..chain.size - 1 { before.row(chain[i]) is not none } by {
+      // That's the one before it, and the first is named by the last but one.
       prove after.row(chain[if i > 0 { i - 1 } else { chain.size - 2 }]) is some(child)
         and child.attribution.names(chain[i])
     }
