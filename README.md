@@ -145,8 +145,10 @@ A server that refused every change would keep those rules too, so it's the tests
 valid request is accepted, and that what's saved is what it said. Nothing looks again at rows that
 were saved before a rule was added.
 
-**Proved of replacing a license** (src/licenses.stet): each term is saved as the request gives it, or
-else as it was. Reading the request's JSON, and which requests are refused, are only tested.
+**Proved of replacing a license** (`save` in src/licenses.stet): each term is saved as the request
+gives it, or else as it was, and no other license changes. That doesn't cover a route that saves
+terms another way, though there's none today. Reading the request's JSON, and which requests are
+refused, are only tested.
 
 **Checked as each change is saved:** the rules above once more, and two that aren't proved. Those are
 the quotas, and that only a steward sets a role, and never their own. So a steward is always left,

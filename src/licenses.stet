@@ -50,6 +50,7 @@ fn define(steward: Steward, request: Request, id: LicenseId, new: NewTerms) -> R
 
 fn save(edit state: State, id: Str, new: NewTerms) -> Terms {
   claim if succeeds { state.licenses.row(id) == result }
+  claim state.licenses.differs_only_at(old state.licenses, id)
 
   // Each term is what the request says, or else what it was.
   claim if succeeds and (old state).licenses.row(id) is some(was) {

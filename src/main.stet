@@ -16,7 +16,8 @@
 // - A file is removed, replaced or given empty contents, its size isn't that of its bytes, a
 //   correction goes unrecorded, a bundle gets another owner, or someone changes what isn't theirs.
 //   `State.rules` proves that no route does those either.
-// - A license loses a term that no steward's request lifted. licenses.stet proves that it doesn't.
+// - A license loses a term that no steward's request lifted. licenses.stet proves that its `save`
+//   doesn't, so a new route has to use that too.
 // - The collective is left without a steward. `State.rules` checks that whoever sets a role is a
 //   steward, and that it isn't their own.
 // - A fragment is kept as a file's contents, or a correction drops a credit just by leaving a field
