@@ -1,7 +1,9 @@
 # Notes
 
 ## Open questions about the spec
-None.
+- **How does someone get back an account whose password a thief has changed?** They can't, since
+  nobody can reset another's password. A steward can make that account an applicant and admit a new
+  one, but the old one keeps its name, files and bundles, which only stewards can then change.
 
 ## Rules that must always hold
 1. Every author who is owed credit appears exactly once in a bundle's notice.

@@ -44,12 +44,12 @@ api /bundles/$kit/notice
 api /bundles/$kit/download | tar t
 ```
 
-**If a thief has dismissed the other stewards,** stop the server, and start it on the same `DATA` with
-a new `STEWARD_NAME` and `STEWARD_PASSWORD`. That adds a steward. The name has to be one that no
-account has, since those settings never give an existing account a role or a password. The thief
-could dismiss the new steward too, so choose a `HOST` and `PORT` that only you can reach. Log in, look
-through `GET /members`, make applicants of the stolen account and any that it admitted or promoted,
-and restore the real stewards. Then start the server as usual.
+**If a thief has dismissed the other stewards,** stop the server, and start it on the same `DATA`
+with a new `STEWARD_NAME` and `STEWARD_PASSWORD`. That adds a steward. The name has to be one that
+no account has, since those settings never give an existing account a role or a password. The thief
+could dismiss the new steward too, so choose a `HOST` and `PORT` that only you can reach. Log in,
+look through `GET /members`, make applicants of the stolen account and any that it admitted or
+promoted, and restore the real stewards. Then start the server as usual.
 
 ## Routes
 
@@ -159,4 +159,5 @@ Each rule has a test that breaks it on purpose (src/state.tests).
 slow model (src/model.tests). Other tests cover each route, simultaneous requests, crashes and disk
 faults. test/largest.py runs the built server with an ancestry of 10,000 files, each with 64 authors
 and 64 sources, and with a run of 9,999 exports, and reads their downloads with Python's tar reader.
-test/quotas.py has a member use up the quotas on files, bundles and corrections with small requests, on a server with 256 MB.
+test/quotas.py has a member use up the quotas on files, bundles and corrections with small requests,
+on a server with 256 MB.
