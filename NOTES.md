@@ -1,9 +1,11 @@
 # Notes
 
 ## Open questions about the spec
-- **How does someone get back an account whose password a thief has changed?** They can't, since
-  nobody can reset another's password. A steward can make that account an applicant and admit a new
-  one, but the old one keeps its name, files and bundles, which only stewards can then change.
+- **Does a release "hold" an original that it shipped under sources/?** It's taken to, since that
+  file is in the published archive. So a correction to that original, or to one of its ancestors,
+  names the release even after another correction has cut it off from the chosen files.
+- **Is a reordered `remix_under` a difference?** It rewords "Share a remix only under SA or BY or
+  NC." It's taken to be none, since order is no difference and the same licenses are allowed.
 
 ## Rules that must always hold
 1. Every author who is owed credit appears exactly once in a bundle's notice.
@@ -19,12 +21,26 @@
 9. No term of a license is lifted unless a steward's request says so.
 10. No change of roles leaves the collective without a steward.
 11. A bundle stays its owner's.
+12. A release is called current, or downloads, only if its credits, included files and conditions
+    are exactly those owed today.
+13. What a release recorded never changes, and it stays its owner's. It's never removed, and only
+    its owner or a steward closes it, once.
+14. A correction names every release that it affects.
+15. However many releases there are, and however large, corrections and changes of terms go through.
 
 ## Other rules
 - A bundle is worked out afresh for each request, so a correction or a change to the table of terms
   applies at once to bundles that were saved before it.
 - A correction affects every saved bundle that holds the file or a descendant of it, even one whose
-  notice reads the same afterward. Nobody who has an earlier download is told.
+  notice reads the same afterward. The same goes for every release that isn't closed. Descent is as
+  the files say today. Other downloads aren't recorded, so nobody who has one is told.
+- A change of terms names no release. `GET /releases?standing=` finds those that it has affected.
+- A release's sentences are compared letter for letter, within each license, and saying one twice is
+  no difference. `added` has today's spellings and titles, and `removed` has the release's.
+- A closed release still shows what's `added` and `removed`, and today's problems.
+- Nobody resets another's password. If a thief has changed one, a steward can make that account an
+  applicant and admit a new one. The old one keeps its name, files, bundles and releases, which only
+  stewards can then change or close.
 - Contents that were uploaded by mistake stay, and count against their uploader's quota.
 - A license always allows remixes under itself, so the table can't say "no derivatives".
 - A file can be described without contents, as for an outside work. That only withholds a bundle
@@ -52,4 +68,5 @@
 - A file has up to 50 MiB, 64 authors and 64 sources, and a bundle has up to 256 chosen files. The
   table has up to 100 licenses, each with up to 16 conditions.
 - Contents count against the member who described the file, even if a steward supplies them.
-- Each member may have 10,000 files, 16 GiB of contents, 1,000 bundles and 10,000 corrections.
+- Each member may have 10,000 files, 1,000 bundles, 10,000 corrections and 10,000 releases, and
+  16 GiB of contents and releases' notices together. A closed release still counts.
