@@ -3,7 +3,7 @@ import json { Json }
 import ./conflicts { Conflict }
 import ./lineage { Chains, Lineage, Work }
 import ./plan { Plan }
-import ./terms { Terms }
+import ./terms { is_license_id, Terms }
 
 pub type Status = ready | withheld
 pub data WorkView { id: Text, name: Text, license: Text }
@@ -42,13 +42,21 @@ pub fn report_on(plan: Plan) -> Report {
     credits: plan.credits.map((_, credit) => {
       CreditView { name: credit.name, works: credit.works.map(at => works[at].id) }
     }),
-    files: plan.packing.included.map(at => Included { id: works[at].id, path: plan.path_of(at) }),
+    files: files_in(plan),
     terms: terms_in(plan),
-    works: works.map(work => view(work)),
+    works: works_in(plan),
     problem_count: plan.problem_count(),
     problems: problems_in(plan),
   }
 }
+
+pub fn files_in(plan: Plan) -> List<Included> {
+  plan.packing.included.map(at => {
+    Included { id: plan.lineage.works[at].id, path: plan.path_of(at) }
+  })
+}
+
+pub fn works_in(plan: Plan) -> List<WorkView> { plan.lineage.works.map(work => view(work)) }
 
 fn view(work: Work) -> WorkView {
   WorkView { id: work.id, name: work.file.name, license: work.license() }
@@ -84,6 +92,16 @@ fn conditions_of(license: Str, terms: Terms) -> List<Text> {
 
   for condition in terms.conditions { conditions.push(condition) }
   conditions
+}
+
+// Two sentences say the same if they have the same key. That's the sentence itself, except that the
+// licenses which a remix may have are put in order. Releases keep the sentences that they were made
+// with, so rewording one above would put them out of date.
+pub fn sentence_key(sentence: Str) -> Text {
+  listed = sentence.strip_prefix("Share a remix only under ") else return sentence
+  ids = (listed.strip_suffix(".") else return sentence).split_text(" or ")
+  if not ids.all(id => is_license_id(id)) { return sentence }
+  "Share a remix only under {ids.sorted().join(" or ")}."
 }
 
 // ## Problems

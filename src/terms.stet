@@ -18,7 +18,7 @@ pub type Sentence = Text
 pub type LicenseId = Text
   where is_license_id(it), "must be a letter or digit, and up to 63 more or any of . + -"
 
-fn is_license_id(text: Str) -> Bool {
+pub fn is_license_id(text: Str) -> Bool {
   first = text.get(0) else return false
   text.size <= 64
     and (first.is_letter() or first.is_digit())
