@@ -99,7 +99,7 @@ fn download(request: Request, subject: Subject, id: Str, edit out: http.Stream) 
 // This is like any other error, but also has the problems.
 data Refusal is Json { error: Text, message: Text, problem_count: Int, problems: List<Problem> }
 
-fn refusal(withheld: Plan) -> Response {
+pub fn refusal(withheld: Plan) -> Response {
   proved require withheld.is_withheld()
 
   body = Refusal {

@@ -39,6 +39,7 @@ import ./corrections
 import ./downloads
 import ./files
 import ./licenses
+import ./releases
 import ./state { database }
 
 fn add_routes(edit router: http.Router<Text>) {
@@ -52,6 +53,7 @@ fn add_routes(edit router: http.Router<Text>) {
   router.with(http.Options { cpu: 20s, memory: 2 << 30 }, group => {
     corrections.add_routes(edit group)
     downloads.add_routes(edit group)
+    releases.add_routes(edit group)
   })
 }
 

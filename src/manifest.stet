@@ -1,5 +1,6 @@
 // What a report lists for a choice of files, and how two such lists differ. A release keeps its
 // manifest, to compare with today's.
+import bytes { Bytes }
 import json { Json }
 import ./credits { author_key, Credit }
 import ./plan { Plan }
@@ -12,6 +13,8 @@ pub data Manifest {
   files: List<Included>,
   terms: List<TermsView>,
 }
+
+pub Manifest is Bytes
 
 pub fn manifest_of(plan: Plan) -> Manifest {
   Manifest {

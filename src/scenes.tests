@@ -91,6 +91,19 @@ pub fn bundle_of(client: TestClient, files: [Text]) -> Text {
   reply.text_at("id")
 }
 
+// Asks for a release of a "bundle", or of some "files".
+pub fn ask_to_release<T: Json>(client: TestClient, field: Str, value: T) -> Reply {
+  body = json.object().put("name", "Kit").put("place", "Our shop page").put(field, value)
+  client.post("/releases", body.finish())
+}
+
+// Returns the new release's id.
+pub fn release_of(client: TestClient, files: List<Text>) -> Text {
+  reply = ask_to_release(client, "files", files)
+  expect reply.status() == 201
+  reply.text_at("id")
+}
+
 // Reads a download, and returns each entry as "path: contents".
 pub fn unpack(reply: Reply) -> List<Text> {
   expect reply.status() == 200

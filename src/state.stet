@@ -7,6 +7,7 @@ import ./contents { Contents }
 import ./design { Attribution, Designs, FileId }
 import ./impact
 import ./lineage
+import ./recordings { Recordings }
 import ./terms { max_licenses, Sentence, Terms, Title }
 
 pub type Choice = List<FileId> where 1 <= it.size <= 256, "must have 1 to 256 ids"
@@ -51,12 +52,27 @@ pub CorrectionIndexes is store.Indexes<(Text, Int), Correction> {
 // for good, and its list of bundles can be hundreds of times the size of its request.
 pub type Corrections = store.Table<(Text, Int), Correction, store.OnDisk, CorrectionIndexes>
 
+// Its notice and manifest are in `State.recordings`.
+pub data Release {
+  name: Title,
+  place: Sentence,
+  owner: Text,
+  at: Moment,
+  files: Choice,
+  notice_size: Size,
+}
+
+// They're on disk, so that however many there are, they leave memory for other changes.
+pub type Releases = store.Table<Text, Release, store.OnDisk>
+
 pub type State {
   pub licenses: store.Table<Text, Terms> = store.Table(),
   pub files: Designs = store.Table(),
   pub contents: Contents = Contents(),
   pub bundles: Bundles = store.Table(),
   pub corrections: Corrections = store.Table(),
+  pub releases: Releases = store.Table(),
+  pub recordings: Recordings = Recordings(),
 }
 
 pub State is store.Tables
@@ -70,7 +86,15 @@ pub State is saved_state.Stored {
   // Each `proved require` also shows that no route tries to break that rule.
   fn rules(before: State, after: State, edit tx: Tx) {
     // A new table won't compile until it's listed here.
-    State { licenses: _, files: _, contents: _, bundles: _, corrections: _ } = after
+    State {
+      licenses: _,
+      files: _,
+      contents: _,
+      bundles: _,
+      corrections: _,
+      releases: _,
+      recordings: _,
+    } = after
 
     kept_stewardship = tx.keeps_rule(
       "only a steward can change the table of terms",
@@ -154,6 +178,30 @@ pub State is saved_state.Stored {
       after.corrections.all_old_rows(before.corrections, _ => false),
     )
     proved require kept_history
+
+    kept_releasers = tx.keeps_rule(
+      "a release says which member made it, and when",
+      signs_new_releases(before, after, tx),
+    )
+    proved require kept_releasers
+
+    kept_recording = tx.keeps_rule(
+      "a release names stored files, and is saved with its recording",
+      records_new_releases(before, after),
+    )
+    proved require kept_recording
+
+    kept_releases = tx.keeps_rule(
+      "a release stays its owner's, and is never changed or removed",
+      after.releases.all_old_rows(before.releases, _ => false),
+    )
+    proved require kept_releases
+
+    kept_recordings = tx.keeps_rule(
+      "what a release recorded never changes",
+      after.recordings.keeps_all_of(before.recordings),
+    )
+    proved require kept_recordings
 
     // A proof doesn't know that a change begins with no new roles, so this one is only checked.
     tx.guard_rule(
@@ -292,6 +340,23 @@ fn names_affected_bundles(before: State, after: State) -> Bool {
   after.corrections.all_changes(before.corrections, ((id, _), old_record, new_record) => {
     (none, some(record)) = (old_record, new_record) else return true
     record.affected_bundles == impact.bundles_drawing_on(after.files, after.bundles, id)
+  })
+}
+
+// ## Releases
+
+fn signs_new_releases(before: State, after: State, tx: Tx) -> Bool {
+  after.releases.all_changes(before.releases, (_, old_release, new_release) => {
+    (none, some(release)) = (old_release, new_release) else return true
+    access.is_member(tx) and release.owner == tx.user_id and release.at == tx.now
+  })
+}
+
+fn records_new_releases(before: State, after: State) -> Bool {
+  after.releases.all_changes(before.releases, (id, old_release, new_release) => {
+    (none, some(release)) = (old_release, new_release) else return true
+    release.files.all(file => after.files.has(file))
+      and after.recordings.has(id, release.notice_size)
   })
 }
 

@@ -5,6 +5,7 @@ import server/members
 import ./catalog { content_of }
 import ./contents { Content }
 import ./design { Attribution, Design, Sources }
+import ./manifest { Manifest }
 
 const plain = Terms { title: "Plain", requires_credit: true, requires_source: false }
 const kit = Bundle { name: "Kit", owner: "ann", files: ["box"] }
@@ -301,4 +302,65 @@ test "a member makes at most 10,000 corrections" {
 
   expect refusal_in(before, "ann", state => correct(edit state, "ann", by_bo))
     == if earlier < 10_000 { none } else { some("You have made too many corrections.") }
+}
+
+const unlisted = Manifest { credits: [], works: [], files: [], terms: [] }
+
+fn release_by(owner: Str) -> Release {
+  Release { name: "Kit", place: "Shop", owner, at: Moment.epoch(), files: ["box"], notice_size: 7 }
+}
+
+fn add_release(edit state: State, id: Str, release: Release) {
+  state.releases.put(id, release)
+  state.recordings.add(id, "CREDITS", unlisted)
+}
+
+// Returns the rule that this edit would break, once Bo has released the box as "shop".
+fn refusal_once_released(user_id: Str, make_edit: fn(edit State)) -> Text? {
+  var before = sample()
+  add_release(edit before, "shop", release_by("bo"))
+  refusal_in(before, user_id, make_edit)
+}
+
+test "a release says which member made it, and when" {
+  expect is_allowed("bo", state => add_release(edit state, "shop", release_by("bo")))
+  (user, release) = each(
+    ("ann", release_by("bo")),
+    ("sam", release_by("bo")),
+    ("di", release_by("di")),
+    ("bo", Release { ..release_by("bo"), at: Moment.epoch() - 1s }),
+  )
+
+  expect refusal(user, state => add_release(edit state, "shop", release))
+    == "a release says which member made it, and when"
+}
+
+test "a release names stored files, and is saved with its recording" {
+  rule = "a release names stored files, and is saved with its recording"
+  made = release_by("bo")
+  expect refusal("bo", state => state.releases.put("shop", made)) == rule
+  for release in [Release { ..made, files: ["box", "typo"] }, Release { ..made, notice_size: 6 }] {
+    expect refusal("bo", state => add_release(edit state, "shop", release)) == rule
+  }
+}
+
+test "a release stays its owner's, and is never changed or removed" {
+  rule = "a release stays its owner's, and is never changed or removed"
+  (user, made) = (each("bo", "sam"), release_by("bo"))
+  expect refusal_once_released(user, state => state.releases.remove("shop")) == rule
+  for changed in [
+    Release { ..made, owner: "sam" },
+    Release { ..made, name: "Renamed" },
+    Release { ..made, place: "Elsewhere" },
+    Release { ..made, at: made.at + 1s },
+    Release { ..made, files: ["remix"] },
+    Release { ..made, notice_size: 0 },
+  ] {
+    expect refusal_once_released(user, state => state.releases.put("shop", changed)) == rule
+  }
+}
+
+test "what a release recorded never changes" {
+  expect refusal_once_released(each("bo", "sam"), state => state.recordings = Recordings())
+    == "what a release recorded never changes"
 }

@@ -1,0 +1,109 @@
+// The routes for releases. A release records what a download held when it was published. How that
+// compares with today is worked out each time that it's asked for, so no correction or change of
+// terms has to update it.
+import error
+import format { Flat }
+import json { Json }
+import server/http { Created, Reply, Request, Response }
+import server/verbs { Verbs }
+import ./access { Member }
+import ./downloads
+import ./manifest { Difference, manifest_of }
+import ./notice
+import ./plan { Plan }
+import ./report { Problem }
+import ./standing { check_up, Checkup, Standing }
+import ./state { Choice, database, Release, State }
+import ./terms { Sentence, Title }
+
+pub fn add_routes(edit router: http.Router<Text>) {
+  router.read("GET /releases/:id", show)
+  router.write("POST /releases", create)
+}
+
+data Summary {
+  id: Text,
+  name: Text,
+  place: Text,
+  owner: Text,
+  at: Moment,
+  files: Choice,
+  standing: Standing,
+}
+
+Summary is Json { writes_null = true }
+
+fn summary(id: Str, release: Release, standing: Standing) -> Summary {
+  Release { name, place, owner, at, files, .. } = release
+  Summary { id, name, place, owner, at, files, standing }
+}
+
+data ReleaseView is Json {
+  summary: Flat<Summary>,
+  added: Difference,
+  removed: Difference,
+  problem_count: Int,
+  problems: List<Problem>,
+}
+
+fn view(state: State, id: Str, release: Release, today: Plan) -> ReleaseView {
+  Checkup { standing, added, removed } = take check_up(state.recordings.manifest(id), today)
+  ReleaseView {
+    summary: Flat(summary(id, release, standing)),
+    added,
+    removed,
+    problem_count: today.problem_count(),
+    problems: report.problems_in(today),
+  }
+}
+
+fn plan_today(state: State, chosen: Choice) -> Plan {
+  plan.plan_for(state.files, state.licenses.all().to_map(), chosen)
+}
+
+fn show(_: Member, request: Request, id: Str) -> Response {
+  database.read(request, state => {
+    release = error.found(state.releases.get(id))
+    http.json_of(200, view(state, id, release, plan_today(state, release.files)))
+  })
+}
+
+data NewRelease is Json { name: Title, place: Sentence, bundle: Text?, files: Choice? }
+
+fn chosen_by(state: State, new: NewRelease) -> Choice {
+  match (new.bundle, new.files) {
+    (some(id), none) => {
+      bundle = state.bundles.get(id)
+        else fail error.bad_request("that bundle isn't in the store", "unknown_bundle")
+      bundle.files
+    }
+    (none, some(files)) => files
+    else => fail error.bad_request("send exactly one of bundle and files", "bundle_or_files")
+  }
+}
+
+// The plan is made inside the change, so a correction is either in the release or comes after it.
+fn create(member: Member, request: Request, new: NewRelease) -> Response {
+  database.write(request, member.caller, (state, tx) => {
+    access.check_is_member(tx)
+    files = chosen_by(state, new)
+    all_stored = files.all(file => state.files.has(file))
+    error.check(all_stored, "one of those files isn't in the store", "unknown_file")
+    today = plan_today(state, files)
+    if today.is_withheld() { return downloads.refusal(today) }
+
+    (id, text) = (tx.new_id(), notice.notice_for(today))
+    release = Release {
+      name: new.name,
+      place: new.place,
+      owner: tx.user_id,
+      at: tx.now,
+      files,
+      notice_size: text.size,
+    }
+
+    state.releases.insert(id, release)
+    state.recordings.add(id, text, manifest_of(today))
+    Created(view(state, id, release, today)).respond()
+  })
+}

@@ -1,0 +1,233 @@
+import server/scenarios { kill, start, TestClient }
+import ./catalog
+import ./report { CreditView, Included, TermsView, WorkView }
+import ./scenes {
+  ask_to_release, bundle_of, describe, Draft, release_of, revise, sign_up, upload, with_collective,
+}
+import ./terms { Terms }
+
+with scenarios
+
+const hinge_by_cy = Draft { name: "hinge.scad", authors: ["Cy Okoro"] }
+const hinge_by_both = Draft { ..hinge_by_cy, authors: ["Cy Okoro", "Ann Lee"] }
+const by = catalog.licenses["BY"]
+const pass_on = "Pass on the editable originals, of the work and of any remix."
+
+data Shop {
+  sam: TestClient,
+  ann: TestClient,
+  bo: TestClient,
+  bo_id: Text,
+  hinge: Text,
+  box: Text,
+  mesh: Text,
+  kit: Text,
+  release: Text,
+}
+
+// Ann's box borrows Cy's hinge. Bo has exported it, saved that as a kit, and released the kit.
+fn with_shop(scene: fn(Shop)) {
+  with_collective(people => {
+    (sam, ann, bo) = (people.sam, people.ann, people.bo)
+    define(sam, "SA", Terms { ..catalog.licenses["SA"], conditions: ["Say what you changed."] })
+    hinge = upload(ann, hinge_by_cy)
+    box = upload(ann, Draft { sources: [hinge] })
+    mesh =
+      upload(bo, Draft { name: "box.stl", authors: ["Bo Chen"], editable: false, original: box })
+    kit = bundle_of(bo, [mesh])
+    made = ask_to_release(bo, "bundle", kit)
+    expect made.status() == 201
+    release = made.text_at("id")
+    expect made.body == ann.get("/releases/{release}").body
+
+    bo_id = bo.get("/bundles/{kit}").text_at("owner")
+    scene(Shop { sam, ann, bo, bo_id, hinge, box, mesh, kit, release })
+  })
+}
+
+fn define(steward: TestClient, license: Str, terms: Terms) {
+  expect steward.put("/licenses/{license}", json.encode(terms)).status() == 200
+}
+
+// Checks a release's standing, and all that has been added and removed.
+fn Shop.expect_standing(
+  self,
+  release: Str,
+  standing: Standing,
+  added: Difference = Difference {},
+  removed: Difference = Difference {},
+) {
+  shown = @ann.get("/releases/{release}")
+  expect shown.text_at("standing") == standing.name
+  expect shown.json_at("added") == json.encode(added)
+  expect shown.json_at("removed") == json.encode(removed)
+}
+
+fn Shop.hinge_under(self, license: Str) -> WorkView {
+  WorkView { id: @hinge, name: "hinge.scad", license }
+}
+
+fn Shop.hinge_credit(self, name: Str) -> Difference {
+  Difference { credits: [CreditView { name, works: [@hinge] }] }
+}
+
+fn Shop.originals(self) -> List<Included> {
+  [
+    Included { id: @hinge, path: "sources/{@hinge}/hinge.scad" },
+    Included { id: @box, path: "sources/{@box}/box.scad" },
+  ]
+}
+
+test "a release outlives its bundle and a restart" {
+  with_shop(shop => {
+    Shop { bo, release, kit, .. } = shop
+    at = bo.get("/releases/{release}").text_at("at")
+    nothing = `{"credits":[],"works":[],"files":[],"terms":[]}`
+    expected = json.object()
+      .put("id", release)
+      .put("name", "Kit")
+      .put("place", "Our shop page")
+      .put("owner", shop.bo_id)
+      .put("at", at)
+      .put("files", [shop.mesh])
+      .put("standing", "current")
+      .put("added", json.parse(nothing).root().raw())
+      .put("removed", json.parse(nothing).root().raw())
+      .put("problem_count", 0)
+      .put("problems", List<Text>())
+      .finish()
+    expect bo.get("/releases/{release}").body == expected
+
+    expect bo.delete("/bundles/{kit}").status() == 204
+    kill()
+    start([])
+    expect bo.get("/releases/{release}").body == expected
+
+    refused = ask_to_release(bo, "bundle", kit)
+    expect refused.status() == 400 and refused.text_at("error") == "unknown_bundle"
+  })
+}
+
+test "a member can release anyone's bundle, and owns that release" {
+  with_shop((Shop { ann, kit, box, mesh, .. }) => {
+    made = ask_to_release(ann, "bundle", kit)
+    expect made.status() == 201 and made.json_at("files") == json.encode([mesh])
+    expect made.text_at("owner") == ann.get("/files/{box}").text_at("uploader")
+  })
+}
+
+test "a release takes a name, a place, and exactly one of a bundle and stored files" {
+  with_shop((Shop { bo, kit, mesh, .. }) => {
+    of_kit = `"bundle":"` + kit + `"`
+    for fields in [
+      `"name":"Kit","place":"Shop"`,
+      `"name":"Kit","place":"Shop","files":["` + mesh + `"],` + of_kit,
+      `"name":"Kit","place":"Shop","files":[]`,
+      `"name":"Kit",` + of_kit,
+      `"name":"Kit","place":"Two\nlines",` + of_kit,
+      `"name":"Kit","place":"` + "x".repeat(1_001) + `",` + of_kit,
+      `"name":"` + "x".repeat(201) + `","place":"Shop",` + of_kit,
+    ] {
+      expect bo.post("/releases", "\{{fields}}").status() == 400
+    }
+
+    longest = `"name":"` + "x".repeat(200) + `","place":"` + "x".repeat(1_000) + `",` + of_kit
+    expect bo.post("/releases", "\{{longest}}").status() == 201
+
+    refused = ask_to_release(bo, "files", [mesh, "typo"])
+    expect refused.status() == 400 and refused.text_at("error") == "unknown_file"
+    expect bo.get("/releases/typo").status() == 404
+  })
+}
+
+test "a choice that's withheld gets what its download would" {
+  with_shop((Shop { bo, .. }) => {
+    lid = describe(bo, Draft {})
+    refused = ask_to_release(bo, "files", [lid])
+    expect refused.status() == 409 and refused.body == bo.get("/files/{lid}/download").body
+    expect refused.text_at("error") == "withheld" and refused.int_at("problem_count") == 1
+    expect refused.text_at("problems.0.kind") == "missing_content"
+  })
+}
+
+test "a forgotten author puts a release out of date, until that's undone" {
+  with_shop(shop => {
+    Shop { ann, bo, hinge, release, .. } = shop
+    expect bo.delete("/bundles/{shop.kit}").status() == 204
+    corrected = revise(ann, hinge, 1, hinge_by_both)
+    expect corrected.json_at("affected_bundles") == "[]"
+    shop.expect_standing(release, :outdated, added: shop.hinge_credit("Ann Lee"))
+
+    expect revise(ann, hinge, 2, hinge_by_cy).status() == 201
+    shop.expect_standing(release, :current)
+  })
+}
+
+test "a new spelling and a new title leave a release current" {
+  with_shop(shop => {
+    Shop { sam, ann, hinge, release, .. } = shop
+    corrected = revise(ann, hinge, 1, Draft { authors: ["CY OKORO"] })
+    expect corrected.status() == 201
+    define(sam, "BY", Terms { ..by, title: "Credit only" })
+    shop.expect_standing(release, :current)
+  })
+}
+
+test "a change of terms shows the originals and the sentence that a release lacks" {
+  with_shop(shop => {
+    define(shop.sam, "BY", Terms { ..by, requires_source: true })
+    shop.expect_standing(shop.release, :outdated, added: Difference {
+      files: shop.originals(),
+      terms: [TermsView { license: "BY", title: "Attribution", conditions: [pass_on] }],
+    })
+  })
+}
+
+test "a release is withheld once its files would be" {
+  with_shop(shop => {
+    Shop { ann, bo, hinge, release, .. } = shop
+    expect revise(ann, hinge, 1, Draft { ..hinge_by_cy, license: "SA" }).status() == 201
+    conditions: List<Text> = [
+      "Credit the authors.",
+      pass_on,
+      "Share a remix only under SA.",
+      "Say what you changed.",
+    ]
+    added = Difference {
+      works: [shop.hinge_under("SA")],
+      files: shop.originals(),
+      terms: [TermsView { license: "SA", title: "Share alike", conditions }],
+    }
+
+    shop.expect_standing(release, :withheld, added, Difference { works: [shop.hinge_under("BY")] })
+    shown = bo.get("/releases/{release}")
+    expect shown.int_at("problem_count") == 2 and shown.int_at("problems.size") == 2
+    for i in 0..2 {
+      expect shown.text_at("problems.{i}.kind") == "remix_not_allowed"
+    }
+  })
+}
+
+test "a release is withheld even if nothing has been added or removed" {
+  with_shop(shop => {
+    ann = shop.ann
+    (logo, lid) = (upload(ann, Draft { license: "SA" }), upload(ann, Draft {}))
+    release = release_of(ann, [logo, lid])
+    expect revise(ann, lid, 1, Draft { sources: [logo] }).status() == 201
+    shop.expect_standing(release, :withheld)
+  })
+}
+
+test "a source that's dropped shows as removed, as the release recorded it" {
+  with_shop(shop => {
+    Shop { ann, hinge, box, release, .. } = shop
+    removed = Difference { ..shop.hinge_credit("Cy Okoro"), works: [shop.hinge_under("BY")] }
+    dropped = revise(ann, box, 1, Draft {})
+    expect dropped.status() == 201
+    shop.expect_standing(release, :outdated, removed: removed)
+
+    renamed = revise(ann, hinge, 1, Draft { authors: ["Di Novak"] })
+    expect renamed.status() == 201
+    shop.expect_standing(release, :outdated, removed: removed)
+  })
+}
