@@ -2,6 +2,7 @@
 import server/http { BodyWriter }
 import server/store
 import ./contents { Content, Contents }
+import ./manifest { Manifest }
 import ./notice
 import ./plan { Plan }
 import ./state { database }
@@ -37,6 +38,17 @@ pub fn archive_for(plan: Plan) -> Archive {
   })
 
   Archive { notice: notice.notice_for(plan), entries }
+}
+
+// The archive that a release was made with. Contents never change, so today's are the same.
+pub fn as_released(take released_notice: Text, recorded: Manifest, today: Plan) -> Archive {
+  entries = recorded.files.map(file => {
+    at = today.lineage.position(file.id) else panic("the release would be outdated")
+    content = today.lineage.works[at].file.content else panic("it would have been withheld")
+    Entry { id: file.id, path: file.path, content }
+  })
+
+  Archive { notice: released_notice, entries }
 }
 
 pub fn Archive.send(self, name: Str, edit out: http.Stream) {

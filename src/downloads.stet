@@ -78,22 +78,26 @@ fn notice_reply(request: Request, subject: Subject, id: Str) -> Response {
   })
 }
 
-type Outcome = ready(Archive) | withheld(Response)
+pub type Outcome = ready(Archive) | refused(Response)
+
+pub fn Outcome.send(take self, name: Str, edit out: http.Stream) {
+  match take self {
+    :ready(packed) => packed.send(name, edit out)
+    :refused(response) => out.send(response)
+  }
+}
 
 fn download(request: Request, subject: Subject, id: Str, edit out: http.Stream) {
   outcome = database.read(request, state => {
     found = look_up(state, subject, id)
     if found.is_withheld() {
-      Outcome.withheld(refusal(found))
+      Outcome.refused(refusal(found))
     } else {
       :ready(archive.archive_for(found))
     }
   })
 
-  match take outcome {
-    :ready(packed) => packed.send("{subject.name}-{id}.tar", edit out)
-    :withheld(response) => out.send(response)
-  }
+  outcome.send("{subject.name}-{id}.tar", edit out)
 }
 
 // This is like any other error, but also has the problems.

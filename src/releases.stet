@@ -7,7 +7,8 @@ import json { Json }
 import server/http { Created, Reply, Request, Response }
 import server/verbs { Verbs }
 import ./access { Member }
-import ./downloads
+import ./archive
+import ./downloads { Outcome }
 import ./manifest { Difference, manifest_of }
 import ./notice
 import ./plan { Plan }
@@ -18,6 +19,8 @@ import ./terms { Sentence, Title }
 
 pub fn add_routes(edit router: http.Router<Text>) {
   router.read("GET /releases/:id", show)
+  router.read("GET /releases/:id/notice", show_notice)
+  router.stream("GET /releases/:id/download", download)
   router.write("POST /releases", create)
 }
 
@@ -66,6 +69,27 @@ fn show(_: Member, request: Request, id: Str) -> Response {
     release = error.found(state.releases.get(id))
     http.json_of(200, view(state, id, release, plan_today(state, release.files)))
   })
+}
+
+fn show_notice(_: Member, request: Request, id: Str) -> Response {
+  database.read(request, state => {
+    if not state.releases.has(id) { fail error.not_found() }
+    http.text(200, state.recordings.notice(id))
+  })
+}
+
+fn download(_: Member, edit out: http.Stream, request: Request, id: Str) {
+  database.read(request, state => outcome_for(state, id)).send("release-{id}.tar", edit out)
+}
+
+fn outcome_for(state: State, id: Str) -> Outcome {
+  release = error.found(state.releases.get(id))
+  (recorded, today) = (state.recordings.manifest(id), plan_today(state, release.files))
+  match check_up(recorded, today).standing {
+    :withheld => :refused(downloads.refusal(today))
+    :outdated => fail error.conflict("this release isn't what's owed today", code: "outdated")
+    :current => :ready(archive.as_released(state.recordings.notice(id), recorded, today))
+  }
 }
 
 data NewRelease is Json { name: Title, place: Sentence, bundle: Text?, files: Choice? }

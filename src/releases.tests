@@ -2,7 +2,8 @@ import server/scenarios { kill, start, TestClient }
 import ./catalog
 import ./report { CreditView, Included, TermsView, WorkView }
 import ./scenes {
-  ask_to_release, bundle_of, describe, Draft, release_of, revise, sign_up, upload, with_collective,
+  ask_to_release, bundle_of, describe, Draft, release_of, revise, sign_up, unpack, upload,
+  with_collective,
 }
 import ./terms { Terms }
 
@@ -23,6 +24,8 @@ data Shop {
   mesh: Text,
   kit: Text,
   release: Text,
+  notice: Text,  // This and the archive are the kit's, when it was released.
+  archive: List<u8>,
 }
 
 // Ann's box borrows Cy's hinge. Bo has exported it, saved that as a kit, and released the kit.
@@ -41,7 +44,9 @@ fn with_shop(scene: fn(Shop)) {
     expect made.body == ann.get("/releases/{release}").body
 
     bo_id = bo.get("/bundles/{kit}").text_at("owner")
-    scene(Shop { sam, ann, bo, bo_id, hinge, box, mesh, kit, release })
+    notice = bo.get("/bundles/{kit}/notice").body
+    archive = bo.get("/bundles/{kit}/download").bytes()
+    scene(Shop { sam, ann, bo, bo_id, hinge, box, mesh, kit, release, notice, archive })
   })
 }
 
@@ -49,7 +54,7 @@ fn define(steward: TestClient, license: Str, terms: Terms) {
   expect steward.put("/licenses/{license}", json.encode(terms)).status() == 200
 }
 
-// Checks a release's standing, and all that has been added and removed.
+// Checks a release's standing, all that has been added and removed, and what can be fetched.
 fn Shop.expect_standing(
   self,
   release: Str,
@@ -61,6 +66,25 @@ fn Shop.expect_standing(
   expect shown.text_at("standing") == standing.name
   expect shown.json_at("added") == json.encode(added)
   expect shown.json_at("removed") == json.encode(removed)
+
+  download = @ann.get("/releases/{release}/download")
+  if standing is :current {
+    expect download.status() == 200
+  } else {
+    expect download.status() == 409 and download.text_at("error") == standing.name
+  }
+
+  if standing is :withheld {
+    for field in ["problem_count", "problems"] {
+      expect download.json_at(field) == shown.json_at(field)
+    }
+  }
+
+  if release == @release {
+    released = @ann.get("/releases/{release}/notice")
+    expect released.status() == 200 and released.body == @notice
+    expect standing is not :current or download.bytes() == @archive
+  }
 }
 
 fn Shop.hinge_under(self, license: Str) -> WorkView {
@@ -97,11 +121,14 @@ test "a release outlives its bundle and a restart" {
       .put("problems", List<Text>())
       .finish()
     expect bo.get("/releases/{release}").body == expected
+    expect shop.notice.starts_with("CREDITS\nCy Okoro [1]\nAnn Lee [2]\nBo Chen [3]\n\n")
+    shop.expect_standing(release, :current)
 
     expect bo.delete("/bundles/{kit}").status() == 204
     kill()
     start([])
     expect bo.get("/releases/{release}").body == expected
+    shop.expect_standing(release, :current)
 
     refused = ask_to_release(bo, "bundle", kit)
     expect refused.status() == 400 and refused.text_at("error") == "unknown_bundle"
@@ -136,7 +163,14 @@ test "a release takes a name, a place, and exactly one of a bundle and stored fi
 
     refused = ask_to_release(bo, "files", [mesh, "typo"])
     expect refused.status() == 400 and refused.text_at("error") == "unknown_file"
-    expect bo.get("/releases/typo").status() == 404
+  })
+}
+
+test "there's nothing to fetch for what wasn't released" {
+  with_shop((Shop { bo, kit, .. }) => {
+    for part in ["", "/notice", "/download"] {
+      for id in [kit, "x".repeat(4_000)] { expect bo.get("/releases/{id}{part}").status() == 404 }
+    }
   })
 }
 
@@ -170,6 +204,24 @@ test "a new spelling and a new title leave a release current" {
     expect corrected.status() == 201
     define(sam, "BY", Terms { ..by, title: "Credit only" })
     shop.expect_standing(release, :current)
+
+    expect shop.notice.contains("Cy Okoro") and shop.notice.contains("BY: Attribution")
+    of_kit = unpack(ann.get("/bundles/{shop.kit}/download"))[0]
+    expect of_kit.contains("CY OKORO") and of_kit.contains("BY: Credit only")
+  })
+}
+
+test "a release's files stay in the order that they were released in" {
+  with_shop(shop => {
+    ann = shop.ann
+    (logo, box) = (upload(ann, Draft { license: "SA" }), upload(ann, Draft { license: "SA" }))
+    lid = upload(ann, Draft { license: "SA", sources: [logo, box] })
+    first = ann.get("/files/{lid}/download").bytes()
+    release = release_of(ann, [lid])
+
+    expect revise(ann, lid, 1, Draft { license: "SA", sources: [box, logo] }).status() == 201
+    expect unpack(ann.get("/files/{lid}/download"))[2].starts_with("sources/{box}/")
+    expect ann.get("/releases/{release}/download").bytes() == first
   })
 }
 
