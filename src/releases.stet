@@ -14,7 +14,7 @@ import ./notice
 import ./plan { Plan }
 import ./report { Problem }
 import ./standing { check_up, Checkup, Standing }
-import ./state { Choice, database, Release, State }
+import ./state { Choice, Closing, database, Release, State }
 import ./terms { Sentence, Title }
 
 pub fn add_routes(edit router: http.Router<Text>) {
@@ -22,7 +22,10 @@ pub fn add_routes(edit router: http.Router<Text>) {
   router.read("GET /releases/:id/notice", show_notice)
   router.stream("GET /releases/:id/download", download)
   router.write("POST /releases", create)
+  router.write("POST /releases/:id/close", close)
 }
+
+data ClosingView { member: Text, at: Moment, reason: Text }
 
 data Summary {
   id: Text,
@@ -31,6 +34,7 @@ data Summary {
   owner: Text,
   at: Moment,
   files: Choice,
+  closed: ClosingView?,
   standing: Standing,
 }
 
@@ -38,7 +42,8 @@ Summary is Json { writes_null = true }
 
 fn summary(id: Str, release: Release, standing: Standing) -> Summary {
   Release { name, place, owner, at, files, .. } = release
-  Summary { id, name, place, owner, at, files, standing }
+  closed = release.closed.map(it => ClosingView { member: it.member, at: it.at, reason: it.reason })
+  Summary { id, name, place, owner, at, files, closed, standing }
 }
 
 data ReleaseView is Json {
@@ -50,7 +55,8 @@ data ReleaseView is Json {
 }
 
 fn view(state: State, id: Str, release: Release, today: Plan) -> ReleaseView {
-  Checkup { standing, added, removed } = take check_up(state.recordings.manifest(id), today)
+  Checkup { standing, added, removed } =
+    take check_up(state.recordings.manifest(id), today, release.closed is not none)
   ReleaseView {
     summary: Flat(summary(id, release, standing)),
     added,
@@ -85,12 +91,15 @@ fn download(_: Member, edit out: http.Stream, request: Request, id: Str) {
 fn outcome_for(state: State, id: Str) -> Outcome {
   release = error.found(state.releases.get(id))
   (recorded, today) = (state.recordings.manifest(id), plan_today(state, release.files))
-  match check_up(recorded, today).standing {
+  match check_up(recorded, today, release.closed is not none).standing {
+    :closed => fail already_closed()
     :withheld => :refused(downloads.refusal(today))
     :outdated => fail error.conflict("this release isn't what's owed today", code: "outdated")
     :current => :ready(archive.as_released(state.recordings.notice(id), recorded, today))
   }
 }
+
+fn already_closed() -> error.Error { error.conflict("this release is closed", code: "closed") }
 
 data NewRelease is Json { name: Title, place: Sentence, bundle: Text?, files: Choice? }
 
@@ -129,5 +138,19 @@ fn create(member: Member, request: Request, new: NewRelease) -> Response {
     state.releases.insert(id, release)
     state.recordings.add(id, text, manifest_of(today))
     Created(view(state, id, release, today)).respond()
+  })
+}
+
+data NewClosing is Json { reason: Sentence }
+
+fn close(member: Member, request: Request, id: Str, new: NewClosing) -> Response {
+  database.write(request, member.caller, (state, tx) => {
+    var release = error.found(state.releases.get(id))
+    access.check_may_change(tx, release.owner)
+    if release.closed is not none { fail already_closed() }
+
+    release.closed = Closing { member: tx.user_id, at: tx.now, reason: new.reason }
+    state.releases.put(id, release)
+    http.json_of(200, view(state, id, release, plan_today(state, release.files)))
   })
 }

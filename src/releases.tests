@@ -1,9 +1,10 @@
+import tasks
 import server/scenarios { kill, start, TestClient }
 import ./catalog
 import ./report { CreditView, Included, TermsView, WorkView }
 import ./scenes {
-  ask_to_release, bundle_of, describe, Draft, release_of, revise, sign_up, unpack, upload,
-  with_collective,
+  ask_to_release, bundle_of, close_release, describe, Draft, release_of, revise, sign_up, unpack,
+  upload, with_collective,
 }
 import ./terms { Terms }
 
@@ -114,6 +115,7 @@ test "a release outlives its bundle and a restart" {
       .put("owner", shop.bo_id)
       .put("at", at)
       .put("files", [shop.mesh])
+      .put("closed", json.parse("null").root().raw())
       .put("standing", "current")
       .put("added", json.parse(nothing).root().raw())
       .put("removed", json.parse(nothing).root().raw())
@@ -281,5 +283,57 @@ test "a source that's dropped shows as removed, as the release recorded it" {
     renamed = revise(ann, hinge, 1, Draft { authors: ["Di Novak"] })
     expect renamed.status() == 201
     shop.expect_standing(release, :outdated, removed: removed)
+  })
+}
+
+test "its owner closes a release that's been replaced, and it stays closed" {
+  with_shop(shop => {
+    Shop { sam, ann, bo, hinge, release, .. } = shop
+    expect revise(ann, hinge, 1, hinge_by_both).status() == 201
+    replacement = release_of(bo, [shop.mesh])
+    shop.expect_standing(replacement, :current)
+    expect bo.get("/releases/{replacement}/notice").body.contains("\nAnn Lee [1, 2]\n")
+
+    refused = close_release(ann, release)
+    expect refused.status() == 403 and refused.text_at("error") == "not_yours"
+    closed = close_release(bo, release)
+    expect closed.status() == 200 and closed.body == ann.get("/releases/{release}").body
+    expect closed.text_at("closed.member") == shop.bo_id
+    expect closed.text_at("closed.reason") == "Replaced on the shop page."
+    again = close_release(sam, release)
+    expect again.status() == 409 and again.text_at("error") == "closed"
+    expect close_release(ann, release).status() == 403
+    shop.expect_standing(release, :closed, added: shop.hinge_credit("Ann Lee"))
+
+    undone = revise(ann, hinge, 2, hinge_by_cy)
+    expect undone.status() == 201
+    shop.expect_standing(replacement, :outdated, removed: shop.hinge_credit("Ann Lee"))
+    shop.expect_standing(release, :closed)
+  })
+}
+
+test "a steward can close a release that's withheld, which stays its owner's" {
+  with_shop(shop => {
+    Shop { sam, ann, release, .. } = shop
+    expect revise(ann, shop.hinge, 1, Draft { ..hinge_by_cy, license: "SA" }).status() == 201
+    expect close_release(sam, "typo").status() == 404
+    expect sam.post("/releases/{release}/close", `{"reason":""}`).status() == 400
+
+    closed = close_release(sam, release)
+    expect closed.text_at("standing") == "closed" and closed.int_at("problem_count") == 2
+    expect closed.text_at("owner") == shop.bo_id and closed.text_at("closed.member") != shop.bo_id
+    expect ann.get("/releases/{release}/download").text_at("error") == "closed"
+  })
+}
+
+test "of two who close a release at once, only one does" {
+  with_shop((Shop { sam, bo, release, .. }) => {
+    (first, second) = simulate(only: [], () => {
+      tasks.all(() => close_release(bo, release), () => close_release(sam, release))
+    })
+
+    expect (first.status(), second.status()) is (200, 409) | (409, 200)
+    winner = if first.status() == 200 { first } else { second }
+    expect bo.get("/releases/{release}").json_at("closed") == winner.json_at("closed")
   })
 }

@@ -104,6 +104,10 @@ pub fn release_of(client: TestClient, files: List<Text>) -> Text {
   reply.text_at("id")
 }
 
+pub fn close_release(client: TestClient, id: Str) -> Reply {
+  client.post("/releases/{id}/close", `{"reason":"Replaced on the shop page."}`)
+}
+
 // Reads a download, and returns each entry as "path: contents".
 pub fn unpack(reply: Reply) -> List<Text> {
   expect reply.status() == 200

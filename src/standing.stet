@@ -3,21 +3,22 @@ import json { Json }
 import ./manifest { Difference, Manifest, manifest_of }
 import ./plan { Plan }
 
-pub type Standing = withheld | outdated | current
+pub type Standing = closed | withheld | outdated | current
 pub Standing is Json
 
 pub data Checkup { standing: Standing, added: Difference, removed: Difference }
 
 // `today` is the plan for the release's chosen files.
-pub fn check_up(recorded: Manifest, today: Plan) -> Checkup {
+pub fn check_up(recorded: Manifest, today: Plan, is_closed: Bool) -> Checkup {
   owed = manifest_of(today)
   (added, removed) = (owed.without(recorded), recorded.without(owed))
-  standing = standing_when(today.is_withheld(), not (added.is_empty() and removed.is_empty()))
-  Checkup { standing, added, removed }
+  differs = not (added.is_empty() and removed.is_empty())
+  Checkup { standing: standing_when(is_closed, today.is_withheld(), differs), added, removed }
 }
 
-table standing_when(is_withheld: Bool, differs: Bool) -> Standing {
-  true  | _     => :withheld
-  false | true  => :outdated
-  false | false => :current
+table standing_when(is_closed: Bool, is_withheld: Bool, differs: Bool) -> Standing {
+  true  | _     | _     => :closed
+  false | true  | _     => :withheld
+  false | false | true  => :outdated
+  false | false | false => :current
 }

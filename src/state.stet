@@ -52,6 +52,8 @@ pub CorrectionIndexes is store.Indexes<(Text, Int), Correction> {
 // for good, and its list of bundles can be hundreds of times the size of its request.
 pub type Corrections = store.Table<(Text, Int), Correction, store.OnDisk, CorrectionIndexes>
 
+pub data Closing { member: Text, at: Moment, reason: Sentence }
+
 // Its notice and manifest are in `State.recordings`.
 pub data Release {
   name: Title,
@@ -60,6 +62,7 @@ pub data Release {
   at: Moment,
   files: Choice,
   notice_size: Size,
+  closed: Closing? = none,
 }
 
 // They're on disk, so that however many there are, they leave memory for other changes.
@@ -193,9 +196,15 @@ pub State is saved_state.Stored {
 
     kept_releases = tx.keeps_rule(
       "a release stays its owner's, and is never changed or removed",
-      after.releases.all_old_rows(before.releases, _ => false),
+      keeps_releases(before, after),
     )
     proved require kept_releases
+
+    kept_closers = tx.keeps_rule(
+      "only its owner or a steward closes a release, once and in their own name",
+      may_close_releases(before, after, tx),
+    )
+    proved require kept_closers
 
     kept_recordings = tx.keeps_rule(
       "what a release recorded never changes",
@@ -357,6 +366,23 @@ fn records_new_releases(before: State, after: State) -> Bool {
     (none, some(release)) = (old_release, new_release) else return true
     release.files.all(file => after.files.has(file))
       and after.recordings.has(id, release.notice_size)
+  })
+}
+
+fn keeps_releases(before: State, after: State) -> Bool {
+  after.releases.all_changes(before.releases, (_, old_release, new_release) => {
+    was = old_release else return true
+    now = new_release else return false
+    now == Release { ..was, closed: now.closed }
+  })
+}
+
+fn may_close_releases(before: State, after: State, tx: Tx) -> Bool {
+  after.releases.all_changes(before.releases, (_, old_release, new_release) => {
+    now = new_release else return true
+    if old_release?.closed is some(closing) { return now.closed == closing }
+    closing = now.closed else return true
+    access.may_change(tx, now.owner) and closing.member == tx.user_id and closing.at == tx.now
   })
 }
 

@@ -360,6 +360,26 @@ test "a release stays its owner's, and is never changed or removed" {
   }
 }
 
+fn closed_by(member: Str, at: Moment = Moment.epoch(), reason: Sentence = "Replaced.") -> Release {
+  Release { ..release_by("bo"), closed: Closing { member, at, reason } }
+}
+
+test "only its owner or a steward closes a release, once and in their own name" {
+  rule = "only its owner or a steward closes a release, once and in their own name"
+  user = each("bo", "sam")
+  expect refusal_once_released(user, state => state.releases.put("shop", closed_by(user))) is none
+  expect refusal_once_released("ann", state => state.releases.put("shop", closed_by("ann"))) == rule
+  for forged in [closed_by("ann"), closed_by(user, Moment.epoch() - 1s)] {
+    expect refusal_once_released(user, state => state.releases.put("shop", forged)) == rule
+  }
+
+  var before = sample()
+  add_release(edit before, "shop", closed_by("bo"))
+  for changed in [release_by("bo"), closed_by(user, reason: "Taken down.")] {
+    expect refusal_in(before, user, state => state.releases.put("shop", changed)) == rule
+  }
+}
+
 test "what a release recorded never changes" {
   expect refusal_once_released(each("bo", "sam"), state => state.recordings = Recordings())
     == "what a release recorded never changes"
