@@ -30,18 +30,35 @@ data CorrectionView is Json {
   before: Attribution,
   after: Attribution,
   affected_bundles: List<Text>,
+  affected_releases: List<Text>,
 }
 
-fn view(revision: Int, correction: Correction) -> CorrectionView {
-  Correction { member, at, reason, before, after, affected_bundles } = correction
-  CorrectionView { revision, member, at, reason, before, after, affected_bundles }
+fn view(
+  revision: Int,
+  correction: Correction,
+  take affected_releases: List<Text>,
+) -> CorrectionView {
+  Correction { member, at, reason, before, after, affected_bundles, .. } = correction
+  CorrectionView {
+    revision,
+    member,
+    at,
+    reason,
+    before,
+    after,
+    affected_bundles,
+    affected_releases,
+  }
 }
 
 fn list(_: Member, request: Request, id: Str, wanted: Wanted) -> Listing<CorrectionView> {
   database.read(request, state => {
     if not state.files.has(id) { fail error.not_found() }
     rows = state.corrections.all().under(id)
-    page = rows.page(wanted.from, wanted.limit, ((_, revision), row) => view(revision, row))
+    page = rows.page(wanted.from, wanted.limit, ((_, revision), row) => {
+      view(revision, row, state.affected_releases(id, revision, row))
+    })
+
     Listing { items: page.items, next: page.next }
   })
 }
@@ -93,6 +110,7 @@ fn correct(
     }
 
     affected_bundles = impact.bundles_drawing_on(state.files, state.bundles, id)
+    affected_releases = impact.releases_drawing_on(state.files, state.releases, id)
     correction = Correction {
       member: tx.user_id,
       at: tx.now,
@@ -100,10 +118,15 @@ fn correct(
       before,
       after,
       affected_bundles,
+      names_releases: not affected_releases.is_empty(),
     }
 
     state.corrections.insert((id, file.revision), correction)
-    Created(view(file.revision, correction)).respond()
+    if correction.names_releases {
+      state.recordings.add_affected(id, file.revision, affected_releases)
+    }
+
+    Created(view(file.revision, correction, affected_releases)).respond()
   })
 }
 

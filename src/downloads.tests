@@ -5,7 +5,7 @@ import server/saved_state_disk
 import server/scenarios { Reply }
 import server/store
 import ./catalog
-import ./design { Design, Designs }
+import ./design { Attribution, Design, Designs }
 import ./main
 import ./scenes {
   bundle_of, Collective, describe, Draft, revise, supply, unpack, upload, with_collective,
@@ -140,10 +140,21 @@ test "G-code is withheld while its originals lead to no editable file, whatever 
   })
 }
 
-// These are the tables of a server that took empty uploads. Today's rules allow no new one.
+data OlderCorrection {
+  member: Text,
+  at: Moment,
+  reason: Text,
+  before: Attribution,
+  after: Attribution,
+  affected_bundles: List<Text>,
+}
+
+// These are the tables of a server that had no releases, and took empty uploads. Today's rules
+// allow no new one.
 type OlderState {
   licenses: store.Table<Text, Terms> = store.Table(),
   files: Designs = store.Table(),
+  corrections: store.Table<(Text, Int), OlderCorrection, store.OnDisk> = store.Table(),
 }
 
 OlderState is store.Tables
@@ -156,7 +167,16 @@ OlderState is saved_state.Stored {
 fn store_an_empty_box() {
   older = saved_state.Database<OlderState>.new()
   with saved_state.Store = saved_state_disk.open(older) {
-    older.change(rules.no_caller(), (state, _) => {
+    older.change(rules.no_caller(), (state, tx) => {
+      state.corrections.put(("box", 1), OlderCorrection {
+        member: "ann",
+        at: tx.now,
+        reason: "Oops.",
+        before: catalog.editable(author: "Ann Le"),
+        after: catalog.editable(),
+        affected_bundles: [],
+      })
+
       state.licenses.put("BY", catalog.licenses["BY"])
       state.files.put("box", Design {
         name: "box.scad",
@@ -179,6 +199,18 @@ test "empty contents that are already stored stay as they are, and aren't missin
     expect supply(sam, "box", "cube();").text_at("error") == "has_content"
     expect revise(sam, "box", 1, Draft { authors: ["Bo Chen"] }).status() == 201
     expect unpack(sam.get("/files/box/download"))[1..] == ["files/box/box.scad: "]
+  })
+}
+
+test "a correction from before there were releases names none" {
+  scenarios.run(serve_older_data, settings: scenes.steward_settings, () => {
+    sam = scenes.log_in_steward()
+    release = scenes.release_of(sam, ["box"])
+    expect revise(sam, "box", 1, Draft { authors: ["Bo Chen"] }).status() == 201
+
+    history = sam.get("/files/box/corrections")
+    expect history.json_at("items.0.affected_releases") == "[]"
+    expect history.json_at("items.1.affected_releases") == json.encode([release])
   })
 }
 

@@ -1,7 +1,7 @@
-// Follows a file forward, to the bundles that a correction to it affects.
+// Follows a file forward, to the bundles and releases that a correction to it affects.
 import ./design { Designs }
 import ./lineage { draws_on, is_chain, leads_to }
-import ./state { Bundles }
+import ./state { Bundles, Release, Releases }
 
 // The ids of the bundles that hold this file or anything that descends from it, oldest first.
 pub fn bundles_drawing_on(files: Designs, bundles: Bundles, id: Text) -> List<Text> {
@@ -50,6 +50,26 @@ fn holding_any(bundles: Bundles, ids: Set<Text>) -> Set<Text> {
   }
 
   found
+}
+
+// The ids of the open releases that hold this file or anything that descends from it, oldest first.
+// It reads every release. An index by file would be slower at its worst, since it would give a
+// release again for each of its files, and a proof couldn't tell that one on disk misses nothing.
+pub fn releases_drawing_on(files: Designs, releases: Releases, id: Text) -> List<Text> {
+  if releases.size() == 0 { return [] }
+
+  descendants = with_descendants(files, id)
+  var found = List<Text>()
+  for row in releases.all() {
+    if row.read(release => is_open_with_any(release, descendants)) { found.push(row.key()) }
+  }
+
+  found
+}
+
+fn is_open_with_any(release: Release, ids: Set<Text>) -> Bool {
+  release.closed is none
+    and (release.files.any(id => ids.has(id)) or release.originals.any(id => ids.has(id)))
 }
 
 spec fn has_children_of(found: Set<Text>, files: Designs, parent: Text) -> Bool {

@@ -1,13 +1,13 @@
-// Keeps each release's notice and manifest, on disk. Either may be larger than a row can be, so
-// they're in chunks.
+// Keeps each release's notice and manifest, and the releases that each correction named. Any of
+// those may be larger than a row can be, so they're in chunks, on disk.
 import bytes
 import server/store
 import ./manifest { Manifest }
 
 const chunk_bytes = 256 << 10
 
-// A chunk's key is its release's id, "notice" or "manifest", and its number. The last one is the
-// first that isn't full, so a chunk that's added later can't change what's read.
+// A chunk's key is its release's or file's id, the part that it belongs to, and its number. A part
+// ends with its first chunk that isn't full, so one that's added later can't change what's read.
 pub type Recordings {
   chunks: store.Table<(Text, Text, Int), List<u8>, store.OnDisk> = store.Table(),
 }
@@ -29,6 +29,17 @@ pub fn Recordings.manifest(self, id: Str) -> Manifest {
   bytes.try_decode<Manifest>(@read(id, "manifest")) else panic("a manifest is saved whole")
 }
 
+pub fn Recordings.add_affected(edit self, file: Str, revision: Int, releases: List<Text>) {
+  @write(file, affected_part(revision), bytes.encode(releases))
+}
+
+pub fn Recordings.affected(self, file: Str, revision: Int) -> List<Text> {
+  saved = @read(file, affected_part(revision))
+  bytes.try_decode<List<Text>>(saved) else panic("a list is saved whole")
+}
+
+fn affected_part(revision: Int) -> Text { "affected by {revision}" }
+
 fn Recordings.write(edit self, id: Str, part: Str, whole: [u8]) {
   for number in 0..whole.size / chunk_bytes + 1 {
     @chunks.insert((id, part, number), copy whole[number * chunk_bytes..].first_items(chunk_bytes))
@@ -38,7 +49,7 @@ fn Recordings.write(edit self, id: Str, part: Str, whole: [u8]) {
 fn Recordings.read(self, id: Str, part: Str) -> List<u8> {
   var whole = List<u8>(), number = 0
   loop {
-    chunk = @chunks.get((id, part, number)) else panic("a release is saved with its recording")
+    chunk = @chunks.get((id, part, number)) else panic("a part is saved with its row")
     whole.extend(chunk)
     if chunk.size < chunk_bytes { return whole }
     number += 1

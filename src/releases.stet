@@ -8,6 +8,7 @@ import server/http { Created, Reply, Request, Response }
 import server/verbs { Verbs }
 import ./access { Member }
 import ./archive
+import ./design { FileId }
 import ./downloads { Outcome }
 import ./manifest { Difference, manifest_of }
 import ./notice
@@ -115,6 +116,11 @@ fn chosen_by(state: State, new: NewRelease) -> Choice {
   }
 }
 
+fn originals_in(plan: Plan) -> List<FileId> {
+  added = plan.packing.included.keys().filter(at => not plan.chosen.has(at))
+  added.map(at => plan.lineage.works[at].id)
+}
+
 // The plan is made inside the change, so a correction is either in the release or comes after it.
 fn create(member: Member, request: Request, new: NewRelease) -> Response {
   database.write(request, member.caller, (state, tx) => {
@@ -132,6 +138,7 @@ fn create(member: Member, request: Request, new: NewRelease) -> Response {
       owner: tx.user_id,
       at: tx.now,
       files,
+      originals: originals_in(today),
       notice_size: text.size,
     }
 

@@ -88,6 +88,11 @@ fn Shop.expect_standing(
   }
 }
 
+fn named_by(correction: scenarios.Reply) -> List<Text> {
+  expect correction.status() == 201
+  json.parse(correction.body).at("affected_releases").decode<List<Text>>()
+}
+
 fn Shop.hinge_under(self, license: Str) -> WorkView {
   WorkView { id: @hinge, name: "hinge.scad", license }
 }
@@ -192,6 +197,9 @@ test "a forgotten author puts a release out of date, until that's undone" {
     expect bo.delete("/bundles/{shop.kit}").status() == 204
     corrected = revise(ann, hinge, 1, hinge_by_both)
     expect corrected.json_at("affected_bundles") == "[]"
+    expect named_by(corrected) == [release]
+    history = bo.get("/files/{hinge}/corrections")
+    expect history.json_at("items.0.affected_releases") == json.encode([release])
     shop.expect_standing(release, :outdated, added: shop.hinge_credit("Ann Lee"))
 
     expect revise(ann, hinge, 2, hinge_by_cy).status() == 201
@@ -203,7 +211,7 @@ test "a new spelling and a new title leave a release current" {
   with_shop(shop => {
     Shop { sam, ann, hinge, release, .. } = shop
     corrected = revise(ann, hinge, 1, Draft { authors: ["CY OKORO"] })
-    expect corrected.status() == 201
+    expect named_by(corrected) == [release]
     define(sam, "BY", Terms { ..by, title: "Credit only" })
     shop.expect_standing(release, :current)
 
@@ -277,11 +285,11 @@ test "a source that's dropped shows as removed, as the release recorded it" {
     Shop { ann, hinge, box, release, .. } = shop
     removed = Difference { ..shop.hinge_credit("Cy Okoro"), works: [shop.hinge_under("BY")] }
     dropped = revise(ann, box, 1, Draft {})
-    expect dropped.status() == 201
+    expect named_by(dropped) == [release]
     shop.expect_standing(release, :outdated, removed: removed)
 
     renamed = revise(ann, hinge, 1, Draft { authors: ["Di Novak"] })
-    expect renamed.status() == 201
+    expect named_by(renamed).is_empty()
     shop.expect_standing(release, :outdated, removed: removed)
   })
 }
@@ -306,7 +314,10 @@ test "its owner closes a release that's been replaced, and it stays closed" {
     shop.expect_standing(release, :closed, added: shop.hinge_credit("Ann Lee"))
 
     undone = revise(ann, hinge, 2, hinge_by_cy)
-    expect undone.status() == 201
+    expect named_by(undone) == [replacement]
+    history = bo.get("/files/{hinge}/corrections")
+    expect history.json_at("items.0.affected_releases") == json.encode([release])
+    expect history.json_at("items.1.affected_releases") == json.encode([replacement])
     shop.expect_standing(replacement, :outdated, removed: shop.hinge_credit("Ann Lee"))
     shop.expect_standing(release, :closed)
   })
@@ -335,5 +346,41 @@ test "of two who close a release at once, only one does" {
     expect (first.status(), second.status()) is (200, 409) | (409, 200)
     winner = if first.status() == 200 { first } else { second }
     expect bo.get("/releases/{release}").json_at("closed") == winner.json_at("closed")
+  })
+}
+
+test "a correction names a release whose archive has the file, even once nothing leads to that" {
+  with_shop(shop => {
+    Shop { ann, bo, hinge, box, mesh, .. } = shop
+    define(shop.sam, "BY", Terms { ..by, requires_source: true })
+    with_originals = release_of(bo, [mesh])
+
+    // This leaves both releases withheld, and they're named all the same.
+    both = [shop.release, with_originals]
+    expect named_by(revise(bo, mesh, 1, Draft { editable: false })) == both
+    expect named_by(revise(bo, mesh, 2, Draft { editable: false, license: "NC" })) == both
+
+    expect named_by(revise(ann, box, 1, Draft { sources: [hinge], license: "NC" }))
+      == [with_originals]
+  })
+}
+
+test "a release that's made during a correction either has it, or is named by it" {
+  set_time_limit(5m)
+  with_shop(shop => {
+    Shop { ann, bo, hinge, mesh, .. } = shop
+    with_di = Draft { authors: ["Cy Okoro", "Di Novak"] }
+    (release, corrected) = simulate(only: [], () => {
+      tasks.all(() => release_of(bo, [mesh]), () => revise(ann, hinge, 1, with_di))
+    })
+
+    has_di = bo.get("/releases/{release}/notice").body.contains("Di Novak")
+    if named_by(corrected).has(release) {
+      expect not has_di
+      shop.expect_standing(release, :outdated, added: shop.hinge_credit("Di Novak"))
+    } else {
+      expect has_di
+      shop.expect_standing(release, :current)
+    }
   })
 }

@@ -38,6 +38,7 @@ pub data Correction {
   before: Attribution,
   after: Attribution,
   affected_bundles: List<Text>,  // Those that drew on the file when it was corrected.
+  names_releases: Bool = false,  // If so, `State.recordings` has the list.
 }
 
 pub data CorrectionIndexes { member: store.Index<Text> }
@@ -61,6 +62,7 @@ pub data Release {
   owner: Text,
   at: Moment,
   files: Choice,
+  originals: List<FileId>,  // The other files in its archive.
   notice_size: Size,
   closed: Closing? = none,
 }
@@ -79,6 +81,11 @@ pub type State {
 }
 
 pub State is store.Tables
+
+// The releases that this correction named, which gave the file `id` this revision.
+pub fn State.affected_releases(self, id: Str, revision: Int, record: Correction) -> List<Text> {
+  if record.names_releases { @recordings.affected(id, revision) } else { [] }
+}
 
 pub const database = saved_state.Database<State>.new()
 
@@ -175,6 +182,12 @@ pub State is saved_state.Stored {
       names_affected_bundles(before, after),
     )
     proved require kept_impact
+
+    kept_warnings = tx.keeps_rule(
+      "a correction names just the releases that it affects",
+      names_affected_releases(before, after),
+    )
+    proved require kept_warnings
 
     kept_history = tx.keeps_rule(
       "a correction is never changed or removed",
@@ -349,6 +362,14 @@ fn names_affected_bundles(before: State, after: State) -> Bool {
   after.corrections.all_changes(before.corrections, ((id, _), old_record, new_record) => {
     (none, some(record)) = (old_record, new_record) else return true
     record.affected_bundles == impact.bundles_drawing_on(after.files, after.bundles, id)
+  })
+}
+
+fn names_affected_releases(before: State, after: State) -> Bool {
+  after.corrections.all_changes(before.corrections, ((id, revision), old_record, new_record) => {
+    (none, some(record)) = (old_record, new_record) else return true
+    after.affected_releases(id, revision, record)
+      == impact.releases_drawing_on(after.files, after.releases, id)
   })
 }
 

@@ -307,7 +307,15 @@ test "a member makes at most 10,000 corrections" {
 const unlisted = Manifest { credits: [], works: [], files: [], terms: [] }
 
 fn release_by(owner: Str) -> Release {
-  Release { name: "Kit", place: "Shop", owner, at: Moment.epoch(), files: ["box"], notice_size: 7 }
+  Release {
+    name: "Kit",
+    place: "Shop",
+    owner,
+    at: Moment.epoch(),
+    files: ["box"],
+    originals: [],
+    notice_size: 7,
+  }
 }
 
 fn add_release(edit state: State, id: Str, release: Release) {
@@ -354,6 +362,7 @@ test "a release stays its owner's, and is never changed or removed" {
     Release { ..made, place: "Elsewhere" },
     Release { ..made, at: made.at + 1s },
     Release { ..made, files: ["remix"] },
+    Release { ..made, originals: ["remix"] },
     Release { ..made, notice_size: 0 },
   ] {
     expect refusal_once_released(user, state => state.releases.put("shop", changed)) == rule
@@ -383,4 +392,29 @@ test "only its owner or a steward closes a release, once and in their own name" 
 test "what a release recorded never changes" {
   expect refusal_once_released(each("bo", "sam"), state => state.recordings = Recordings())
     == "what a release recorded never changes"
+}
+
+test "a correction names just the releases that it affects" {
+  var before = sample()
+  before.files.put("stranger", file_of("bo"))
+  unrelated = Release { ..release_by("bo"), files: ["stranger"] }
+  add_release(edit before, "closed", closed_by("bo"))
+  add_release(edit before, "remixed", Release { ..unrelated, files: ["remix"] })
+  add_release(edit before, "shipped", Release { ..unrelated, originals: ["box"] })
+  add_release(edit before, "unrelated", unrelated)
+
+  listed =
+    each("remixed shipped", "", "remixed", "closed remixed shipped", "remixed shipped unrelated")
+  names_releases = each(true, false)
+  broken = refusal_in(before, "ann", state => {
+    correct_as(edit state, 2, Correction { ..correction_by("ann", by_bo), names_releases })
+    state.recordings.add_affected("box", 2, listed.words().map(id => Text(id)))
+  })
+
+  expect broken
+    == if names_releases and listed == "remixed shipped" {
+      none
+    } else {
+      some("a correction names just the releases that it affects")
+    }
 }
