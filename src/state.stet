@@ -67,8 +67,17 @@ pub data Release {
   closed: Closing? = none,
 }
 
+// The index by owner also adds up the size of each member's notices.
+pub data ReleaseIndexes { owner: store.Index<Text> }
+
+pub ReleaseIndexes is store.Indexes<Text, Release> {
+  fn add_keys(edit self, _id: Text, release: Release) {
+    @owner.add_amount(release.owner, release.notice_size)
+  }
+}
+
 // They're on disk, so that however many there are, they leave memory for other changes.
-pub type Releases = store.Table<Text, Release, store.OnDisk>
+pub type Releases = store.Table<Text, Release, store.OnDisk, ReleaseIndexes>
 
 pub type State {
   pub licenses: store.Table<Text, Terms> = store.Table(),
@@ -413,6 +422,12 @@ const max_files_per_member = 10_000
 const max_bytes_per_member = 16 << 30
 const max_bundles_per_member = 1_000
 const max_corrections_per_member = 10_000
+const max_releases_per_member = 10_000
+
+fn has_room(state: State, member: Str) -> Bool {
+  notices = state.releases.sum_by(it => it.owner, member)
+  state.files.sum_by(it => it.uploader, member) + notices <= max_bytes_per_member
+}
 
 // An honest request can run into these, so they're only checked, and each has a message.
 fn guard_quotas(before: State, after: State, edit tx: Tx) {
@@ -429,14 +444,14 @@ fn guard_quotas(before: State, after: State, edit tx: Tx) {
   )
 
   // The bytes count against whoever described the file, even if a steward supplies them.
-  has_room = after.files.all_changes(before.files, (_, _, new_file) => {
+  contents_fit = after.files.all_changes(before.files, (_, _, new_file) => {
     file = new_file else return true
-    after.files.sum_by(it => it.uploader, file.uploader) <= max_bytes_per_member
+    has_room(after, file.uploader)
   })
 
   tx.guard_rule(
     "a member has at most 16 GiB",
-    has_room,
+    contents_fit,
     message: "That member has no room for more contents.",
   )
 
@@ -450,5 +465,25 @@ fn guard_quotas(before: State, after: State, edit tx: Tx) {
     "a member makes at most 10,000 corrections",
     after.corrections.count_by(it => it.member, tx.user_id) <= max_corrections_per_member,
     message: "You have made too many corrections.",
+  )
+
+  tx.guard_rule(
+    "a member makes at most 10,000 releases",
+    after.releases.all_new_values(
+      before.releases,
+      release => release.owner,
+      owner => after.releases.count_by(it => it.owner, owner) <= max_releases_per_member,
+    ),
+    message: "You have made too many releases.",
+  )
+
+  tx.guard_rule(
+    "a member's notices count against their 16 GiB",
+    after.releases.all_new_values(
+      before.releases,
+      release => release.owner,
+      owner => has_room(after, owner),
+    ),
+    message: "You have no room for that release's notice.",
   )
 }

@@ -418,3 +418,43 @@ test "a correction names just the releases that it affects" {
       some("a correction names just the releases that it affects")
     }
 }
+
+test "a member makes at most 10,000 releases, closed or not, and can still close them" {
+  earlier = each(9_999, 10_000)
+  var before = sample()
+  before.releases.put("open", release_by("bo"))
+  for i in 1..earlier { before.releases.put("{i}", closed_by("bo")) }
+
+  expect refusal_in(before, "bo", state => add_release(edit state, "shop", release_by("bo")))
+    == if earlier < 10_000 { none } else { some("You have made too many releases.") }
+  expect refusal_in(before, "ann", state => add_release(edit state, "shop", release_by("ann")))
+    is none
+  expect refusal_in(before, "bo", state => state.releases.put("open", closed_by("bo"))) is none
+}
+
+test "a member's contents and notices share their 16 GiB" {
+  excess = each(0, 1)
+  var before = sample()
+  before.files.put("scan", Design {
+    ..file_of("bo"),
+    content: Content { size: 8 << 30, sha256: "" },
+  })
+
+  before.releases.put("huge", Release { ..closed_by("bo"), notice_size: (8 << 30) - 7 + excess })
+
+  expect refusal_in(before, "bo", state => add_release(edit state, "shop", release_by("bo")))
+    == if excess == 0 { none } else { some("You have no room for that release's notice.") }
+  expect refusal_in(before, "bo", state => add_lid(edit state, 7, 7))
+    == if excess == 0 { none } else { some("That member has no room for more contents.") }
+  expect refusal_in(before, "ann", state => add_release(edit state, "shop", release_by("ann")))
+    is none
+}
+
+test "a member whose notices fill their 16 GiB can still make a correction" {
+  var before = sample()
+  before.releases.put("huge", Release { ..release_by("ann"), notice_size: (16 << 30) - 7 })
+  expect refusal_in(before, "ann", state => {
+    correct_as(edit state, 2, Correction { ..correction_by("ann", by_bo), names_releases: true })
+    state.recordings.add_affected("box", 2, ["huge"])
+  }) is none
+}
