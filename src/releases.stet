@@ -12,6 +12,7 @@ import ./design { FileId }
 import ./downloads { Outcome }
 import ./manifest { Difference, manifest_of }
 import ./notice
+import ./paging { Listing, Wanted }
 import ./plan { Plan }
 import ./report { Problem }
 import ./standing { check_up, Checkup, Standing }
@@ -19,6 +20,7 @@ import ./state { Choice, Closing, database, Release, State }
 import ./terms { Sentence, Title }
 
 pub fn add_routes(edit router: http.Router<Text>) {
+  router.read("GET /releases", list)
   router.read("GET /releases/:id", show)
   router.read("GET /releases/:id/notice", show_notice)
   router.stream("GET /releases/:id/download", download)
@@ -69,6 +71,58 @@ fn view(state: State, id: Str, release: Release, today: Plan) -> ReleaseView {
 
 fn plan_today(state: State, chosen: Choice) -> Plan {
   plan.plan_for(state.files, state.licenses.all().to_map(), chosen)
+}
+
+data Filter is http.Query { owner: Text?, standing: Standing? }
+
+// A standing has to be worked out from a whole ancestry. So a page ends early once it has looked at
+// this many releases, or gone through this many works.
+const max_releases_per_page = 1_000
+const max_works_per_page = 10_000
+
+fn list(_: Member, request: Request, wanted: Wanted, filter: Filter) -> Listing<Summary> {
+  database.read(request, state => {
+    page_of(state, wanted, filter, max_releases_per_page, max_works_per_page)
+  })
+}
+
+// `next` is the id of the last release that was looked at, whether or not it's listed.
+fn page_of(
+  state: State,
+  wanted: Wanted,
+  filter: Filter,
+  max_releases: Int,
+  max_works: Int,
+) -> Listing<Summary> {
+  // As in other lists, a cursor that was never given out gets the first page.
+  from = if state.releases.has(wanted.from) { wanted.from[..] } else { "" }
+  ids = match filter.owner {
+    some(owner) =>
+      state.releases.all_with_key(it => it.owner, owner).after(from).limit(max_releases + 1).keys()
+    none => state.releases.all().after(from).limit(max_releases + 1).keys()
+  }
+
+  var items = List<Summary>(), works = 0
+  for done, id in ids {
+    if items.size == wanted.limit or done == max_releases or works >= max_works {
+      return Listing { items, next: ids[done - 1] }
+    }
+
+    release = state.releases.get(id) else panic("it has just been found")
+    var standing = Standing.closed
+    if release.closed is none {
+      if filter.standing == :closed { continue }
+      (recorded, today) = (state.recordings.manifest(id), plan_today(state, release.files))
+      standing = check_up(recorded, today, is_closed: false).standing
+      works += max(recorded.works.size, today.lineage.works.size)
+    }
+
+    if filter.standing is none or filter.standing == standing {
+      items.push(summary(id, release, standing))
+    }
+  }
+
+  Listing { items, next: none }
 }
 
 fn show(_: Member, request: Request, id: Str) -> Response {

@@ -93,6 +93,18 @@ fn named_by(correction: scenarios.Reply) -> List<Text> {
   json.parse(correction.body).at("affected_releases").decode<List<Text>>()
 }
 
+// The ids on each page of the list, following `next` to its end.
+fn pages(client: TestClient, query: Str = "") -> List<List<Text>> {
+  var found = List<List<Text>>(), from = ""
+  loop {
+    reply = client.get("/releases?from={from}&{query}")
+    expect reply.status() == 200
+    found.push(List.filled_by(reply.int_at("items.size"), i => reply.text_at("items.{i}.id")))
+    if reply.json_at("next") == "null" { return found }
+    from = reply.text_at("next")
+  }
+}
+
 fn Shop.hinge_under(self, license: Str) -> WorkView {
   WorkView { id: @hinge, name: "hinge.scad", license }
 }
@@ -182,12 +194,13 @@ test "there's nothing to fetch for what wasn't released" {
 }
 
 test "a choice that's withheld gets what its download would" {
-  with_shop((Shop { bo, .. }) => {
+  with_shop((Shop { bo, release, .. }) => {
     lid = describe(bo, Draft {})
     refused = ask_to_release(bo, "files", [lid])
     expect refused.status() == 409 and refused.body == bo.get("/files/{lid}/download").body
     expect refused.text_at("error") == "withheld" and refused.int_at("problem_count") == 1
     expect refused.text_at("problems.0.kind") == "missing_content"
+    expect pages(bo) == [[release]]
   })
 }
 
@@ -242,6 +255,14 @@ test "a change of terms shows the originals and the sentence that a release lack
       files: shop.originals(),
       terms: [TermsView { license: "BY", title: "Attribution", conditions: [pass_on] }],
     })
+
+    Shop { ann, bo_id, release, .. } = shop
+    ann_id = ann.get("/files/{shop.box}").text_at("uploader")
+    expect pages(ann, "standing=outdated") == [[release]]
+    expect pages(ann, "standing=outdated&owner={bo_id}") == [[release]]
+    expect pages(ann, "standing=outdated&owner={ann_id}") == [[]]
+    expect pages(ann, "standing=current") == [[]]
+    expect ann.get("/releases?standing=stale").status() == 400
   })
 }
 
@@ -383,4 +404,90 @@ test "a release that's made during a correction either has it, or is named by it
       shop.expect_standing(release, :current)
     }
   })
+}
+
+test "the list has each release up to its standing, and only for members" {
+  with_shop((Shop { bo, release, .. }) => {
+    (listed, shown) = (bo.get("/releases").json_at("items.0"), bo.get("/releases/{release}").body)
+    expect listed.ends_with(`"standing":"current"}`) and shown.starts_with(listed.trim_suffix("}"))
+
+    (applicant, _) = sign_up("di")
+    for path in ["", "/{release}", "/{release}/notice", "/{release}/download"] {
+      expect applicant.get("/releases{path}").status() == 403
+    }
+  })
+}
+
+test "following the list's pages gives each release that's asked for, once and oldest first" {
+  with_shop(shop => {
+    Shop { ann, bo, bo_id, .. } = shop
+    (logo, lid) = (upload(ann, Draft {}), upload(ann, Draft { editable: false }))
+    var made: List<(Text, Bool, Standing)> = [(shop.release, true, :current)]
+    for is_bos in [false, true, true, false] {
+      owner = if is_bos { bo } else { ann }
+      closed = release_of(owner, [lid])
+      expect close_release(owner, closed).status() == 200
+      made.push((closed, is_bos, :closed))
+      made.push((release_of(owner, [lid]), is_bos, :withheld))
+      made.push((release_of(owner, [logo]), is_bos, :outdated))
+      made.push((release_of(owner, [shop.mesh]), is_bos, :current))
+    }
+
+    expect revise(ann, logo, 1, Draft { authors: ["Di Novak"] }).status() == 201
+    expect revise(ann, lid, 1, Draft { editable: false, license: "SA" }).status() == 201
+    for owner in ["", bo_id] {
+      for name in ["", "closed", "withheld", "outdated", "current"] {
+        expected = made.filter_map(((id, is_bos, standing)) => {
+          if (owner == "" or is_bos) and (name == "" or standing.name == name) {
+            copy id
+          } else {
+            none
+          }
+        })
+
+        for limit in [1, 3, 200] {
+          found = pages(ann, "owner={owner}&standing={name}&limit={limit}")
+          expect found.flat_map(page => copy page) == expected
+          expect found.all(page => page.size <= limit)
+        }
+      }
+    }
+
+    expect pages(ann, "owner=nobody") == [[]]
+    expect ann.get("/releases?from=zzz").int_at("items.size") == made.size
+  })
+}
+
+test "a page that ends early, or even empty, leads on to the rest" {
+  var stored = State {
+    files: catalog.stored([("box", catalog.editable()), ("lid", catalog.editable(["box"]))]),
+  }
+
+  stored.licenses.put("BY", by)
+  for number in 0..9 {
+    // Each has the lid's manifest, so those that chose the box are outdated.
+    files: Choice = if number % 4 == 0 { ["box"] } else { ["lid"] }
+    stored.releases.put("{number}", Release {
+      name: "Kit",
+      place: "Shop",
+      owner: "bo",
+      at: Moment.epoch(),
+      files,
+      originals: [],
+      notice_size: 0,
+    })
+
+    stored.recordings.add("{number}", "", manifest_of(plan_today(stored, ["lid"])))
+  }
+
+  filter = Filter { owner: each(none, some("bo")), standing: :outdated }
+  (max_releases, max_works) = each((2, 100), (100, 3))
+  var found = List<List<Text>>(), from: Text? = ""
+  while from is some(cursor) {
+    page = page_of(stored, Wanted { from: cursor }, filter, max_releases, max_works)
+    found.push(page.items.map(item => copy item.id))
+    from = page.next
+  }
+
+  expect found == [["0"], [], ["4"], [], ["8"]]
 }
