@@ -76,3 +76,28 @@ test "whatever fails, what was acknowledged is kept, and a retry isn't saved twi
     expect entries[0].contains("Ann Lee [1]") and entries[1] == "files/{box}/box.scad: cube();"
   })
 }
+
+test "whatever fails, a release is saved whole and once, and so is the correction that names it" {
+  set_time_limit(5m)
+  with_collective((Collective { ann, .. }) => {
+    box = upload(ann, Draft { authors: ["Ann Le"] })
+    first = ann.get("/files/{box}/notice").body
+    made = simulate(() => {
+      reply = ask_to_release(keyed(ann, "a"), "files", [box])
+      if reply.end is :status(201) { _ = revise(keyed(ann, "b"), box, 1, Draft {}) }
+      reply
+    })
+
+    release = ask_to_release(keyed(ann, "a"), "files", [box]).text_at("id")
+    if made.end is :status(201) { expect made.text_at("id") == release }
+    expect revise(keyed(ann, "b"), box, 1, Draft {}).status() == 201
+
+    power_loss()
+    start([])
+    listed = ann.get("/releases")
+    expect listed.int_at("items.size") == 1 and listed.text_at("items.0.standing") == "outdated"
+    expect ann.get("/releases/{release}/notice").body == first
+    expect ann.get("/files/{box}/corrections").json_at("items.0.affected_releases")
+      == json.encode([release])
+  })
+}

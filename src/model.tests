@@ -7,10 +7,14 @@ import ./catalog { content_of }
 import ./design { Attribution, Design, Designs }
 import ./impact
 import ./lineage
+import ./manifest { Difference }
 import ./notice
 import ./plan
 import ./report { Problem, Report }
-import ./scenes { bundle_of, describe, Draft, log_in_steward, supply, unpack, with_server }
+import ./scenes {
+  ask_to_release, bundle_of, close_release, describe, Draft, log_in_steward, revise, supply, unpack,
+  with_server,
+}
 import ./state { Bundle, Bundles }
 import ./terms { LicenseIds, Licenses, Terms }
 
@@ -111,6 +115,62 @@ fn World.confirms(self, problem: Problem, chosen: [Int]) -> Bool {
   }
 }
 
+// Each thing that a report on these files lists, in a form that has no spelling, title or order.
+fn World.facts(self, chosen: [Int]) -> Set<Text> {
+  var facts = Set<Text>()
+  for author in @owed(chosen) {
+    facts.extend(@works_of(author, chosen).map(file => "author {author} of {file}"))
+  }
+
+  facts.extend(@included(chosen).map(file => "includes {file}"))
+  for file in @ancestry(chosen) {
+    license = @files[file].license
+    _ = facts.add("work {file} under {license}")
+    facts.extend(@sentences_of(license).map(sentence => sentence_fact("{license}", sentence)))
+  }
+
+  facts
+}
+
+fn World.sentences_of(self, number: Int) -> List<Text> {
+  license = @licenses[number]
+  var said = license.never_with.map(other => "Don't combine it with works under {other}.")
+  if license.credit { said.push("Credit the authors.") }
+  if license.source {
+    said.push("Pass on the editable originals, of the work and of any remix.")
+  }
+
+  if license.remix_under is some(others) {
+    allowed = numbers(license_count).filter(other => other == number or others.has(other))
+    said.push("Share a remix only under {ids(allowed).join(" or ")}.")
+  }
+
+  said
+}
+
+fn sentence_fact(license: Str, sentence: Str) -> Text {
+  "{license} says {sentence.trim_suffix(".").words().list().sorted().join(" ")}"
+}
+
+// `then` is the world in which it was released.
+data Released {
+  id: Text,
+  chosen: List<Int>,
+  then: World,
+  archive: List<u8>,
+  is_closed: Bool = false,
+}
+
+fn World.standing_of(self, release: Released) -> Str {
+  if release.is_closed { return "closed" }
+  if @is_withheld(release.chosen) { return "withheld" }
+  if @facts(release.chosen) == release.then.facts(release.chosen) { "current" } else { "outdated" }
+}
+
+fn World.affects(self, corrected: Int, release: Released) -> Bool {
+  not release.is_closed and @ancestry(release.then.included(release.chosen)).has(corrected)
+}
+
 // ## Random worlds
 
 fn numbers(count: Int) -> List<Int> { List.filled_by(count, i => i) }
@@ -136,13 +196,17 @@ fn random_file(edit rng: random.Rng, older: Int) -> File {
   }
 }
 
-fn random_world(edit rng: random.Rng) -> World {
-  licenses = List.filled_by(license_count, own => License {
+fn random_license(edit rng: random.Rng, own: Int) -> License {
+  License {
     credit: rng.below(4) > 0,
     source: rng.below(3) == 0,
     remix_under: if rng.below(4) == 0 { draw(edit rng, rng.below(4), license_count) } else { none },
     never_with: draw(edit rng, rng.below(5) / 4, license_count).filter(other => other != own),
-  })
+  }
+}
+
+fn random_world(edit rng: random.Rng) -> World {
+  licenses = List.filled_by(license_count, own => random_license(edit rng, own))
 
   // Long runs of exports seldom come up by chance, so some worlds are given one.
   var files = List.filled_by(file_count, i => random_file(edit rng, i))
@@ -201,6 +265,17 @@ fn World.table(self) -> Licenses {
 
 fn World.plan(self, chosen: [Int]) -> plan.Plan { plan.plan_for(@designs(), @table(), ids(chosen)) }
 
+fn File.draft(self, name: Str, spelling: Int, given: [Text]) -> Draft {
+  Draft {
+    name,
+    authors: @authors.map(author => spellings[author][spelling]),
+    license: "{@license}",
+    sources: @sources.map(source => given[source]),
+    editable: @is_editable,
+    original: @original.map(original => given[original]),
+  }
+}
+
 // Sends the world to a running server, and returns the id that it gave each file.
 fn World.publish(self, steward: TestClient) -> List<Text> {
   // Terms can only mention licenses that are there already, so each is first defined without any.
@@ -215,15 +290,7 @@ fn World.publish(self, steward: TestClient) -> List<Text> {
 
   var given = List<Text>()
   for number, file in @files {
-    id = describe(steward, Draft {
-      name: "{number}",
-      authors: file.authors.map(author => spellings[author][number % 2]),
-      license: "{file.license}",
-      sources: file.sources.map(source => given[source]),
-      editable: file.is_editable,
-      original: file.original.map(original => given[original]),
-    })
-
+    id = describe(steward, file.draft("{number}", number % 2, given))
     if file.has_content { expect supply(steward, id, "part {number}").status() == 200 }
     given.push(id)
   }
@@ -243,6 +310,46 @@ fn credits_in(text: Str) -> List<(Int, List<Text>)> {
 
 fn work_numbered(text: Str, number: Str) -> Text {
   (text.cut_text("\n[{number}] ").1 else panic("every number leads to a work")).cut(',').0
+}
+
+// Reads `added` or `removed` as the model's facts.
+fn facts_in(listed: Str, given: [Text]) -> Set<Text> {
+  difference = json.decode<Difference>(listed)
+  var facts = Set<Text>()
+  for credit in difference.credits {
+    expect not credit.works.is_empty()
+    facts.extend(
+      credit.works.map(id => "author {author_named(credit.name)} of {place_of(id, given)}")
+    )
+  }
+
+  facts.extend(difference.files.map(file => "includes {place_of(file.id, given)}"))
+  facts.extend(difference.works.map(work => "work {place_of(work.id, given)} under {work.license}"))
+  for terms in difference.terms {
+    expect not terms.conditions.is_empty()
+    facts.extend(terms.conditions.map(sentence => sentence_fact(terms.license, sentence)))
+  }
+
+  facts
+}
+
+fn place_of(id: Str, given: [Text]) -> Int { given.find(id) else panic("the server gave that id") }
+
+fn World.expect_shown(self, client: TestClient, release: Released, given: [Text]) {
+  (shown, standing) = (client.get("/releases/{release.id}"), @standing_of(release))
+  (now, then) = (@facts(release.chosen), release.then.facts(release.chosen))
+  expect shown.text_at("standing") == standing
+  expect facts_in(shown.json_at("added"), given) == now.difference(then)
+  expect facts_in(shown.json_at("removed"), given) == then.difference(now)
+  expect (shown.int_at("problem_count") > 0) == @is_withheld(release.chosen)
+  expect client.get("/releases?standing={standing}").contains(release.id)
+
+  download = client.get("/releases/{release.id}/download")
+  if standing == "current" {
+    expect download.bytes() == release.archive
+  } else {
+    expect download.status() == 409 and download.text_at("error") == standing
+  }
 }
 
 // ## The tests
@@ -330,4 +437,63 @@ test "a correction is a loop just when the model says so, and changes no bundle 
       expect report.report_on(after.plan(chosen)) == report.report_on(before.plan(chosen))
     }
   }
+}
+
+test "releases agree with the model, through corrections, changes of terms and closings" (seed: u64)
+    with scenarios {
+  set_time_limit(120s)
+  var rng = random.new(seed)
+  first = random_world(edit rng)
+  with_server(() => {
+    sam = log_in_steward()
+    given = first.publish(sam)
+    var world = copy first, releases = List<Released>()
+    for _ in 0..12 {
+      chosen = draw(edit rng, 1 + rng.below(2), file_count)
+      files = chosen.map(file => given[file])
+      made = ask_to_release(sam, "files", files)
+      expect made.status() == if world.is_withheld(chosen) { 409 } else { 201 }
+      if made.status() == 201 {
+        archive = sam.get("/bundles/{bundle_of(sam, files)}/download").bytes()
+        releases.push(Released { id: made.text_at("id"), chosen, then: world, archive })
+      }
+
+      // Half of the changes put something back as it first was, so that releases become current
+      // again.
+      undoes = rng.below(2) == 0
+      match rng.below(6) {
+        0 => if not releases.is_empty() {
+          edit release = releases[rng.below(releases.size)]
+          expect close_release(sam, release.id).status()
+            == if release.is_closed { 409 } else { 200 }
+          release.is_closed = true
+        }
+        1 | 2 => {
+          own = rng.below(license_count)
+          world.licenses[own] = if undoes {
+            first.licenses[own]
+          } else {
+            random_license(edit rng, own)
+          }
+
+          expect sam.put("/licenses/{own}", json.encode(world.table()["{own}"])).status() == 200
+        }
+        else => {
+          number = rng.below(file_count)
+          drawn = if undoes { first.files[number] } else { random_file(edit rng, number) }
+          world.files[number] = File { ..drawn, has_content: first.files[number].has_content }
+          revision = sam.get("/files/{given[number]}").int_at("revision")
+          reply = revise(sam, given[number], revision, drawn.draft("", rng.below(2), given))
+          if reply.status() == 201 {
+            named = releases.filter(release => world.affects(number, release))
+            expect reply.json_at("affected_releases") == json.encode(named.map(it => copy it.id))
+          } else {
+            expect reply.text_at("error") == "unchanged"
+          }
+        }
+      }
+
+      for release in releases { world.expect_shown(sam, release, given) }
+    }
+  })
 }
