@@ -5,7 +5,7 @@ import sha256
 import server/store
 import ./design { Designs }
 
-// A change to the store may write 64 MiB, and a file has to fit in one.
+// A file is held in memory until it has been saved, in one change.
 pub const max_content_bytes = 50 << 20
 
 // A download only holds one chunk in memory at a time.

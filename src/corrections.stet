@@ -10,15 +10,17 @@ import ./files
 import ./impact
 import ./lineage { Loop }
 import ./paging { Listing, Wanted }
-import ./state { Correction, database }
+import ./state { Correction, database, patient }
 import ./terms { Sentence }
 
 pub fn add_routes(edit router: http.Router<Text>) {
   router.read("GET /files/:id/corrections", list)
   router.read("GET /files/:id/bundles", preview)
 
-  // allow(mass-assignment): a correction replaces the whole attribution.
-  router.write("POST /files/:id/corrections", correct)
+  router.with(patient, group => {
+    // allow(mass-assignment): a correction replaces the whole attribution.
+    group.write("POST /files/:id/corrections", correct)
+  })
 }
 
 // `revision` is the one that the correction gave the file.

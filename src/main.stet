@@ -73,7 +73,10 @@ fn main() {
 
   // Check the settings first, since opening the data may upgrade it, and that can't be undone.
   http_config.validate(host)
-  with saved_state.Store = saved_state_disk.open(database) {
+
+  // A release is saved in one change, and its notice may be of any size.
+  options = saved_state.Options { max_change_bytes: system.no_limit }
+  with saved_state.Store = saved_state_disk.open(database, options) {
     members.add_admin_from_env("STEWARD_NAME", "STEWARD_PASSWORD", database, access.steward_rank)
     cores.each(config.core_count(port), _ => {
       http.serve(

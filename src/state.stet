@@ -1,4 +1,5 @@
 // The stored data, and the rules that every change to it has to follow.
+import server/http
 import server/saved_state { Tx }
 import server/store
 import ./access
@@ -97,6 +98,10 @@ pub fn State.affected_releases(self, id: Str, revision: Int, record: Correction)
 }
 
 pub const database = saved_state.Database<State>.new()
+
+// For a write that has to go through, whatever has been released. It may have to wait behind large
+// releases, or read a great many. On a route with a `time_limit`, a change has no limit on its CPU.
+pub const patient = http.Options { time_limit: 1h }
 
 pub State is saved_state.Stored {
   keeps_members = true

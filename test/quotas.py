@@ -2,7 +2,8 @@
 """Checks that a member's small requests can't use up the memory that everyone's writes need.
 
 It makes each kind of write as often as its quota allows, under an idempotency key, so that the
-reply is stored too. A new route that saves belongs in `use_every_quota`.
+reply is stored too. A new route that saves belongs in `use_every_quota`. Releases are in
+most_releases.py.
 """
 import http.client
 import json

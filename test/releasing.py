@@ -1,0 +1,78 @@
+"""What the scripts about releases share."""
+import hashlib
+import http.client
+import json
+import os
+import subprocess
+import time
+import uuid
+
+PASSWORD = "a long password"
+
+
+class Client:
+    def __init__(self, route="/login", name="sam"):
+        self.connection = http.client.HTTPConnection("127.0.0.1", int(os.environ["PORT"]), timeout=120)
+        self.headers = {"content-type": "application/json"}
+        account = self.call("POST", route, {"name": name, "password": PASSWORD})
+        self.id = account["id"]
+        self.headers["authorization"] = f"Bearer {account['token']}"
+
+    def send(self, method, path, body=None, status=None):
+        headers = {**self.headers, "idempotency-key": str(uuid.uuid4())}
+        self.connection.request(method, path, body and json.dumps(body), headers)
+        reply = self.connection.getresponse()
+        content = reply.read()
+        assert reply.status == status if status else reply.status < 300, (path, reply.status, content[:500])
+        return content
+
+    def call(self, *request, **expected):
+        return json.loads(self.send(*request, **expected) or "null")
+
+    def digest(self, path):
+        return hashlib.sha256(self.send("GET", path)).hexdigest()
+
+    def listed(self, query):
+        found, cursor = [], ""
+        while cursor is not None:
+            page = self.call("GET", f"/releases?limit=200&from={cursor}&{query}")
+            found += [item["id"] for item in page["items"]]
+            cursor = page["next"]
+        return found
+
+    def define(self, requires_source):
+        self.call("PUT", "/licenses/BY", {"title": "BY", "requires_credit": True, "requires_source": requires_source})
+
+    def add_file(self, authors, sources=()):
+        file = self.call("POST", "/files", {"name": "a", **attribution(authors, sources)})["id"]
+        self.call("PUT", f"/files/{file}/content", "cube();")
+        return file
+
+    def correct(self, file, revision, authors):
+        body = {"revision": revision, "reason": "Oops.", **attribution(authors)}
+        return self.call("POST", f"/files/{file}/corrections", body)["affected_releases"]
+
+    def release(self, status=201, **choice):
+        return self.call("POST", "/releases", {"name": "x" * 200, "place": "x" * 1_000, **choice}, status)
+
+
+def attribution(authors, sources=()):
+    return {"authors": authors, "license": "BY", "sources": sources, "editable": True}
+
+
+def timed(label, action):
+    began = time.monotonic()
+    result = action()
+    print(f"{label}: {time.monotonic() - began:.1f} s", flush=True)
+    return result
+
+
+def run(check, **settings):
+    settings = dict(os.environ, STEWARD_NAME="sam", STEWARD_PASSWORD=PASSWORD, **settings)
+    server = subprocess.Popen([os.environ["PROGRAM"]], env=settings, stdout=subprocess.PIPE, stderr=open("log", "a"))
+    try:
+        assert server.stdout.readline(), "the server didn't start"
+        check(Client())
+    finally:
+        server.kill()
+        server.wait()
