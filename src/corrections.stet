@@ -112,7 +112,7 @@ fn correct(
     }
 
     affected_bundles = impact.bundles_drawing_on(state.files, state.bundles, id)
-    affected_releases = impact.releases_drawing_on(state.files, state.releases, id)
+    affected_releases = impact.releases_drawing_on(state.files, state.releases, state.holdings, id)
     correction = Correction {
       member: tx.user_id,
       at: tx.now,

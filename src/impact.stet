@@ -1,7 +1,7 @@
 // Follows a file forward, to the bundles and releases that a correction to it affects.
 import ./design { Designs }
 import ./lineage { draws_on, is_chain, leads_to }
-import ./state { Bundles, Release, Releases }
+import ./state { Bundles, Holdings, Release, Releases }
 
 // The ids of the bundles that hold this file or anything that descends from it, oldest first.
 pub fn bundles_drawing_on(files: Designs, bundles: Bundles, id: Text) -> List<Text> {
@@ -53,18 +53,39 @@ fn holding_any(bundles: Bundles, ids: Set<Text>) -> Set<Text> {
 }
 
 // The ids of the open releases that hold this file or anything that descends from it, oldest first.
-// It reads every release. An index by file would be slower at its worst, since it would give a
-// release again for each of its files, and a proof couldn't tell that one on disk misses nothing.
-pub fn releases_drawing_on(files: Designs, releases: Releases, id: Text) -> List<Text> {
+pub fn releases_drawing_on(
+  files: Designs,
+  releases: Releases,
+  holdings: Holdings,
+  id: Text,
+) -> List<Text> {
   if releases.size() == 0 { return [] }
 
   descendants = with_descendants(files, id)
   var found = List<Text>()
-  for row in releases.all() {
-    if row.read(release => is_open_with_any(release, descendants)) { found.push(row.key()) }
+  for candidate in candidates(releases, holdings, descendants) {
+    if releases.read(candidate, release => is_open_with_any(release, descendants)) == true {
+      found.push(candidate)
+    }
   }
 
   found
+}
+
+// A release comes up again for each of its files. Past this, it's quicker to try every release.
+const max_holdings_per_release = 8
+
+// Some releases, oldest first, which include all that hold any of these files.
+fn candidates(releases: Releases, holdings: Holdings, ids: Set<Text>) -> List<Text> {
+  var found = Set<Text>(), room = releases.size() * max_holdings_per_release
+  for id in ids {
+    keys = holdings.all().under(id).keys()
+    room -= keys.size
+    if room < 0 { return releases.all().keys() }
+    for (_, release) in keys { _ = found.add(release) }
+  }
+
+  found.keys().sorted()
 }
 
 fn is_open_with_any(release: Release, ids: Set<Text>) -> Bool {

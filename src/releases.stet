@@ -197,6 +197,8 @@ fn create(member: Member, request: Request, new: NewRelease) -> Response {
     }
 
     state.releases.insert(id, release)
+    for file in release.held() { state.holdings.put((file, id), ()) }
+
     state.recordings.add(id, text, manifest_of(today))
     Created(view(state, id, release, today)).respond()
   })

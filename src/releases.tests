@@ -491,3 +491,14 @@ test "a page that ends early, or even empty, leads on to the rest" {
 
   expect found == [["0"], [], ["4"], [], ["8"]]
 }
+
+test "a correction names the same releases, however many of the files in one it affects" {
+  with_shop(shop => {
+    Shop { ann, hinge, release, .. } = shop
+    remixes = List.filled_by(each(1, 40), _ => upload(ann, Draft { sources: [hinge] }))
+    _ = release_of(ann, [upload(ann, Draft {})])
+    expect close_release(ann, release_of(ann, [hinge])).status() == 200
+    of_remixes = release_of(ann, remixes)
+    expect named_by(revise(ann, hinge, 1, hinge_by_both)) == [release, of_remixes]
+  })
+}

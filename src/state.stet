@@ -68,6 +68,8 @@ pub data Release {
   closed: Closing? = none,
 }
 
+pub fn Release.held(self) -> List<FileId> { @files + @originals }
+
 // The index by owner also adds up the size of each member's notices.
 pub data ReleaseIndexes { owner: store.Index<Text> }
 
@@ -80,6 +82,10 @@ pub ReleaseIndexes is store.Indexes<Text, Release> {
 // They're on disk, so that however many there are, they leave memory for other changes.
 pub type Releases = store.Table<Text, Release, store.OnDisk, ReleaseIndexes>
 
+// A row for each file in a release's archive, by the file's id and the release's. It's a table of
+// its own, since a proof can't tell that an index on disk misses no row.
+pub type Holdings = store.Table<(Text, Text), (), store.OnDisk>
+
 pub type State {
   pub licenses: store.Table<Text, Terms> = store.Table(),
   pub files: Designs = store.Table(),
@@ -87,6 +93,7 @@ pub type State {
   pub bundles: Bundles = store.Table(),
   pub corrections: Corrections = store.Table(),
   pub releases: Releases = store.Table(),
+  pub holdings: Holdings = store.Table(),
   pub recordings: Recordings = Recordings(),
 }
 
@@ -117,6 +124,7 @@ pub State is saved_state.Stored {
       bundles: _,
       corrections: _,
       releases: _,
+      holdings: _,
       recordings: _,
     } = after
 
@@ -220,6 +228,12 @@ pub State is saved_state.Stored {
       records_new_releases(before, after),
     )
     proved require kept_recording
+
+    kept_holdings = tx.keeps_rule(
+      "a release can be found from each file that it holds",
+      lists_holdings(before, after),
+    )
+    proved require kept_holdings
 
     kept_releases = tx.keeps_rule(
       "a release stays its owner's, and is never changed or removed",
@@ -383,7 +397,7 @@ fn names_affected_releases(before: State, after: State) -> Bool {
   after.corrections.all_changes(before.corrections, ((id, revision), old_record, new_record) => {
     (none, some(record)) = (old_record, new_record) else return true
     after.affected_releases(id, revision, record)
-      == impact.releases_drawing_on(after.files, after.releases, id)
+      == impact.releases_drawing_on(after.files, after.releases, after.holdings, id)
   })
 }
 
@@ -402,6 +416,15 @@ fn records_new_releases(before: State, after: State) -> Bool {
     release.files.all(file => after.files.has(file))
       and after.recordings.has(id, release.notice_size)
   })
+}
+
+fn lists_holdings(before: State, after: State) -> Bool {
+  lists_new = after.releases.all_changes(before.releases, (id, old_release, new_release) => {
+    (none, some(release)) = (old_release, new_release) else return true
+    release.held().all(file => after.holdings.has((file, id)))
+  })
+
+  lists_new and after.holdings.all_old_rows(before.holdings, _ => false)
 }
 
 fn keeps_releases(before: State, after: State) -> Bool {

@@ -321,6 +321,7 @@ fn release_by(owner: Str) -> Release {
 fn add_release(edit state: State, id: Str, release: Release) {
   state.releases.put(id, release)
   state.recordings.add(id, "CREDITS", unlisted)
+  for file in release.held() { state.holdings.put((file, id), ()) }
 }
 
 // Returns the rule that this edit would break, once Bo has released the box as "shop".
@@ -350,6 +351,15 @@ test "a release names stored files, and is saved with its recording" {
   for release in [Release { ..made, files: ["box", "typo"] }, Release { ..made, notice_size: 6 }] {
     expect refusal("bo", state => add_release(edit state, "shop", release)) == rule
   }
+}
+
+test "a release can be found from each file that it holds" {
+  rule = "a release can be found from each file that it holds"
+  expect refusal_once_released("sam", state => state.holdings.remove(("box", "shop"))) == rule
+  expect refusal("bo", state => {
+    add_release(edit state, "shop", Release { ..release_by("bo"), originals: ["remix"] })
+    state.holdings.remove((each("box", "remix"), "shop"))
+  }) == rule
 }
 
 test "a release stays its owner's, and is never changed or removed" {
@@ -452,7 +462,7 @@ test "a member's contents and notices share their 16 GiB" {
 
 test "a member whose notices fill their 16 GiB can still make a correction" {
   var before = sample()
-  before.releases.put("huge", Release { ..release_by("ann"), notice_size: (16 << 30) - 7 })
+  add_release(edit before, "huge", Release { ..release_by("ann"), notice_size: (16 << 30) - 7 })
   expect refusal_in(before, "ann", state => {
     correct_as(edit state, 2, Correction { ..correction_by("ann", by_bo), names_releases: true })
     state.recordings.add_affected("box", 2, ["huge"])
