@@ -42,6 +42,16 @@ pub fn archive_for(plan: Plan) -> Archive {
 
 // The archive that a release was made with. Contents never change, so today's are the same.
 pub fn as_released(take released_notice: Text, recorded: Manifest, today: Plan) -> Archive {
+  proved require not today.is_withheld() and recorded.honors(today)
+  claim result.notice == old released_notice and result.entries.size == recorded.files.size
+  claim every i, file in recorded.files {
+    result.entries[i].id == file.id and result.entries[i].path == file.path
+  }
+
+  claim every at in today.packing.included {
+    result.has_entry(today.lineage.works[at].id, today.lineage.works[at].file.content)
+  }
+
   entries = recorded.files.map(file => {
     at = today.lineage.position(file.id) else panic("the release would be outdated")
     content = today.lineage.works[at].file.content else panic("it would have been withheld")

@@ -52,6 +52,24 @@ fn holding_any(bundles: Bundles, ids: Set<Text>) -> Set<Text> {
   found
 }
 
+// Whether each release can be found from every file that it holds.
+pub spec fn finds_every_release(holdings: Holdings, releases: Releases) -> Bool {
+  every id: Text {
+    every file: Text {
+      if releases.row(id) is some(release) and release.holds(file) {
+        holdings.row((file, id)) is not none
+      }
+    }
+  }
+}
+
+// Whether the release is open, and holds the file `id` or anything that descends from it.
+pub spec fn is_affected(files: Designs, releases: Releases, release_id: Text, id: Text) -> Bool {
+  releases.row(release_id) is some(release)
+    and release.closed is none
+    and any file: Text { release.holds(file) and draws_on(files, [file], id) }
+}
+
 // The ids of the open releases that hold this file or anything that descends from it, oldest first.
 pub fn releases_drawing_on(
   files: Designs,
@@ -59,9 +77,17 @@ pub fn releases_drawing_on(
   holdings: Holdings,
   id: Text,
 ) -> List<Text> {
+  claim every release_id in result { is_affected(files, releases, release_id, id) }
+  claim if finds_every_release(holdings, releases) {
+    every release_id: Text {
+      if is_affected(files, releases, release_id, id) { result.has(release_id) }
+    }
+  }
+
   if releases.size() == 0 { return [] }
 
   descendants = with_descendants(files, id)
+  proof has_every_descendant(files, descendants, id)
   var found = List<Text>()
   for candidate in candidates(releases, holdings, descendants) {
     if releases.read(candidate, release => is_open_with_any(release, descendants)) == true {
@@ -77,18 +103,35 @@ const max_holdings_per_release = 8
 
 // Some releases, oldest first, which include all that hold any of these files.
 fn candidates(releases: Releases, holdings: Holdings, ids: Set<Text>) -> List<Text> {
+  claim every release: Text {
+    if releases.row(release) is not none
+        and (any id in ids { holdings.row((id, release)) is not none }) {
+      result.has(release)
+    }
+  }
+
   var found = Set<Text>(), room = releases.size() * max_holdings_per_release
   for id in ids {
+    invariant every release: Text {
+      if any done in ids {
+        not _rest.has(done) and holdings.row((done, release)) is not none
+      } {
+        found.has(release)
+      }
+    }
+
     keys = holdings.all().under(id).keys()
     room -= keys.size
     if room < 0 { return releases.all().keys() }
-    for (_, release) in keys { _ = found.add(release) }
+    found.extend(keys.map(key => key.1))
   }
 
   found.keys().sorted()
 }
 
 fn is_open_with_any(release: Release, ids: Set<Text>) -> Bool {
+  claim result == (release.closed is none and any id in ids { release.holds(id) })
+
   release.closed is none
     and (release.files.any(id => ids.has(id)) or release.originals.any(id => ids.has(id)))
 }
@@ -97,6 +140,30 @@ spec fn has_children_of(found: Set<Text>, files: Designs, parent: Text) -> Bool 
   every child: Text {
     if files.row(child) is some(file) and file.attribution.names(parent) { found.has(child) }
   }
+}
+
+proof fn has_every_descendant(files: Designs, found: Set<Text>, id: Text) {
+  require found.has(id), every parent in found { has_children_of(found, files, parent) }
+  claim every file: Text {
+    if draws_on(files, [file], id) { found.has(file) }
+  }
+
+  prove every chain: List<Text> {
+    if chain.size > 0 and is_chain(files, chain) and chain[chain.size - 1] == id {
+      found.has(chain[0])
+    }
+  } by {
+    has_start_of(files, found, chain)
+  }
+}
+
+proof fn has_start_of(files: Designs, found: Set<Text>, chain: [Text]) {
+  require every parent in found { has_children_of(found, files, parent) }
+  require chain.size > 0, is_chain(files, chain), found.has(chain[chain.size - 1])
+  claim found.has(chain[0])
+  decreases chain.size
+
+  if chain.size > 1 { has_start_of(files, found, chain[1..]) }
 }
 
 fn with_descendants(files: Designs, id: Text) -> Set<Text> {

@@ -5,18 +5,19 @@ import error
 import format { Flat }
 import json { Json }
 import server/http { Created, Reply, Request, Response }
+import server/saved_state { Tx }
 import server/verbs { Verbs }
 import ./access { Member }
 import ./archive
 import ./design { FileId }
 import ./downloads { Outcome }
-import ./manifest { Difference, manifest_of }
+import ./manifest { Difference, Manifest, manifest_of }
 import ./notice
 import ./paging { Listing, Wanted }
 import ./plan { Plan }
 import ./report { Problem }
-import ./standing { check_up, Checkup, Standing }
-import ./state { Choice, Closing, database, Release, State }
+import ./standing { check_up, Checkup, compare, is_todays, plan_today, Standing }
+import ./state { Choice, Closing, database, Holdings, Release, State }
 import ./terms { Sentence, Title }
 
 pub fn add_routes(edit router: http.Router<Text>) {
@@ -57,9 +58,8 @@ data ReleaseView is Json {
   problems: List<Problem>,
 }
 
-fn view(state: State, id: Str, release: Release, today: Plan) -> ReleaseView {
-  Checkup { standing, added, removed } =
-    take check_up(state.recordings.manifest(id), today, release.closed is not none)
+fn view(id: Str, release: Release, take checkup: Checkup) -> ReleaseView {
+  Checkup { today, standing, added, removed, .. } = take checkup
   ReleaseView {
     summary: Flat(summary(id, release, standing)),
     added,
@@ -67,10 +67,6 @@ fn view(state: State, id: Str, release: Release, today: Plan) -> ReleaseView {
     problem_count: today.problem_count(),
     problems: report.problems_in(today),
   }
-}
-
-fn plan_today(state: State, chosen: Choice) -> Plan {
-  plan.plan_for(state.files, state.licenses.all().to_map(), chosen)
 }
 
 data Filter is http.Query { owner: Text?, standing: Standing? }
@@ -112,9 +108,9 @@ fn page_of(
     var standing = Standing.closed
     if release.closed is none {
       if filter.standing == :closed { continue }
-      (recorded, today) = (state.recordings.manifest(id), plan_today(state, release.files))
-      standing = check_up(recorded, today, is_closed: false).standing
-      works += max(recorded.works.size, today.lineage.works.size)
+      checkup = check_up(state, id, release)
+      standing = checkup.standing
+      works += max(checkup.recorded.works.size, checkup.today.lineage.works.size)
     }
 
     if filter.standing is none or filter.standing == standing {
@@ -128,7 +124,7 @@ fn page_of(
 fn show(_: Member, request: Request, id: Str) -> Response {
   database.read(request, state => {
     release = error.found(state.releases.get(id))
-    http.json_of(200, view(state, id, release, plan_today(state, release.files)))
+    http.json_of(200, view(id, release, check_up(state, id, release)))
   })
 }
 
@@ -144,9 +140,18 @@ fn download(_: Member, edit out: http.Stream, request: Request, id: Str) {
 }
 
 fn outcome_for(state: State, id: Str) -> Outcome {
-  release = error.found(state.releases.get(id))
-  (recorded, today) = (state.recordings.manifest(id), plan_today(state, release.files))
-  match check_up(recorded, today, release.closed is not none).standing {
+  claim if succeeds and result is :ready(_) {
+    any check_up(checked, checked_id, release) returned checkup {
+      identical(checked, state)
+        and checked_id == id
+        and state.releases.row(id) == release
+        and checkup.standing is :current
+    }
+  }
+
+  Checkup { recorded, today, standing, .. } =
+    check_up(state, id, error.found(state.releases.get(id)))
+  match standing {
     :closed => fail already_closed()
     :withheld => :refused(downloads.refusal(today))
     :outdated => fail error.conflict("this release isn't what's owed today", code: "outdated")
@@ -171,6 +176,13 @@ fn chosen_by(state: State, new: NewRelease) -> Choice {
 }
 
 fn originals_in(plan: Plan) -> List<FileId> {
+  claim every id: Text {
+    (any file in result { file == id })
+      == (plan.lineage.position(id) is some(at)
+        and plan.packing.included.has(at)
+        and not plan.chosen.has(at))
+  }
+
   added = plan.packing.included.keys().filter(at => not plan.chosen.has(at))
   added.map(at => plan.lineage.works[at].id)
 }
@@ -185,23 +197,61 @@ fn create(member: Member, request: Request, new: NewRelease) -> Response {
     today = plan_today(state, files)
     if today.is_withheld() { return downloads.refusal(today) }
 
-    (id, text) = (tx.new_id(), notice.notice_for(today))
-    release = Release {
-      name: new.name,
-      place: new.place,
-      owner: tx.user_id,
-      at: tx.now,
-      files,
-      originals: originals_in(today),
-      notice_size: text.size,
-    }
-
-    state.releases.insert(id, release)
-    for file in release.held() { state.holdings.put((file, id), ()) }
-
-    state.recordings.add(id, text, manifest_of(today))
-    Created(view(state, id, release, today)).respond()
+    (id, listed) = (tx.new_id(), manifest_of(today))
+    release = record(edit state, id, new, files, today, listed, tx)
+    Created(view(id, release, compare(listed, today, is_closed: false))).respond()
   })
+}
+
+fn record(
+  edit state: State,
+  id: Str,
+  new: NewRelease,
+  files: Choice,
+  today: Plan,
+  listed: Manifest,
+  tx: Tx,
+) -> Release {
+  proved require is_todays(today, state, files) and not today.is_withheld() and listed.honors(today)
+  claim state.releases.row(id) == result and result.files == files
+  claim every file: Text { result.holds(file) == listed.includes(file) }
+  claim state.recordings.holds_manifest(id, listed)
+  claim any text: Text {
+    state.recordings.holds_notice(id, text)
+      and result.notice_size == text.size
+      and notice.lists_credits(text, today.credits)
+  }
+
+  text = notice.notice_for(today)
+  release = Release {
+    name: new.name,
+    place: new.place,
+    owner: tx.user_id,
+    at: tx.now,
+    files,
+    originals: originals_in(today),
+    notice_size: text.size,
+  }
+
+  prove every file: Text { release.holds(file) == listed.includes(file) } by {
+    if today.lineage.position(file) is some(at) {
+      prove today.lineage.works[at].id == file
+      prove today.chosen.has(at) == any chosen in files { chosen == file }
+    }
+  }
+
+  state.releases.insert(id, release)
+  add_holdings(edit state.holdings, id, release.held())
+  state.recordings.add(id, text, listed)
+  release
+}
+
+fn add_holdings(edit holdings: Holdings, id: Str, files: [FileId]) {
+  for done, file in files {
+    invariant every earlier in files[..done] { holdings.row((earlier, id)) is not none }
+
+    holdings.put((file, id), ())
+  }
 }
 
 data NewClosing is Json { reason: Sentence }
@@ -214,6 +264,6 @@ fn close(member: Member, request: Request, id: Str, new: NewClosing) -> Response
 
     release.closed = Closing { member: tx.user_id, at: tx.now, reason: new.reason }
     state.releases.put(id, release)
-    http.json_of(200, view(state, id, release, plan_today(state, release.files)))
+    http.json_of(200, view(id, release, check_up(state, id, release)))
   })
 }

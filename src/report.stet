@@ -51,12 +51,27 @@ pub fn report_on(plan: Plan) -> Report {
 }
 
 pub fn files_in(plan: Plan) -> List<Included> {
+  claim every file in result {
+    plan.lineage.position(file.id) is some(at)
+      and plan.packing.included.has(at)
+      and file.path == plan.path_of(at)
+  }
+
+  claim every at in plan.packing.included {
+    any file in result { file.id == plan.lineage.works[at].id }
+  }
+
   plan.packing.included.map(at => {
     Included { id: plan.lineage.works[at].id, path: plan.path_of(at) }
   })
 }
 
-pub fn works_in(plan: Plan) -> List<WorkView> { plan.lineage.works.map(work => view(work)) }
+pub fn works_in(plan: Plan) -> List<WorkView> {
+  claim result.size == plan.lineage.works.size
+    and every at, work in result { work.id == plan.lineage.works[at].id }
+
+  plan.lineage.works.map(work => view(work))
+}
 
 fn view(work: Work) -> WorkView {
   WorkView { id: work.id, name: work.file.name, license: work.license() }

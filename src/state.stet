@@ -68,7 +68,17 @@ pub data Release {
   closed: Closing? = none,
 }
 
-pub fn Release.held(self) -> List<FileId> { @files + @originals }
+pub spec fn Release.holds(self, id: Text) -> Bool {
+  (any file in @files { file == id }) or any file in @originals { file == id }
+}
+
+pub fn Release.held(self) -> List<FileId> {
+  claim every id: Text {
+    @holds(id) == any file in result { file == id }
+  }
+
+  @files + @originals
+}
 
 // The index by owner also adds up the size of each member's notices.
 pub data ReleaseIndexes { owner: store.Index<Text> }
@@ -205,11 +215,9 @@ pub State is saved_state.Stored {
     )
     proved require kept_impact
 
-    kept_warnings = tx.keeps_rule(
-      "a correction names just the releases that it affects",
-      names_affected_releases(before, after),
-    )
-    proved require kept_warnings
+    // This is proved below, since it relies on the holdings of earlier releases.
+    names_releases = names_affected_releases(before, after)
+    tx.guard_rule("a correction names just the releases that it affects", names_releases)
 
     kept_history = tx.keeps_rule(
       "a correction is never changed or removed",
@@ -264,11 +272,17 @@ pub State is saved_state.Stored {
     if not tx.skips_proof {
       proof if is_acyclic(before.files) { acyclic.stays_acyclic(before.files, after.files) }
       proved require if is_acyclic(before.files) { is_acyclic(after.files) }
+      proved require if before.finds_every_release() { after.finds_every_release() }
+      proved require if before.finds_every_release() { names_releases }
     }
   }
 }
 
 pub proof fn a_new_store_has_no_loop() { claim is_acyclic(State {}.files) }
+
+spec fn State.finds_every_release(self) -> Bool { impact.finds_every_release(@holdings, @releases) }
+
+pub proof fn a_new_store_finds_every_release() { claim State {}.finds_every_release() }
 
 // ## Licenses
 
@@ -396,8 +410,8 @@ fn names_affected_bundles(before: State, after: State) -> Bool {
 fn names_affected_releases(before: State, after: State) -> Bool {
   after.corrections.all_changes(before.corrections, ((id, revision), old_record, new_record) => {
     (none, some(record)) = (old_record, new_record) else return true
-    after.affected_releases(id, revision, record)
-      == impact.releases_drawing_on(after.files, after.releases, after.holdings, id)
+    Set.of(after.affected_releases(id, revision, record))
+      == Set.of(impact.releases_drawing_on(after.files, after.releases, after.holdings, id))
   })
 }
 
