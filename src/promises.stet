@@ -4,6 +4,7 @@ import ./archive { archive_for }
 import ./credits { author_key }
 import ./design { Designs }
 import ./lineage { draws_on, follows_every_chain, invents_no_ancestor, leads_to, Lineage }
+import ./manifest { Manifest }
 import ./packing { needs_original, original_of }
 import ./plan { Plan }
 import ./terms { Terms }
@@ -162,6 +163,35 @@ pub proof fn no_two_licenses_clash(
 
   follows_every_chain(plan.lineage, files, to_one)
   follows_every_chain(plan.lineage, files, to_other)
+}
+
+// ## What an author can count on from a release that's current (standing.stet)
+
+pub proof fn a_current_release_leaves_no_author_out(
+  recorded: Manifest,
+  today: Plan,
+  files: Designs,
+  chosen: [Text],
+  chain: [Text],
+  id: Text,
+) {
+  require today.is_for(files, chosen), recorded.honors(today)
+  require leads_to(files, chosen, chain, id)
+  require terms_of(today, files, id)?.requires_credit == true
+  claim files.row(id) is some(file)
+    and every name in file.attribution.authors { recorded.has_credit(author_key(name), id) }
+
+  follows_every_chain(today.lineage, files, chain)
+}
+
+pub proof fn a_current_release_has_whatever_ships_today(
+  recorded: Manifest,
+  today: Plan,
+  files: Designs,
+  id: Text,
+) {
+  require recorded.honors(today), ships(today, files, id)
+  claim recorded.includes(id)
 }
 
 // ## What a member can count on
