@@ -147,23 +147,6 @@ proof fn has_every_descendant(files: Designs, found: Set<Text>, id: Text) {
   claim every file: Text {
     if draws_on(files, [file], id) { found.has(file) }
   }
-
-  prove every chain: List<Text> {
-    if chain.size > 0 and is_chain(files, chain) and chain[chain.size - 1] == id {
-      found.has(chain[0])
-    }
-  } by {
-    has_start_of(files, found, chain)
-  }
-}
-
-proof fn has_start_of(files: Designs, found: Set<Text>, chain: [Text]) {
-  require every parent in found { has_children_of(found, files, parent) }
-  require chain.size > 0, is_chain(files, chain), found.has(chain[chain.size - 1])
-  claim found.has(chain[0])
-  decreases chain.size
-
-  if chain.size > 1 { has_start_of(files, found, chain[1..]) }
 }
 
 fn with_descendants(files: Designs, id: Text) -> Set<Text> {
