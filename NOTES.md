@@ -37,6 +37,8 @@
 - A change of terms names no release. `GET /releases?standing=` finds those that it has affected.
 - A release's sentences are compared letter for letter, within each license, and saying one twice is
   no difference. `added` has today's spellings and titles, and `removed` has the release's.
+- Other writes wait while a release is saved or closed, which takes a few seconds for the largest.
+  A correction or a change of terms waits for up to an hour, and the rest get 503 after 30 seconds.
 - A closed release still shows what's `added` and `removed`, and today's problems.
 - Nobody resets another's password. If a thief has changed one, a steward can make that account an
   applicant and admit a new one. The old one keeps its name, files, bundles and releases, which only

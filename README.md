@@ -4,7 +4,8 @@ An HTTP store for an open hardware collective's design files. Each file names it
 sources and a license from the collective's table of terms. The server follows that ancestry, and
 sends each download as a tar archive with a notice and the editable originals that it requires. If
 one of those is missing, or the terms conflict, it withholds the download and shows the chain of
-files that causes that.
+files that causes that. A member who publishes a download records it as a release, and can then learn
+when it has gone out of date.
 
 ## Run it
 
@@ -42,6 +43,12 @@ api /files/$mesh/corrections --json '{"revision":1,"reason":"The box is share al
   jq .affected_bundles
 api /bundles/$kit/notice
 api /bundles/$kit/download | tar t
+
+# Record that it's published. After another correction or a change of terms, see what it lacks.
+release=$(api /releases --json '{"name":"Print kit","place":"Our shop page","bundle":"'$kit'"}' | jq -r .id)
+api /licenses/SA -X PUT --json '{"title":"Share alike","requires_credit":true,"requires_source":true,
+  "remix_under":["SA"],"conditions":["Say what you changed.","Keep the logo."]}'
+api /releases/$release | jq '.standing, .added.terms'
 ```
 
 **If a thief has dismissed the other stewards,** stop the server, and start it on the same `DATA`
@@ -65,8 +72,8 @@ promoted, and restore the real stewards. Then start the server as usual.
 | `POST /files` | Members | Describes a file, with a `name` and an attribution |
 | `PUT /files/:id/content` | Its uploader, or a steward | Supplies its contents, once. The body is the file's own bytes, so a `Content-Range`, a `Content-Encoding` or a multipart form is refused. An empty body gets 400 `empty_upload`, and the file can still be supplied later. Empty contents that an earlier version stored stay as they are, and count as present |
 | `GET /files`, `GET /files/:id` | Members | Returns descriptions |
-| `POST /files/:id/corrections` | Its uploader, or a steward | Takes the file's current `revision`, a `reason` and a whole new attribution. If the file has an `original`, that has to be sent again, or sent as null. Returns the `affected_bundles`, or 409 and the `chain` if the file would be its own ancestor |
-| `GET /files/:id/corrections` | Members | Lists its corrections, each with the bundles that it affected |
+| `POST /files/:id/corrections` | Its uploader, or a steward | Takes the file's current `revision`, a `reason` and a whole new attribution. If the file has an `original`, that has to be sent again, or sent as null. Returns the `affected_bundles` and `affected_releases`, or 409 and the `chain` if the file would be its own ancestor |
+| `GET /files/:id/corrections` | Members | Lists its corrections, each with the bundles and releases that it affected |
 | `GET /files/:id/bundles` | Members | Lists the bundles that a correction would affect now |
 | `POST /bundles` | Members | Saves a `name` and the ids of some `files` |
 | `GET /bundles`, `GET /bundles/:id` | Members | Returns what was saved |
@@ -74,6 +81,12 @@ promoted, and restore the real stewards. Then start the server as usual.
 | `GET /bundles/:id/report` | Members | Returns its `status`, `credits`, `files`, `terms`, `works` and `problems` |
 | `GET /bundles/:id/notice`, `…/download` | Members | Returns the notice or the archive, or else 409 and the `problems` |
 | `GET /files/:id/report`, `…/notice`, `…/download` | Members | The same, for a bundle of that one file |
+| `POST /releases` | Members | Takes a `name`, the `place` where it's published, and either anyone's `bundle` or some `files`. Records what their download holds now, and returns the release, or else that download's 409 |
+| `GET /releases/:id` | Members | Returns its `id`, `name`, `place`, `owner`, `at`, `files` and `closed`, and as of today its `standing`, `added`, `removed`, `problem_count` and `problems` |
+| `GET /releases` | Members | Lists them up to `standing`, oldest first. `?owner=` (an account's id) and `?standing=` narrow it. A page may be short or even empty, so follow `next` until it's null |
+| `GET /releases/:id/notice` | Members | Returns the notice as it was released |
+| `GET /releases/:id/download` | Members | Returns the archive as it was released, if it's current. Otherwise it gets 409, with the standing as its `error`, and the `problems` if that's `withheld` |
+| `POST /releases/:id/close` | Its owner, or a steward | Takes a `reason`, once the release is taken down or replaced. `closed` then has the `member`, `at` and `reason`. Closing it again gets 409 `closed` |
 | `GET /healthz` | Anyone | Says whether the server is up |
 
 A list with `items` takes `?limit=`, and `?from=` with the `next` of the page before. An error has a
@@ -112,6 +125,19 @@ A license has `remix_under` unless it's null, so an empty list counts, and has `
 **A problem** has a `kind` (`remix_not_allowed`, `licenses_clash`, `missing_original` or
 `missing_content`), a `message`, and `chains` that lead from a chosen file to its cause.
 
+**A release** outlives its bundle, and is never changed or removed. `added` is what today's report on
+its chosen files has and the release lacks, and `removed` is the reverse. Each has a report's
+`credits`, `works`, `files` and `terms`, with just the works and sentences that differ. The spelling
+of a name, titles, order, numbering and "Made from" lines are no difference. Its standing is the
+first of these that applies, so undoing a change makes it current again:
+
+| Standing | When |
+|-|-|
+| `closed` | Its owner or a steward has closed it |
+| `withheld` | Its files would be withheld today |
+| `outdated` | Anything is added or removed |
+| `current` | Otherwise |
+
 ## What's proved, and what's only tested
 
 The proofs assume that the store's library works as it says, and say nothing of a request that
@@ -128,12 +154,25 @@ claims in src/notice.stet, src/archive.stet, src/report.stet and src/downloads.s
 | It's only withheld if its terms really conflict, or a required original or contents really are missing. No notice or archive is made for one that's withheld | The routes' statuses are only tested |
 | If it's withheld, at least one problem is listed. Each is real, and its chains go from a chosen file, by sources and originals, to the cause | A problem's message, which problems a long list keeps, and that a chain is the shortest are only tested. So are a report's other lists, and its JSON |
 
+**Proved of a release** (src/standing.stet, src/manifest.stet, src/recordings.stet, and the claims in
+src/releases.stet, src/archive.stet and src/promises.stet):
+
+| What's proved | Where the proof stops |
+|-|-|
+| It's current just when it's open, its files wouldn't be withheld, and it recorded the same credits, works, included files and sentences as they call for today. Then it credits each author for just the works that owe it, and includes just the files that a download would | Which sentences a license has, and when two names or two sentences are the same, are only tested. So are the entries of `added` and `removed`, that replies show the standing that was worked out, and the list's filters and pages |
+| Its archive is only made while it's current, and has the recorded files, in order and at their recorded paths | That it has the same bytes as the first download is only tested |
+| `POST /releases` saves the credits and included files that are owed at that moment, and a notice that lists those credits. What's saved reads back the same | That doesn't cover a route that saves a release another way, though there's none today. That the works and sentences are saved as the report has them is only tested |
+
 **Proved of every route that saves,** including any that's added later (`State.rules` in
 src/state.stet). No change skips these proofs.
 - No file is its own ancestor. A new store has no loop, and no change can add one
   (src/acyclic.stet). A loop that's found is a real one.
 - Each change to an attribution is recorded, and no record is made up, changed or removed. The
   record names every bundle that holds the file or a descendant of it, and no other (src/impact.stet).
+- A correction names every open release whose archive has the file or a descendant of it, and no
+  other. That they're oldest first, and each there once, is only tested.
+- A release is never removed, never gets another owner, and nothing that it recorded changes. Only
+  its owner or a steward closes it, once.
 - A file's recorded size is that of the chunks that are stored for it. That they're the bytes which
   the client sent, and that the SHA-256 is theirs, is only tested.
 - Files, their contents and licenses are never removed, contents are never replaced, and no
@@ -155,9 +194,11 @@ the quotas, and that only a steward sets a role, and never their own. So a stewa
 given that the library refuses a change whose caller has just been dismissed, which is only tested.
 Each rule has a test that breaks it on purpose (src/state.tests).
 
-**Tested:** reports, notices, corrections and the running server's downloads are compared with a
+**Tested:** reports, notices, corrections, releases and the running server's downloads are compared with a
 slow model (src/model.tests). Other tests cover each route, simultaneous requests, crashes and disk
 faults. test/largest.py runs the built server with an ancestry of 10,000 files, each with 64 authors
 and 64 sources, and with a run of 9,999 exports, and reads their downloads with Python's tar reader.
 test/quotas.py has a member use up the quotas on files, bundles and corrections with small requests,
-on a server with 256 MB.
+on a server with 256 MB. test/most_releases.py does that with 10,000 releases of 256 files each, and
+test/largest_release.py releases 10,000 files by 640,000 authors, whose notice is over 128 MiB. Both
+then make corrections and change the terms. That those go through at any size isn't proved.

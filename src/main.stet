@@ -16,6 +16,12 @@
 // - A file is removed, replaced or given empty contents, its size isn't that of its bytes, a
 //   correction goes unrecorded, a bundle gets another owner, or someone changes what isn't theirs.
 //   `State.rules` proves that no route does those either.
+// - A release is called current, or downloads, though it isn't what's owed today. standing.stet
+//   proves when it's current, and archive.stet can't be given one that lacks a credit or a file.
+// - A release is changed, removed or given another owner, or a correction overlooks one.
+//   `State.rules` and impact.stet prove that no route does those.
+// - Releases stop a correction or a change of terms. They're on disk, neither of those edits one,
+//   and both are `patient` (state.stet). That's only tested.
 // - A license loses a term that no steward's request lifted. licenses.stet proves that its `save`
 //   doesn't, so a new route has to use that too.
 // - The collective is left without a steward. `State.rules` checks that whoever sets a role is a
