@@ -159,7 +159,7 @@ src/releases.stet, src/archive.stet and src/promises.stet):
 
 | What's proved | Where the proof stops |
 |-|-|
-| It's current just when it's open, its files wouldn't be withheld, and it recorded the same credits, works, included files and sentences as they call for today. Then it credits each author for just the works that owe it, and includes just the files that a download would | Which sentences a license has, and when two names or two sentences are the same, are only tested. So are the entries of `added` and `removed`, that replies show the standing that was worked out, and the list's filters and pages |
+| It's current just when it's open, its files wouldn't be withheld, and it recorded the same credits, works, included files and sentences as they call for today, taking the works and sentences from their report. Then it credits each author for just the works that owe it, and includes just the files that a download would | Which sentences a license has, and when two names or two sentences are the same, are only tested. So are the entries of `added` and `removed`, that replies show the standing that was worked out, and the list's filters and pages |
 | Its archive is only made while it's current, and has the recorded files, in order and at their recorded paths | That it has the same bytes as the first download is only tested |
 | `POST /releases` saves the credits and included files that are owed at that moment, and a notice that lists those credits. What's saved reads back the same | That doesn't cover a route that saves a release another way, though there's none today. That the works and sentences are saved as the report has them is only tested |
 

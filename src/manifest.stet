@@ -57,7 +57,7 @@ pub spec fn Manifest.honors(self, plan: Plan) -> Bool {
 
 pub fn manifest_of(plan: Plan) -> Manifest {
   claim result.honors(plan)
-  claim result.terms == report.terms_in(plan)
+  claim result.works == report.works_in(plan) and result.terms == report.terms_in(plan)
 
   listed = Manifest {
     credits: plan.credits.values(),
