@@ -1,11 +1,10 @@
 # Notes
 
 ## Open questions about the spec
-- **Does a release "hold" an original that it shipped under sources/?** It's taken to, since that
-  file is in the published archive. So a correction to that original, or to one of its ancestors,
-  names the release even after another correction has cut it off from the chosen files.
-- **Is a reordered `remix_under` a difference?** It rewords "Share a remix only under SA or BY or
-  NC." It's taken to be none, since order is no difference and the same licenses are allowed.
+- **Should `THANKS` repeat an author who is already in the credits?** The ticket on thanks prints
+  every name, but the spec has each author who is owed credit appear exactly once (rule 1). So such
+  a name is left out of `THANKS`. They're still named in the notice (rule 16), as the credits spell
+  it, and the bundle's `thanks` keeps them.
 
 ## Rules that must always hold
 1. Every author who is owed credit appears exactly once in a bundle's notice.
@@ -27,6 +26,8 @@
     its owner or a steward closes it, once.
 14. A correction names every release that it affects.
 15. However many releases there are, and however large, corrections and changes of terms go through.
+16. Everyone whom a bundle thanks is named in its notice.
+17. Thanks never change who is credited, which files are included, or whether a bundle is withheld.
 
 ## Other rules
 - A bundle is worked out afresh for each request, so a correction or a change to the table of terms
@@ -34,9 +35,12 @@
 - A correction affects every saved bundle that holds the file or a descendant of it, even one whose
   notice reads the same afterward. The same goes for every release that isn't closed. Descent is as
   the files say today. Other downloads aren't recorded, so nobody who has one is told.
+- A release holds the originals that it shipped under sources/. So a correction to one, or to its
+  ancestors, names the release even after another has cut it off from the chosen files.
 - A change of terms names no release. `GET /releases?standing=` finds those that it has affected.
 - A release's sentences are compared letter for letter, within each license, and saying one twice is
-  no difference. `added` has today's spellings and titles, and `removed` has the release's.
+  no difference. Nor is a reordered `remix_under`, though it rewords a sentence. `added` has today's
+  spellings and titles, and `removed` has the release's.
 - Other writes wait while a release is saved or closed, which takes a few seconds for the largest.
   A correction or a change of terms waits for up to an hour, and the rest get 503 after 30 seconds.
 - A closed release still shows what's `added` and `removed`, and today's problems.
@@ -55,7 +59,14 @@
   is kept, including accents, punctuation and where the words break. So "J.Smith" is "J. Smith", but
   "J Smith" isn't, and "Li Nan" isn't "Lin An".
 - The notice uses the spelling of the first work that credits the author.
-- An author is left out of the notice if none of their works in it asks for credit.
+- An author is left out of the credits if none of their works in the notice asks for credit.
+- A bundle thanks up to 64 names, each of which could be an author's, and they needn't be members.
+  Its notice lists them under `THANKS`, in the order given. A name that's given twice is printed as
+  first spelled, in its first place. If there's nobody to list, there's no section.
+- Who is left out of `THANKS` for being in the credits is worked out afresh too. So a correction or
+  a change of terms can move a name from one section to the other.
+- A release of a bundle records its notice with the thanks, which are no difference for its standing.
+  A release of `files`, a single file's notice and a report have no thanks.
 - A correction can't change a file's name, and is refused if it changes nothing.
 - A license is never removed, can't exclude itself, and can only mention those already in the table.
   Its id has up to 64 letters, digits, dots, plus signs and hyphens, and case counts.
