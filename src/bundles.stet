@@ -1,5 +1,5 @@
-// The routes for saved bundles. A bundle only stores a choice of files. What that choice requires
-// is worked out each time that it's asked for, so it's never out of date.
+// The routes for saved bundles. A bundle only stores a choice of files, and whom it thanks. What
+// that choice requires is worked out each time that it's asked for, so it's never out of date.
 import error
 import json { Json }
 import server/http { Created, Reply, Request, Response }
@@ -8,6 +8,7 @@ import ./access { Member }
 import ./paging { Listing, Wanted }
 import ./state { Bundle, Choice, database }
 import ./terms { Title }
+import ./thanks { Thanks }
 
 pub fn add_routes(edit router: http.Router<Text>) {
   router.read("GET /bundles", list)
@@ -16,10 +17,16 @@ pub fn add_routes(edit router: http.Router<Text>) {
   router.write("DELETE /bundles/:id", delete)
 }
 
-data BundleView is Json { id: Text, name: Text, owner: Text, files: Choice }
+data BundleView is Json { id: Text, name: Text, owner: Text, files: Choice, thanks: Thanks }
 
 fn view(id: Str, bundle: Bundle) -> BundleView {
-  BundleView { id, name: bundle.name, owner: bundle.owner, files: bundle.files }
+  BundleView {
+    id,
+    name: bundle.name,
+    owner: bundle.owner,
+    files: bundle.files,
+    thanks: bundle.thanks,
+  }
 }
 
 fn list(_: Member, request: Request, wanted: Wanted) -> Listing<BundleView> {
@@ -33,14 +40,15 @@ fn show(_: Member, request: Request, id: Str) -> BundleView {
   database.read(request, state => view(id, error.found(state.bundles.get(id))))
 }
 
-data NewBundle is Json { name: Title, files: Choice }
+data NewBundle is Json { name: Title, files: Choice, thanks: Thanks = [] }
 
 fn create(member: Member, request: Request, new: NewBundle) -> Response {
   database.write(request, member.caller, (state, tx) => {
     access.check_is_member(tx)
     all_stored = new.files.all(file => state.files.has(file))
     error.check(all_stored, "one of those files isn't in the store", "unknown_file")
-    (id, bundle) = (tx.new_id(), Bundle { name: new.name, owner: tx.user_id, files: new.files })
+    id = tx.new_id()
+    bundle = Bundle { name: new.name, owner: tx.user_id, files: new.files, thanks: new.thanks }
     state.bundles.insert(id, bundle)
     Created(view(id, bundle)).respond()
   })

@@ -1,5 +1,8 @@
-import server/scenarios
-import ./scenes { bundle_of, Collective, describe, Draft, with_collective }
+import json
+import server/scenarios { kill, start }
+import ./scenes {
+  ask_to_thank, bundle_of, bundle_thanking, Collective, describe, Draft, with_collective,
+}
 
 with scenarios
 
@@ -22,5 +25,52 @@ test "a bundle needs at least one file, and all of them have to be stored" {
     expect ann.post("/bundles", `{"name":"Kit","files":[]}`).status() == 400
     expect ann.post("/bundles", `{"name":"Kit","files":["typo"]}`).text_at("error")
       == "unknown_file"
+  })
+}
+
+test "a bundle shows its thanks as they were sent, even after a restart" {
+  with_collective((Collective { ann, bo, .. }) => {
+    box = describe(ann, Draft {})
+    kit = bundle_thanking(bo, [box], ["Di Novak", " Eve  Adler", "DI NOVAK", "Ann Lee"])
+    sent = `["Di Novak"," Eve  Adler","DI NOVAK","Ann Lee"]`
+    for _ in 0..2 {
+      expect ann.get("/bundles/{kit}").json_at("thanks") == sent
+      expect ann.get("/bundles").json_at("items.0.thanks") == sent
+      kill()
+      start([])
+    }
+  })
+}
+
+test "thanks that are left out are an empty list" {
+  with_collective((Collective { ann, bo, .. }) => {
+    box = describe(ann, Draft {})
+    made = bo.post("/bundles", json.object().put("name", "Kit").put("files", [box]).finish())
+    expect made.json_at("thanks") == "[]"
+    for kit in [made.text_at("id"), bundle_thanking(bo, [box], [])] {
+      expect ann.get("/bundles/{kit}").json_at("thanks") == "[]"
+    }
+  })
+}
+
+test "thanks are up to 64 names that could be authors', and nothing else is saved" {
+  with_collective((Collective { ann, bo, .. }) => {
+    box = describe(ann, Draft {})
+    testers = List.filled_by(64, i => "Tester {i + 1}")
+    _ = bundle_thanking(bo, [box], testers)
+    _ = bundle_thanking(bo, [box], ["é".repeat(100)])
+
+    expect ask_to_thank(bo, [box], testers + ["Tester 65"]).status() == 400
+    expect ask_to_thank(bo, [box], testers + ["Tester 1"]).status() == 400
+    for name in ["", " ", "\u{200b}", "Eve\nAdler", "Eve\rAdler", "Eve\u{2028}Adler"] {
+      expect ask_to_thank(bo, [box], ["Di Novak", name]).status() == 400
+    }
+
+    expect ask_to_thank(bo, [box], ["é".repeat(100) + "x"]).status() == 400
+    for other in [`"Eve Adler"`, "null", "[null]", "[7]", `[["Eve Adler"]]`, `{}`, "false"] {
+      expect ask_to_thank(bo, [box], json.decode<json.RawJson>(other)).status() == 400
+    }
+
+    expect bo.get("/bundles").int_at("items.size") == 2
   })
 }

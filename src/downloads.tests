@@ -149,11 +149,14 @@ data OlderCorrection {
   affected_bundles: List<Text>,
 }
 
-// These are the tables of a server that had no releases, and took empty uploads. Today's rules
-// allow no new one.
+data OlderBundle { name: Text, owner: Text, files: List<Text> }
+
+// These are the tables of a server that had no releases or thanks, and took empty uploads. Today's
+// rules allow no new one.
 type OlderState {
   licenses: store.Table<Text, Terms> = store.Table(),
   files: Designs = store.Table(),
+  bundles: store.Table<Text, OlderBundle> = store.Table(),
   corrections: store.Table<(Text, Int), OlderCorrection, store.OnDisk> = store.Table(),
 }
 
@@ -177,6 +180,7 @@ fn store_an_empty_box() {
         affected_bundles: [],
       })
 
+      state.bundles.put("kit", OlderBundle { name: "Kit", owner: "ann", files: ["box"] })
       state.licenses.put("BY", catalog.licenses["BY"])
       state.files.put("box", Design {
         name: "box.scad",
@@ -211,6 +215,18 @@ test "a correction from before there were releases names none" {
     history = sam.get("/files/box/corrections")
     expect history.json_at("items.0.affected_releases") == "[]"
     expect history.json_at("items.1.affected_releases") == json.encode([release])
+  })
+}
+
+test "a bundle from before there were thanks has none" {
+  scenarios.run(serve_older_data, settings: scenes.steward_settings, () => {
+    sam = scenes.log_in_steward()
+    expect sam.get("/bundles/kit").json_at("thanks") == "[]"
+    expect sam.get("/bundles").json_at("items.0.thanks") == "[]"
+
+    notice = sam.get("/bundles/kit/notice").body
+    expect notice == sam.get("/files/box/notice").body
+    expect notice.starts_with("CREDITS\nAnn Lee [1]\n\nWORKS\n")
   })
 }
 

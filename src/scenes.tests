@@ -91,6 +91,19 @@ pub fn bundle_of(client: TestClient, files: [Text]) -> Text {
   reply.text_at("id")
 }
 
+// Asks for a bundle that has these `thanks`, which needn't be valid.
+pub fn ask_to_thank<T: Json>(client: TestClient, files: [Text], thanks: T) -> Reply {
+  body = json.object().put("name", "Kit").put("files", files).put("thanks", thanks)
+  client.post("/bundles", body.finish())
+}
+
+// Returns the new bundle's id.
+pub fn bundle_thanking(client: TestClient, files: [Text], thanks: List<Text>) -> Text {
+  reply = ask_to_thank(client, files, thanks)
+  expect reply.status() == 201 and reply.json_at("thanks") == json.encode(thanks)
+  reply.text_at("id")
+}
+
 // Asks for a release of a "bundle", or of some "files".
 pub fn ask_to_release<T: Json>(client: TestClient, field: Str, value: T) -> Reply {
   body = json.object().put("name", "Kit").put("place", "Our shop page").put(field, value)

@@ -10,9 +10,10 @@ import ./impact
 import ./lineage
 import ./recordings { Recordings }
 import ./terms { max_licenses, Sentence, Terms, Title }
+import ./thanks { Thanks }
 
 pub type Choice = List<FileId> where 1 <= it.size <= 256, "must have 1 to 256 ids"
-pub data Bundle { name: Title, owner: Text, files: Choice }
+pub data Bundle { name: Title, owner: Text, files: Choice, thanks: Thanks = [] }
 pub data BundleIndexes { owner: store.Index<Text>, file: store.Index<Text> }
 
 pub BundleIndexes is store.Indexes<Text, Bundle> {
