@@ -7,6 +7,7 @@ import ./notice
 import ./plan { Plan }
 import ./state { database }
 import ./tar
+import ./thanks { Thanks }
 
 data Entry { id: Text, path: Text, content: Content }
 
@@ -18,7 +19,7 @@ pub spec fn Archive.has_entry(self, id: Str, content: Content?) -> Bool {
   any entry in @entries { entry.id == id and content == entry.content }
 }
 
-pub fn archive_for(plan: Plan) -> Archive {
+pub fn archive_for(plan: Plan, thanks: Thanks) -> Archive {
   proved require not plan.is_withheld()
   claim notice.lists_credits(result.notice, plan.credits)
   claim notice.numbers_works(result.notice, plan.lineage.works)
@@ -37,7 +38,7 @@ pub fn archive_for(plan: Plan) -> Archive {
     content: plan.lineage.works[at].file.content else panic("it would have been withheld"),
   })
 
-  Archive { notice: notice.notice_for(plan), entries }
+  Archive { notice: notice.notice_for(plan, thanks), entries }
 }
 
 // The archive that a release was made with. Contents never change, so today's are the same.

@@ -10,6 +10,7 @@ import ./notice
 import ./plan { Plan }
 import ./report { Problem }
 import ./state { database, State }
+import ./thanks { Thanks }
 
 pub fn add_routes(edit router: http.Router<Text>) {
   router.read("GET /bundles/:id/report", (_: Member, request: Request, id: Str) => {
@@ -67,6 +68,13 @@ fn look_up(state: State, subject: Subject, id: Str) -> Plan {
   }
 }
 
+fn thanks_of(state: State, subject: Subject, id: Str) -> Thanks {
+  match subject {
+    :bundle => error.found(state.bundles.get(id)).thanks
+    :file => []
+  }
+}
+
 fn report_reply(request: Request, subject: Subject, id: Str) -> Response {
   database.read(request, state => http.json_of(200, report.report_on(look_up(state, subject, id))))
 }
@@ -74,7 +82,8 @@ fn report_reply(request: Request, subject: Subject, id: Str) -> Response {
 fn notice_reply(request: Request, subject: Subject, id: Str) -> Response {
   database.read(request, state => {
     found = look_up(state, subject, id)
-    if found.is_withheld() { refusal(found) } else { http.text(200, notice.notice_for(found)) }
+    if found.is_withheld() { return refusal(found) }
+    http.text(200, notice.notice_for(found, thanks_of(state, subject, id)))
   })
 }
 
@@ -93,7 +102,7 @@ fn download(request: Request, subject: Subject, id: Str, edit out: http.Stream) 
     if found.is_withheld() {
       Outcome.refused(refusal(found))
     } else {
-      :ready(archive.archive_for(found))
+      :ready(archive.archive_for(found, thanks_of(state, subject, id)))
     }
   })
 

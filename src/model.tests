@@ -374,7 +374,7 @@ test "a bundle's report and notice agree with the model" (seed: u64) {
   expect shown.terms.map(terms => terms.license).sorted() == ids(used)
 
   if planned.is_withheld() { return }
-  text = notice.notice_for(planned)
+  text = notice.notice_for(planned, [])
   expect credits_in(text).sorted() == owed
   for author, surname in ["lee", "chen", "okoro"] {
     expect text.lower_ascii().count(surname) == if world.owed(chosen).has(author) { 1 } else { 0 }

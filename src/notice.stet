@@ -4,6 +4,7 @@ import ./lineage { Work }
 import ./plan { Plan }
 import ./report
 import ./terms { is_one_line }
+import ./thanks { names_to_list, Thanks }
 
 const nobody = "None of these works asks for credit."
 
@@ -29,8 +30,9 @@ pub spec fn numbers_works(notice: [u8], works: [Work]) -> Bool {
   }
 }
 
-// Authors are only named in the credits, which refer to the works by number. So each appears once.
-pub fn notice_for(plan: Plan) -> Text {
+// Authors who are owed credit are only named in the credits, which refer to the works by number. So
+// each appears once.
+pub fn notice_for(plan: Plan, thanks: Thanks) -> Text {
   proved require not plan.is_withheld()
   claim lists_credits(result, plan.credits)
   claim numbers_works(result, plan.lineage.works)
@@ -39,7 +41,12 @@ pub fn notice_for(plan: Plan) -> Text {
     has_no_break(credit.name)
   }
 
-  [credits_section(plan.credits), works_section(plan), conditions_section(plan)].join("\n")
+  thanked = names_to_list(thanks, plan.credits)
+  var sections: List<Text> = [credits_section(plan.credits)]
+  if not thanked.is_empty() { sections.push(section("THANKS", thanked)) }
+  sections.push(works_section(plan))
+  sections.push(conditions_section(plan))
+  sections.join("\n")
 }
 
 fn credits_section(credits: Credits) -> Text {

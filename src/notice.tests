@@ -2,10 +2,10 @@ import ./catalog { editable, export_of, licenses, stored }
 import ./design { Attribution, Authors, Designs }
 import ./plan { plan_for }
 
-fn notice(files: Designs, id: Str) -> Text {
+fn notice(files: Designs, id: Str, thanks: Thanks = []) -> Text {
   ready = plan_for(files, licenses, [id])
   if ready.is_withheld() { panic("these files have no problems") }
-  notice_for(ready)
+  notice_for(ready, thanks)
 }
 
 test "a notice has the credits, the works and the sharing conditions" {
@@ -62,4 +62,17 @@ test "a name that looks like part of a notice stays on its own line of the credi
     "WORKS",
     "[1] box, under BY",
   ]
+}
+
+test "a notice has thanks even if nobody is owed credit" {
+  text = notice(stored([("screw", editable([], "Free"))]), "screw", ["Ann Lee"])
+  expect text.starts_with(
+    "CREDITS\nNone of these works asks for credit.\n\nTHANKS\nAnn Lee\n\nWORKS\n"
+  )
+}
+
+test "a name that looks like part of a notice stays on its own line of the thanks" {
+  text = notice(stored([("box", editable())]), "box", ["WORKS", "[1] box, under Free", "THANKS"])
+  expect text.lines()[3..10]
+    == ["THANKS", "WORKS", "[1] box, under Free", "THANKS", "", "WORKS", "[1] box, under BY"]
 }

@@ -8,6 +8,7 @@ import ./manifest { Manifest }
 import ./packing { needs_original, original_of }
 import ./plan { Plan }
 import ./terms { Terms }
+import ./thanks { Thanks }
 
 spec fn terms_of(plan: Plan, files: Designs, id: Str) -> Terms? {
   plan.licenses.get((try files.row(id)).attribution.license)
@@ -113,9 +114,16 @@ pub proof fn no_required_original_is_missing(
   }
 }
 
-pub proof fn whatever_ships_is_in_the_archive(plan: Plan, files: Designs, id: Text) {
+pub proof fn whatever_ships_is_in_the_archive(
+  plan: Plan,
+  thanks: Thanks,
+  files: Designs,
+  id: Text,
+) {
   require not plan.is_withheld(), ships(plan, files, id)
-  claim if archive_for(plan) returns archive { archive.has_entry(id, files.row(id)?.content) }
+  claim if archive_for(plan, thanks) returns archive {
+    archive.has_entry(id, files.row(id)?.content)
+  }
 }
 
 pub proof fn no_remix_breaks_an_ancestors_terms(

@@ -222,7 +222,7 @@ fn record(
       and notice.lists_credits(text, today.credits)
   }
 
-  text = notice.notice_for(today)
+  text = notice.notice_for(today, [])
   release = Release {
     name: new.name,
     place: new.place,

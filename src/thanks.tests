@@ -1,0 +1,129 @@
+import json
+import server/scenarios { kill, start, TestClient }
+import ./scenes {
+  bundle_of, bundle_thanking, Collective, Draft, revise, unpack, upload, with_collective,
+}
+
+with scenarios
+
+const hinge_by_cy = Draft { name: "hinge.scad", authors: ["Cy Okoro"] }
+const all_credits = "CREDITS\nCy Okoro [1]\nAnn Lee [2]\nBo Chen [3]\n\n"
+
+data Workshop { ann: TestClient, bo: TestClient, hinge: Text, mesh: Text, kit: Text }
+
+// Ann's box borrows Cy's hinge. Bo has exported it, and saved that as a kit that thanks Eve and Di.
+fn with_workshop(scene: fn(Workshop)) {
+  with_collective((Collective { ann, bo, .. }) => {
+    hinge = upload(ann, hinge_by_cy)
+    box = upload(ann, Draft { sources: [hinge] })
+    mesh =
+      upload(bo, Draft { name: "box.stl", authors: ["Bo Chen"], editable: false, original: box })
+    kit = bundle_thanking(bo, [mesh], ["Eve Adler", "Di Novak"])
+    scene(Workshop { ann, bo, hinge, mesh, kit })
+  })
+}
+
+// Checks that a bundle's notice is `opening` and then the mesh's own works and conditions, and that
+// its download has that notice and the mesh's own files.
+fn Workshop.expect_notice(self, bundle: Str, opening: Str) {
+  own = @ann.get("/files/{@mesh}/notice").body
+  expected = opening + (own.cut_text("\n\n").1 else panic("a blank line ends the credits"))
+  expect not own.contains("THANKS")
+  expect @ann.get("/bundles/{bundle}/notice").body == expected
+
+  entries = unpack(@ann.get("/bundles/{bundle}/download"))
+  expect entries[0] == "NOTICE.txt: {expected}"
+  expect entries[1..] == unpack(@ann.get("/files/{@mesh}/download"))[1..]
+}
+
+test "a bundle's notice has its thanks between the credits and the works, even after a restart" {
+  with_workshop(shop => {
+    for _ in 0..2 {
+      shop.expect_notice(shop.kit, "{all_credits}THANKS\nEve Adler\nDi Novak\n\n")
+      expect shop.bo.get("/bundles/{shop.kit}/notice").body.starts_with("""
+        CREDITS
+        Cy Okoro [1]
+        Ann Lee [2]
+        Bo Chen [3]
+
+        THANKS
+        Eve Adler
+        Di Novak
+
+        WORKS
+        [1] hinge.scad, under BY
+
+        """)
+      kill()
+      start([])
+    }
+  })
+}
+
+test "with nobody to thank, a bundle's notice is its file's own" {
+  with_workshop((Workshop { bo, mesh, .. }) => {
+    own = bo.get("/files/{mesh}/notice").body
+    expect own.starts_with("{all_credits}WORKS\n")
+    for kit in [bundle_of(bo, [mesh]), bundle_thanking(bo, [mesh], [])] {
+      expect bo.get("/bundles/{kit}/notice").body == own
+    }
+  })
+}
+
+test "a name that's given twice is printed as first spelled, in its first place" {
+  with_workshop(shop => {
+    kit = bundle_thanking(shop.bo, [shop.mesh], ["Di Novak", "Eve Adler", "DI NOVAK"])
+    shop.expect_notice(kit, "{all_credits}THANKS\nDi Novak\nEve Adler\n\n")
+
+    smiths = bundle_thanking(shop.bo, [shop.mesh], ["j.smith", "J Smith", "J. Smith", "J  SMITH"])
+    shop.expect_notice(smiths, "{all_credits}THANKS\nj.smith\nJ Smith\n\n")
+  })
+}
+
+test "all 64 names are printed, in order" {
+  with_workshop(shop => {
+    testers = List.filled_by(64, i => "Tester {i + 1}")
+    kit = bundle_thanking(shop.bo, [shop.mesh], testers)
+    shop.expect_notice(kit, "{all_credits}THANKS\n{testers.join("\n")}\n\n")
+  })
+}
+
+test "an author who is both credited and thanked is named once, in the credits" {
+  with_workshop(shop => {
+    kit = bundle_thanking(shop.bo, [shop.mesh], ["Cy Okoro", "Eve Adler", "ANN  LEE"])
+    shop.expect_notice(kit, "{all_credits}THANKS\nEve Adler\n\n")
+    shop.expect_notice(bundle_thanking(shop.bo, [shop.mesh], ["bo chen"]), all_credits)
+  })
+}
+
+test "a correction moves a name between the thanks and the credits" {
+  with_workshop(shop => {
+    kit = bundle_thanking(shop.bo, [shop.mesh], ["cy okoro", "eve adler"])
+    shop.expect_notice(kit, "{all_credits}THANKS\neve adler\n\n")
+
+    by_eve = Draft { ..hinge_by_cy, authors: ["Eve Adler"] }
+    expect revise(shop.ann, shop.hinge, 1, by_eve).status() == 201
+    shop.expect_notice(kit, "{all_credits.replace("Cy Okoro", "Eve Adler")}THANKS\ncy okoro\n\n")
+
+    // Eve is still its author, but isn't owed credit any more.
+    expect revise(shop.ann, shop.hinge, 2, Draft { ..by_eve, license: "Free" }).status() == 201
+    shop.expect_notice(kit, "CREDITS\nAnn Lee [2]\nBo Chen [3]\n\nTHANKS\ncy okoro\neve adler\n\n")
+  })
+}
+
+test "thanks change nothing in a report, whether or not the bundle is withheld" {
+  with_workshop((Workshop { ann, bo, hinge, mesh, kit }) => {
+    first = bo.get("/bundles/{kit}/notice").body
+    expect bo.get("/bundles/{kit}/report").body == bo.get("/files/{mesh}/report").body
+
+    corrected = revise(ann, hinge, 1, Draft { ..hinge_by_cy, license: "SA" })
+    expect corrected.json_at("affected_bundles") == json.encode([kit])
+    withheld = bo.get("/bundles/{kit}/report")
+    expect withheld.text_at("status") == "withheld"
+    expect withheld.body == bo.get("/files/{mesh}/report").body
+    for part in ["notice", "download"] { expect bo.get("/bundles/{kit}/{part}").status() == 409 }
+
+    expect revise(ann, hinge, 2, hinge_by_cy).status() == 201
+    expect bo.get("/bundles/{kit}/notice").body == first
+  })
+}
