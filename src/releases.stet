@@ -19,6 +19,7 @@ import ./report { Problem }
 import ./standing { check_up, Checkup, compare, is_todays, plan_today, Standing }
 import ./state { Choice, Closing, database, Holdings, Release, State }
 import ./terms { Sentence, Title }
+import ./thanks { Thanks }
 
 pub fn add_routes(edit router: http.Router<Text>) {
   router.read("GET /releases", list)
@@ -163,14 +164,14 @@ fn already_closed() -> error.Error { error.conflict("this release is closed", co
 
 data NewRelease is Json { name: Title, place: Sentence, bundle: Text?, files: Choice? }
 
-fn chosen_by(state: State, new: NewRelease) -> Choice {
+fn chosen_by(state: State, new: NewRelease) -> (Choice, Thanks) {
   match (new.bundle, new.files) {
     (some(id), none) => {
       bundle = state.bundles.get(id)
         else fail error.bad_request("that bundle isn't in the store", "unknown_bundle")
-      bundle.files
+      (bundle.files, bundle.thanks)
     }
-    (none, some(files)) => files
+    (none, some(files)) => (files, [])
     else => fail error.bad_request("send exactly one of bundle and files", "bundle_or_files")
   }
 }
@@ -191,14 +192,14 @@ fn originals_in(plan: Plan) -> List<FileId> {
 fn create(member: Member, request: Request, new: NewRelease) -> Response {
   database.write(request, member.caller, (state, tx) => {
     access.check_is_member(tx)
-    files = chosen_by(state, new)
+    (files, thanks) = chosen_by(state, new)
     all_stored = files.all(file => state.files.has(file))
     error.check(all_stored, "one of those files isn't in the store", "unknown_file")
     today = plan_today(state, files)
     if today.is_withheld() { return downloads.refusal(today) }
 
     (id, listed) = (tx.new_id(), manifest_of(today))
-    release = record(edit state, id, new, files, today, listed, tx)
+    release = record(edit state, id, new, files, thanks, today, listed, tx)
     Created(view(id, release, compare(listed, today, is_closed: false))).respond()
   })
 }
@@ -208,6 +209,7 @@ fn record(
   id: Str,
   new: NewRelease,
   files: Choice,
+  thanks: Thanks,
   today: Plan,
   listed: Manifest,
   tx: Tx,
@@ -222,7 +224,7 @@ fn record(
       and notice.lists_credits(text, today.credits)
   }
 
-  text = notice.notice_for(today, [])
+  text = notice.notice_for(today, thanks)
   release = Release {
     name: new.name,
     place: new.place,

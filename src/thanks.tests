@@ -1,7 +1,9 @@
 import json
+import tasks
 import server/scenarios { kill, start, TestClient }
 import ./scenes {
-  bundle_of, bundle_thanking, Collective, Draft, revise, unpack, upload, with_collective,
+  ask_to_release, bundle_of, bundle_thanking, Collective, Draft, release_of, revise, unpack, upload,
+  with_collective,
 }
 
 with scenarios
@@ -125,5 +127,68 @@ test "thanks change nothing in a report, whether or not the bundle is withheld" 
 
     expect revise(ann, hinge, 2, hinge_by_cy).status() == 201
     expect bo.get("/bundles/{kit}/notice").body == first
+  })
+}
+
+test "a release of a bundle keeps its thanks, which are no difference, and one of files has none" {
+  with_workshop((Workshop { bo, mesh, kit, .. }) => {
+    (of_kit, of_mesh) = (ask_to_release(bo, "bundle", kit).text_at("id"), release_of(bo, [mesh]))
+    notice = bo.get("/bundles/{kit}/notice").body
+    archive = bo.get("/bundles/{kit}/download").bytes()
+    expect bo.get("/releases/{of_kit}/download").bytes() == archive
+    expect bo.get("/releases/{of_mesh}/notice").body == bo.get("/files/{mesh}/notice").body
+
+    expect bo.delete("/bundles/{kit}").status() == 204
+    nothing = `{"credits":[],"works":[],"files":[],"terms":[]}`
+    for release in [of_kit, of_mesh] {
+      shown = bo.get("/releases/{release}")
+      expect shown.text_at("standing") == "current"
+      expect shown.json_at("added") == nothing and shown.json_at("removed") == nothing
+    }
+
+    expect bo.get("/releases/{of_kit}/notice").body == notice
+    expect bo.get("/releases/{of_kit}/download").bytes() == archive
+  })
+}
+
+test "a release takes no thanks of its own" {
+  with_workshop((Workshop { bo, mesh, kit, .. }) => {
+    for choice in [`"bundle":` + json.encode(kit), `"files":` + json.encode([mesh])] {
+      for thanks in [`["Eve Adler"]`, "[]"] {
+        body = `{"name":"Kit","place":"Our shop page",` + choice + `,"thanks":` + thanks + `}`
+        expect bo.post("/releases", body).status() == 400
+      }
+    }
+
+    expect bo.get("/releases").int_at("items.size") == 0
+  })
+}
+
+test "a release that only thanks someone is outdated once they're owed credit" {
+  with_workshop((Workshop { ann, bo, hinge, kit, .. }) => {
+    release = ask_to_release(bo, "bundle", kit).text_at("id")
+    by_both = Draft { ..hinge_by_cy, authors: ["Cy Okoro", "Eve Adler"] }
+    expect revise(ann, hinge, 1, by_both).status() == 201
+
+    shown = bo.get("/releases/{release}")
+    expect shown.text_at("standing") == "outdated"
+    expect shown.text_at("added.credits.0.name") == "Eve Adler"
+    expect bo.get("/releases/{release}/notice").body.contains("THANKS\nEve Adler\nDi Novak\n\n")
+  })
+}
+
+test "a bundle that's deleted as it's released has its thanks recorded, or isn't released" {
+  with_workshop((Workshop { ann, bo, kit, .. }) => {
+    notice = bo.get("/bundles/{kit}/notice").body
+    (made, deleted) = simulate(only: [], () => {
+      tasks.all(() => ask_to_release(ann, "bundle", kit), () => bo.delete("/bundles/{kit}"))
+    })
+
+    expect deleted.status() == 204
+    if made.status() == 201 {
+      expect ann.get("/releases/{made.text_at("id")}/notice").body == notice
+    } else {
+      expect made.text_at("error") == "unknown_bundle"
+    }
   })
 }
