@@ -5,8 +5,8 @@ import server/request_search
 import server/scenarios { anonymous, as_user, power_loss, Reply, start, TestClient }
 import ./catalog
 import ./scenes {
-  admit, ask_to_release, bundle_of, close_release, Collective, describe, Draft, log_in_steward,
-  release_of, revise, sign_up, supply, unpack, upload, with_collective, with_server,
+  admit, ask_to_release, bundle_thanking, close_release, Collective, describe, Draft,
+  log_in_steward, release_of, revise, sign_up, supply, unpack, upload, with_collective, with_server,
 }
 
 with scenarios
@@ -18,7 +18,8 @@ fn set_up_member(name: Str) -> Customer {
   box = upload(member, Draft { name: "{name}.scad", license: "SA" })
   mesh = upload(member, Draft { name: "{name}.stl", license: "SA", editable: false, original: box })
   drawing = describe(member, Draft { name: "{name}.pdf" })
-  expect ask_to_release(member, "bundle", bundle_of(member, [mesh])).status() == 201
+  kit = bundle_thanking(member, [mesh], ["Eve Adler"])
+  expect ask_to_release(member, "bundle", kit).status() == 201
   expect close_release(member, release_of(member, [mesh])).status() == 200
   corrected = Draft {
     authors: [name, "Ann Lee"],

@@ -12,15 +12,25 @@ import ./notice
 import ./plan
 import ./report { Problem, Report }
 import ./scenes {
-  ask_to_release, bundle_of, close_release, describe, Draft, log_in_steward, revise, supply, unpack,
-  with_server,
+  ask_to_release, bundle_thanking, close_release, describe, Draft, log_in_steward, revise, supply,
+  unpack, with_server,
 }
 import ./state { Bundle, Bundles }
 import ./terms { LicenseIds, Licenses, Terms }
+import ./thanks { Thanks }
 
 const file_count = 7
 const license_count = 4
 const spellings = [["Ann Lee", "ann  LEE"], ["Bo Chen", " Bo Chen"], ["Cy Okoro", "CY OKORO"]]
+
+// Those who may be thanked, with the authors first.
+const people = [
+  spellings[0],
+  spellings[1],
+  spellings[2],
+  ["Di Novak", "DI  NOVAK"],
+  ["Eve Adler", "eve adler"],
+]
 
 // Files, licenses and authors are all numbers here.
 data File {
@@ -33,6 +43,7 @@ data File {
 }
 
 data License { credit: Bool, source: Bool, remix_under: List<Int>?, never_with: List<Int> }
+data Mention { person: Int, spelling: Int }
 data World { files: List<File>, licenses: List<License> }
 
 // ## The model
@@ -62,6 +73,16 @@ fn World.works_of(self, author: Int, chosen: [Int]) -> List<Int> {
 fn World.owed(self, chosen: [Int]) -> List<Int> {
   numbers(spellings.size).filter(author => not @works_of(author, chosen).is_empty())
 }
+
+// The lines under THANKS: each person's first mention, unless they're in the credits.
+fn World.thanked(self, chosen: [Int], mentions: [Mention]) -> List<Text> {
+  numbers(mentions.size)
+    .filter(i => not mentions[..i].any(earlier => earlier.person == mentions[i].person))
+    .filter(i => not @owed(chosen).has(mentions[i].person))
+    .map(i => mentions[i].name())
+}
+
+fn Mention.name(self) -> Text { people[@person][@spelling] }
 
 // The first editable file that's reached by following `original`.
 fn World.original_of(self, file: Int) -> Int? {
@@ -205,6 +226,11 @@ fn random_license(edit rng: random.Rng, own: Int) -> License {
   }
 }
 
+fn random_mentions(edit rng: random.Rng) -> List<Mention> {
+  draw(edit rng, rng.below(6), people.size)
+    .map(person => Mention { person, spelling: rng.below(2) })
+}
+
 fn random_world(edit rng: random.Rng) -> World {
   licenses = List.filled_by(license_count, own => random_license(edit rng, own))
 
@@ -224,6 +250,7 @@ fn random_world(edit rng: random.Rng) -> World {
 
 fn ids(files: [Int]) -> List<Text> { files.map(file => "{file}") }
 fn license_ids(licenses: [Int]) -> LicenseIds { licenses.map(license => "{license}") }
+fn typed(mentions: [Mention]) -> Thanks { mentions.map(mention => mention.name()) }
 fn number_in(id: Str) -> Int { id.to_int() else panic("every id is a number") }
 
 fn author_named(name: Str) -> Int {
@@ -308,6 +335,13 @@ fn credits_in(text: Str) -> List<(Int, List<Text>)> {
   })
 }
 
+fn thanks_in(text: Str) -> List<Text> {
+  lines = text.split_text("\n\n").list()[1].lines()
+  if lines[0] == "WORKS" { return [] }
+  expect lines[0] == "THANKS" and lines.size > 1
+  lines[1..].map(line => copy line)
+}
+
 fn work_numbered(text: Str, number: Str) -> Text {
   (text.cut_text("\n[{number}] ").1 else panic("every number leads to a work")).cut(',').0
 }
@@ -374,10 +408,14 @@ test "a bundle's report and notice agree with the model" (seed: u64) {
   expect shown.terms.map(terms => terms.license).sorted() == ids(used)
 
   if planned.is_withheld() { return }
-  text = notice.notice_for(planned, [])
-  expect credits_in(text).sorted() == owed
-  for author, surname in ["lee", "chen", "okoro"] {
-    expect text.lower_ascii().count(surname) == if world.owed(chosen).has(author) { 1 } else { 0 }
+  for mentions in [List<Mention>(), random_mentions(edit rng)] {
+    text = notice.notice_for(planned, typed(mentions))
+    expect credits_in(text).sorted() == owed
+    expect thanks_in(text) == world.thanked(chosen, mentions)
+    for person, surname in ["lee", "chen", "okoro", "novak", "adler"] {
+      is_named = world.owed(chosen).has(person) or mentions.any(it => it.person == person)
+      expect text.lower_ascii().count(surname) == if is_named { 1 } else { 0 }
+    }
   }
 }
 
@@ -389,7 +427,9 @@ test "what the server sends for a bundle agrees with the model" (seed: u64) with
     given = world.publish(sam)
     for _ in 0..6 {
       chosen = draw(edit rng, 1 + rng.below(2), file_count)
-      reply = sam.get("/bundles/{bundle_of(sam, chosen.map(file => given[file]))}/download")
+      mentions = random_mentions(edit rng)
+      kit = bundle_thanking(sam, chosen.map(file => given[file]), typed(mentions))
+      reply = sam.get("/bundles/{kit}/download")
       if world.is_withheld(chosen) {
         expect reply.status() == 409
         continue
@@ -398,6 +438,7 @@ test "what the server sends for a bundle agrees with the model" (seed: u64) with
       entries = unpack(reply)
       owed = world.owed(chosen).map(author => (author, ids(world.works_of(author, chosen))))
       expect entries[0].starts_with("NOTICE.txt: ") and credits_in(entries[0]).sorted() == owed
+      expect thanks_in(entries[0]) == world.thanked(chosen, mentions)
       expected = world.included(chosen).map(file => {
         "{if chosen.has(file) { "files" } else { "sources" }}/{given[file]}/{file}: part {file}"
       })
@@ -451,10 +492,20 @@ test "releases agree with the model, through corrections, changes of terms and c
     for _ in 0..12 {
       chosen = draw(edit rng, 1 + rng.below(2), file_count)
       files = chosen.map(file => given[file])
-      made = ask_to_release(sam, "files", files)
+      of_bundle = rng.below(2) == 0
+      mentions = if of_bundle { random_mentions(edit rng) } else { [] }
+      kit = bundle_thanking(sam, files, typed(mentions))
+      made = if of_bundle {
+        ask_to_release(sam, "bundle", kit)
+      } else {
+        ask_to_release(sam, "files", files)
+      }
+
       expect made.status() == if world.is_withheld(chosen) { 409 } else { 201 }
       if made.status() == 201 {
-        archive = sam.get("/bundles/{bundle_of(sam, files)}/download").bytes()
+        recorded = sam.get("/releases/{made.text_at("id")}/notice").body
+        expect thanks_in(recorded) == world.thanked(chosen, mentions)
+        archive = sam.get("/bundles/{kit}/download").bytes()
         releases.push(Released { id: made.text_at("id"), chosen, then: world, archive })
       }
 
