@@ -10,6 +10,7 @@ import time
 
 FILES, AUTHORS, SOURCES, LICENSES, BUNDLES, CHOSEN = 10_000, 64, 64, 100, 1_000, 256
 CONTENT_BYTES = 50 << 20
+THANKS = [f"{number:02}" + "é" * 99 for number in range(64)]
 
 
 def start():
@@ -92,8 +93,18 @@ def add_files(client):
 
 
 def add_bundles(client, files):
-    body = {"name": "Kit", "files": files}
+    body = {"name": "Kit", "files": files, "thanks": THANKS}
     return [client.call("POST", "/bundles", body, 201)["id"] for _ in range(BUNDLES)]
+
+
+def list_bundles(client):
+    """A page of large bundles ends before its limit, so this follows `next`."""
+    found, cursor = [], ""
+    while cursor is not None:
+        page = client.call("GET", f"/bundles?limit=200&from={cursor}")
+        found += page["items"]
+        cursor = page["next"]
+    return found
 
 
 def fill(client):
@@ -109,6 +120,9 @@ def fill(client):
 
 
 def check(client, ids, bundles, hashes):
+    listed = timed("list the bundles", lambda: list_bundles(client))
+    assert [(item["id"], item["thanks"]) for item in listed] == [(id, THANKS) for id in bundles]
+
     bundle = f"/bundles/{bundles[0]}"
     report = timed("report", lambda: client.call("GET", f"{bundle}/report"))
     assert report["status"] == "ready" and len(report["works"]) == FILES
@@ -117,6 +131,7 @@ def check(client, ids, bundles, hashes):
     assert received == hashes
     credited = [line[:200] for line in notice.splitlines() if line.startswith("Author ")]
     assert credited == [author(number) for number in range(FILES + AUTHORS - 1)]
+    assert notice.split("\n\n")[1].splitlines() == ["THANKS", *THANKS]
 
     def correct(file, body, status):
         return client.call("POST", f"/files/{file}/corrections", {"revision": 1, "reason": "Oops.", **body}, status)
