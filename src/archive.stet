@@ -22,6 +22,7 @@ pub spec fn Archive.has_entry(self, id: Str, content: Content?) -> Bool {
 pub fn archive_for(plan: Plan, thanks: Thanks) -> Archive {
   proved require not plan.is_withheld()
   claim notice.lists_credits(result.notice, plan.credits)
+  claim notice.lists_thanks(result.notice, plan.credits, thanks)
   claim notice.numbers_works(result.notice, plan.lineage.works)
   claim every entry in result.entries {
     plan.lineage.position(entry.id) is some(at) and entry.path == plan.path_of(at)

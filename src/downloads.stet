@@ -69,10 +69,21 @@ fn look_up(state: State, subject: Subject, id: Str) -> Plan {
 }
 
 fn thanks_of(state: State, subject: Subject, id: Str) -> Thanks {
+  claim if succeeds {
+    match subject {
+      :bundle => state.bundles.row(id)?.thanks == result
+      :file => result.is_empty()
+    }
+  }
+
   match subject {
     :bundle => error.found(state.bundles.get(id)).thanks
     :file => []
   }
+}
+
+spec fn has_found_thanks(subject: Subject, id: Str, thanks: Thanks) -> Bool {
+  any thanks_of(_, kind, key) returned found { kind == subject and key == id and found == thanks }
 }
 
 fn report_reply(request: Request, subject: Subject, id: Str) -> Response {
@@ -80,6 +91,8 @@ fn report_reply(request: Request, subject: Subject, id: Str) -> Response {
 }
 
 fn notice_reply(request: Request, subject: Subject, id: Str) -> Response {
+  claim before notice.notice_for(_, thanks) { has_found_thanks(subject, id, thanks) }
+
   database.read(request, state => {
     found = look_up(state, subject, id)
     if found.is_withheld() { return refusal(found) }
@@ -97,6 +110,8 @@ pub fn Outcome.send(take self, name: Str, edit out: http.Stream) {
 }
 
 fn download(request: Request, subject: Subject, id: Str, edit out: http.Stream) {
+  claim before archive.archive_for(_, thanks) { has_found_thanks(subject, id, thanks) }
+
   outcome = database.read(request, state => {
     found = look_up(state, subject, id)
     if found.is_withheld() {

@@ -5,6 +5,10 @@
 // - An author who is owed credit is left out or named twice, or someone is credited for another's
 //   work. promises.stet rules that out for a plan, and notice.stet proves that it's printed as it
 //   is.
+// - Someone whom a bundle thanks isn't named in its notice, or a credited author is named again
+//   under its thanks. notice.stet and thanks.stet prove that neither happens.
+// - Thanks change who is credited, what's included or whether a bundle is withheld. A plan is made
+//   without them, and what's proved of a notice and an archive holds for any thanks.
 // - A bundle goes out without a required source file, or with terms that conflict. promises.stet
 //   proves that its plan is withheld, and archive.stet can't be given such a plan, or skip a file.
 // - A bundle is withheld without cause, or for a made-up reason. promises.stet and report.stet

@@ -1,10 +1,10 @@
 // The notice that travels with a download.
-import ./credits { Credits }
+import ./credits { author_key, Credits }
 import ./lineage { Work }
 import ./plan { Plan }
 import ./report
 import ./terms { is_one_line }
-import ./thanks { names_to_list, Thanks }
+import ./thanks { names_to_list, thanked, Thanks }
 
 const nobody = "None of these works asks for credit."
 
@@ -23,6 +23,31 @@ pub spec fn lists_credits(notice: [u8], credits: Credits) -> Bool {
   (["CREDITS"] + credit_lines(credits) + [""]).is_prefix_of(notice.parts('\n'))
 }
 
+spec fn thanks_lines(names: [Text]) -> [[u8]] {
+  if names.is_empty() { [] } else { ["THANKS"] + names.map(name => name.bytes) + [""] }
+}
+
+// Whether just these thanks come between the credits and the works.
+pub spec fn lists_thanks(notice: [u8], credits: Credits, thanks: [Text]) -> Bool {
+  (
+    ["CREDITS"] + credit_lines(credits) + [""] + thanks_lines(thanked(thanks, credits)) + ["WORKS"]
+  ).is_prefix_of(notice.parts('\n'))
+}
+
+// Whether some line is the name that has this key, alone or as a credit for some works.
+pub spec fn has_line_for(notice: [u8], key: Text) -> Bool {
+  any name: Text {
+    author_key(name) == key
+      and (notice.parts('\n').has(name.bytes)
+        or any works: List<Size> { notice.parts('\n').has(name.bytes + " " + reference(works)) })
+  }
+}
+
+pub proof fn everyone_thanked_is_named(notice: [u8], plan: Plan, thanks: [Text], name: Text) {
+  require lists_thanks(notice, plan.credits, thanks), thanks.has(name)
+  claim has_line_for(notice, author_key(name))
+}
+
 // Whether each work is there under the number by which the credits refer to it.
 pub spec fn numbers_works(notice: [u8], works: [Work]) -> Bool {
   every at, work in works {
@@ -35,18 +60,26 @@ pub spec fn numbers_works(notice: [u8], works: [Work]) -> Bool {
 pub fn notice_for(plan: Plan, thanks: Thanks) -> Text {
   proved require not plan.is_withheld()
   claim lists_credits(result, plan.credits)
+  claim lists_thanks(result, plan.credits, thanks)
   claim numbers_works(result, plan.lineage.works)
 
   prove every _, credit in plan.credits { not credit.name.has('\n') } by {
     has_no_break(credit.name)
   }
 
-  thanked = names_to_list(thanks, plan.credits)
-  var sections: List<Text> = [credits_section(plan.credits)]
-  if not thanked.is_empty() { sections.push(section("THANKS", thanked)) }
-  sections.push(works_section(plan))
-  sections.push(conditions_section(plan))
-  sections.join("\n")
+  [people_sections(plan.credits, thanks), works_section(plan), conditions_section(plan)].join("\n")
+}
+
+fn people_sections(credits: Credits, thanks: Thanks) -> Text {
+  proved require every _, credit in credits { not credit.name.has('\n') }
+  claim result.parts('\n')
+    == ["CREDITS"] + credit_lines(credits) + [""] + thanks_lines(thanked(thanks, credits))
+
+  names = names_to_list(thanks, credits)
+  if names.is_empty() { return credits_section(credits) }
+
+  prove every name in names { not name.has('\n') } by { has_no_break(name) }
+  [credits_section(credits), section("THANKS", names)].join("\n")
 }
 
 fn credits_section(credits: Credits) -> Text {
@@ -76,10 +109,12 @@ fn section(title: Str, lines: [Text]) -> Text {
 }
 
 fn works_section(plan: Plan) -> Text {
+  claim result.parts('\n')[0] == "WORKS"
   claim numbers_works(result, plan.lineage.works)
 
   var text = "WORKS\n"
   for at, work in plan.lineage.works {
+    invariant text.starts_with("WORKS\n")
     invariant text.ends_with("\n") and numbers_works(text, plan.lineage.works[..at])
 
     text.add("[{at + 1}] {work.file.name}, under {work.license()}\n")
@@ -92,6 +127,7 @@ fn works_section(plan: Plan) -> Text {
     }
   }
 
+  proof parts_join("WORKS", '\n', text.bytes[6..])
   text
 }
 

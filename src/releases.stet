@@ -165,6 +165,13 @@ fn already_closed() -> error.Error { error.conflict("this release is closed", co
 data NewRelease is Json { name: Title, place: Sentence, bundle: Text?, files: Choice? }
 
 fn chosen_by(state: State, new: NewRelease) -> (Choice, Thanks) {
+  claim if succeeds {
+    match new.bundle {
+      some(id) => state.bundles.row(id)?.thanks == result.1
+      none => result.1.is_empty()
+    }
+  }
+
   match (new.bundle, new.files) {
     (some(id), none) => {
       bundle = state.bundles.get(id)
@@ -190,6 +197,10 @@ fn originals_in(plan: Plan) -> List<FileId> {
 
 // The plan is made inside the change, so a correction is either in the release or comes after it.
 fn create(member: Member, request: Request, new: NewRelease) -> Response {
+  claim before record(_, _, _, _, saved, _, _, _) {
+    any chosen_by(_, asked) returned chosen { asked == new and chosen.1 == saved }
+  }
+
   database.write(request, member.caller, (state, tx) => {
     access.check_is_member(tx)
     (files, thanks) = chosen_by(state, new)
@@ -222,6 +233,7 @@ fn record(
     state.recordings.holds_notice(id, text)
       and result.notice_size == text.size
       and notice.lists_credits(text, today.credits)
+      and notice.lists_thanks(text, today.credits, thanks)
   }
 
   text = notice.notice_for(today, thanks)
