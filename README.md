@@ -34,7 +34,7 @@ api /files/$box/content -X PUT --data-binary 'cube(20);'
 api /files/$mesh/content -X PUT --data-binary 'solid box'
 
 # A bundle of the mesh is withheld, and this shows why.
-kit=$(api /bundles --json '{"name":"Print kit","files":["'$mesh'"]}' | jq -r .id)
+kit=$(api /bundles --json '{"name":"Print kit","files":["'$mesh'"],"thanks":["Eve Adler"]}' | jq -r .id)
 api /bundles/$kit/download | jq .problems
 
 # Correct it. The reply names the bundle, which now downloads with its notice and box.scad.
@@ -75,13 +75,13 @@ promoted, and restore the real stewards. Then start the server as usual.
 | `POST /files/:id/corrections` | Its uploader, or a steward | Takes the file's current `revision`, a `reason` and a whole new attribution. If the file has an `original`, that has to be sent again, or sent as null. Returns the `affected_bundles` and `affected_releases`, or 409 and the `chain` if the file would be its own ancestor |
 | `GET /files/:id/corrections` | Members | Lists its corrections, each with the bundles and releases that it affected |
 | `GET /files/:id/bundles` | Members | Lists the bundles that a correction would affect now |
-| `POST /bundles` | Members | Saves a `name` and the ids of some `files` |
-| `GET /bundles`, `GET /bundles/:id` | Members | Returns what was saved |
+| `POST /bundles` | Members | Saves a `name`, the ids of some `files`, and optionally `thanks`, a list of up to 64 names |
+| `GET /bundles`, `GET /bundles/:id` | Members | Returns what was saved, with `thanks` as it was sent, or else `[]`. A page of large bundles may be short, so follow `next` until it's null |
 | `DELETE /bundles/:id` | Its owner, or a steward | Removes it |
 | `GET /bundles/:id/report` | Members | Returns its `status`, `credits`, `files`, `terms`, `works` and `problems` |
 | `GET /bundles/:id/notice`, `…/download` | Members | Returns the notice or the archive, or else 409 and the `problems` |
-| `GET /files/:id/report`, `…/notice`, `…/download` | Members | The same, for a bundle of that one file |
-| `POST /releases` | Members | Takes a `name`, the `place` where it's published, and either anyone's `bundle` or some `files`. Records what their download holds now, and returns the release, or else that download's 409 |
+| `GET /files/:id/report`, `…/notice`, `…/download` | Members | The same, for a bundle of that one file that thanks nobody |
+| `POST /releases` | Members | Takes a `name`, the `place` where it's published, and either anyone's `bundle` or some `files`. Records what their download holds now, including a bundle's thanks, and returns the release, or else that download's 409 |
 | `GET /releases/:id` | Members | Returns its `id`, `name`, `place`, `owner`, `at`, `files` and `closed`, and as of today its `standing`, `added`, `removed`, `problem_count` and `problems` |
 | `GET /releases` | Members | Lists them up to `standing`, oldest first. `?owner=` (an account's id) and `?standing=` narrow it. A page may be short or even empty, so follow `next` until it's null |
 | `GET /releases/:id/notice` | Members | Returns the notice as it was released |
@@ -108,6 +108,10 @@ each export on it that needs an original gets `missing_original`.
 differ too, so someone who is typed both ways gets two credits until a correction makes them agree.
 Two people who share a name get one credit, unless it tells them apart, as in "Ann Lee (Leeds)".
 
+**A bundle's thanks** are for people who helped, who needn't be members. Its notice lists them under
+`THANKS`, between the credits and the works, in the order given and each once. Someone who is already
+in the credits isn't named again.
+
 **A license's terms** have a `title`, and these:
 
 | Term | What it means for a bundle that holds a file under this license, or a descendant of one |
@@ -128,8 +132,8 @@ A license has `remix_under` unless it's null, so an empty list counts, and has `
 **A release** outlives its bundle, and is never changed or removed. `added` is what today's report on
 its chosen files has and the release lacks, and `removed` is the reverse. Each has a report's
 `credits`, `works`, `files` and `terms`, with just the works and sentences that differ. The spelling
-of a name, titles, order, numbering and "Made from" lines are no difference. Its standing is the
-first of these that applies, so undoing a change makes it current again:
+of a name, titles, order, numbering, thanks and "Made from" lines are no difference. Its standing is
+the first of these that applies, so undoing a change makes it current again:
 
 | Standing | When |
 |-|-|
@@ -143,12 +147,15 @@ first of these that applies, so undoing a change makes it current again:
 The proofs assume that the store's library works as it says, and say nothing of a request that
 panics or runs out of time.
 
-**Proved of a bundle,** for any stored files and any table of terms (src/promises.stet, and the
-claims in src/notice.stet, src/archive.stet, src/report.stet and src/downloads.stet):
+**Proved of a bundle,** for any stored files, any table of terms and any thanks (src/promises.stet,
+and the claims in src/notice.stet, src/thanks.stet, src/archive.stet, src/report.stet and
+src/downloads.stet). So thanks never change who is credited, which files are included, or whether
+it's withheld.
 
 | What's proved | Where the proof stops |
 |-|-|
-| The notice's credits have one line for each author who is owed credit, however distant the ancestor, and no other lines. Each line has the numbers of just the works that owe it, and each work is listed under its number | Whether two spellings are one name is only tested. So is the rest of the notice, including the sharing conditions and that it names no author again |
+| The notice's credits have one line for each author who is owed credit, however distant the ancestor, and no other lines. Each line has the numbers of just the works that owe it, and each work is listed under its number | Whether two spellings are one name is only tested. So is the rest of the notice from the works on, including the sharing conditions and that it names no author again |
+| Everyone whom it thanks is named in the notice, alone or in the archive. `THANKS` comes between the credits and the works, and has just those who aren't in the credits, in the order given and each as first spelled. If there are none, there's no section | Whether two spellings are one name is only tested. So is that `thanks` is checked, saved and returned as it was sent |
 | Unless it's withheld, its archive has the notice, each chosen file and each required original, however many exports lie between, and no other file. When the archive is written in full, that includes each file's header and every chunk of its contents | That those are written once each and in order, that no two have the same path, the tar format, and sending them to the client are only tested |
 | Unless it's withheld, nothing in its ancestry breaks a `remix_under` or a `never_with` | A license's `conditions` are only repeated, and nothing checks that they're met |
 | It's only withheld if its terms really conflict, or a required original or contents really are missing. No notice or archive is made for one that's withheld | The routes' statuses are only tested |
@@ -161,7 +168,7 @@ src/releases.stet, src/archive.stet and src/promises.stet):
 |-|-|
 | It's current just when it's open, its files wouldn't be withheld, and it recorded the same credits, works, included files and sentences as they call for today, taking the works and sentences from their report. Then it credits each author for just the works that owe it, and includes just the files that a download would | Which sentences a license has, and when two names or two sentences are the same, are only tested. So are the entries of `added` and `removed`, that replies show the standing that was worked out, and the list's filters and pages |
 | Its archive is only made while it's current, and has the recorded files, in order and at their recorded paths | That it has the same bytes as the first download is only tested |
-| `POST /releases` saves the credits and included files that are owed at that moment, and a notice that lists those credits. What's saved reads back the same | That doesn't cover a route that saves a release another way, though there's none today. That the works and sentences are saved as the report has them is only tested |
+| `POST /releases` saves the credits and included files that are owed at that moment, and a notice that lists those credits and its bundle's thanks, or no thanks for `files`. What's saved reads back the same | That doesn't cover a route that saves a release another way, though there's none today. That the works and sentences are saved as the report has them is only tested |
 
 **Proved of every route that saves,** including any that's added later (`State.rules` in
 src/state.stet). No change skips these proofs.
@@ -197,7 +204,8 @@ Each rule has a test that breaks it on purpose (src/state.tests).
 **Tested:** reports, notices, corrections, releases and the running server's downloads are compared with a
 slow model (src/model.tests). Other tests cover each route, simultaneous requests, crashes and disk
 faults. test/largest.py runs the built server with an ancestry of 10,000 files, each with 64 authors
-and 64 sources, and with a run of 9,999 exports, and reads their downloads with Python's tar reader.
+and 64 sources, with 1,000 bundles that each thank 64 people, and with a run of 9,999 exports, and
+reads their downloads with Python's tar reader.
 test/quotas.py has a member use up the quotas on files, bundles and corrections with small requests,
 on a server with 256 MB. test/most_releases.py does that with 10,000 releases of 256 files each, and
 test/largest_release.py releases 10,000 files by 640,000 authors, whose notice is over 128 MiB. Both
