@@ -144,31 +144,42 @@ the first of these that applies, so undoing a change makes it current again:
 
 ## What's proved, and what's only tested
 
-The proofs assume that the store's library works as it says, and say nothing of a request that
-panics or runs out of time.
+These gaps apply throughout:
+- Replies are only tested: that each has the right status, is about the bundle or release that was
+  asked for, and shows what was worked out or saved.
+- Whether two spellings are one name is only tested.
+- The proofs assume that the store's library works as it says. They say nothing of a request that
+  panics or runs out of time.
 
-**Proved of a bundle,** for any stored files, any table of terms and any thanks (src/promises.stet,
-and the claims in src/notice.stet, src/thanks.stet, src/archive.stet, src/report.stet and
-src/downloads.stet). So thanks never change who is credited, which files are included, or whether
-it's withheld.
+**Proved of a bundle** (src/promises.stet, and the claims in src/notice.stet, src/thanks.stet,
+src/archive.stet, src/report.stet and src/downloads.stet). These hold for any stored files, any table
+of terms and any thanks. So thanks never change who is credited, which files are included, or whether
+a bundle is withheld.
 
-| What's proved | Where the proof stops |
+| What's proved | What's only tested |
 |-|-|
-| The notice's credits have one line for each author who is owed credit, however distant the ancestor, and no other lines. Each line has the numbers of just the works that owe it, and each work is listed under its number | Whether two spellings are one name is only tested. So is the rest of the notice from the works on, including the sharing conditions and that it names no author again |
-| Everyone whom it thanks is named in the notice, alone or in the archive. `THANKS` comes between the credits and the works, and has just those who aren't in the credits, in the order given and each as first spelled. If there are none, there's no section | Whether two spellings are one name is only tested. So is that `thanks` is checked, saved and returned as it was sent |
-| Unless it's withheld, its archive has the notice, each chosen file and each required original, however many exports lie between, and no other file. When the archive is written in full, that includes each file's header and every chunk of its contents | That those are written once each and in order, that no two have the same path, the tar format, and sending them to the client are only tested |
-| Unless it's withheld, nothing in its ancestry breaks a `remix_under` or a `never_with` | A license's `conditions` are only repeated, and nothing checks that they're met |
-| It's only withheld if its terms really conflict, or a required original or contents really are missing. No notice or archive is made for one that's withheld | The routes' statuses are only tested |
-| If it's withheld, at least one problem is listed. Each is real, and its chains go from a chosen file, by sources and originals, to the cause | A problem's message, which problems a long list keeps, and that a chain is the shortest are only tested. So are a report's other lists, and its JSON |
+| The notice's credits have one line for each author who is owed credit, however distant the ancestor, and name nobody else. Each line has the numbers of just the works that owe it, and each work is listed under its number | The rest of the notice from the works on, including the sharing conditions, and that it names no author again |
+| Everyone whom it thanks is named in its notice, and in the archive's copy. `THANKS` comes between the credits and the works. It lists just those who aren't in the credits, once each, in the order given and as first spelled. If there are none, there's no section | That `thanks` is checked, saved and returned as it was sent |
+| Unless it's withheld, its archive has the notice, each chosen file and each required original, however many exports lie between, and lists no other file. A download that finishes has written each file's header and all of its contents | That those are written once each, in order and with nothing else, that no two have the same path, the tar format, and sending it to the client |
+| Unless it's withheld, nothing in its ancestry breaks a `remix_under` or a `never_with` | That a license's `conditions` are repeated. Nothing checks that they're met |
+| It's only withheld if its terms really conflict, or a required original or contents really are missing. No notice or archive is made while it's withheld, though a download that has begun runs on | |
+| If it's withheld, at least one problem is listed. Each is real, and its chains go from a chosen file, by sources and originals, to the cause | A problem's message, which problems a long list keeps, that a chain is the shortest, and a report's other lists |
 
 **Proved of a release** (src/standing.stet, src/manifest.stet, src/recordings.stet, and the claims in
 src/releases.stet, src/archive.stet and src/promises.stet):
 
-| What's proved | Where the proof stops |
+| What's proved | What's only tested |
 |-|-|
-| It's current just when it's open, its files wouldn't be withheld, and it recorded the same credits, works, included files and sentences as they call for today, taking the works and sentences from their report. Then it credits each author for just the works that owe it, and includes just the files that a download would | Which sentences a license has, and when two names or two sentences are the same, are only tested. So are the entries of `added` and `removed`, that replies show the standing that was worked out, and the list's filters and pages |
-| Its archive is only made while it's current, and has the recorded files, in order and at their recorded paths | That it has the same bytes as the first download is only tested |
-| `POST /releases` saves the credits and included files that are owed at that moment, and a notice that lists those credits and its bundle's thanks, or no thanks for `files`. What's saved reads back the same | That doesn't cover a route that saves a release another way, though there's none today. That the works and sentences are saved as the report has them is only tested |
+| It's current just when it's open, its files wouldn't be withheld, and it recorded the same credits, works, included files and sentences as they call for today. Then it credits each author for just the works that owe it, and includes just the files that a download would | That each work's license and the sentences, which it takes from the report, are right. When two sentences are the same. The entries of `added` and `removed`, and the list's filters and pages |
+| Its archive is only made while it's current, and has the recorded files, in order and at their recorded paths | That it has the same bytes as the first download |
+| `POST /releases` saves the credits and included files that the release's `files` call for at that moment. It saves a notice with those credits and its bundle's thanks, or no thanks if it has no bundle. What's saved reads back the same | That its `files` are the ones that the request or its bundle chose, and that the works and sentences are saved as the report has them |
+
+**Proved of `PUT /licenses/:id`** (`save` in src/licenses.stet): each term is saved as the request
+gives it, or else as it was, and no other license changes. Reading the request's JSON, and which
+requests are refused, are only tested.
+
+Those two routes are the only ones that make a release or save terms. A new one would need proofs of
+its own.
 
 **Proved of every route that saves,** including any that's added later (`State.rules` in
 src/state.stet). No change skips these proofs.
@@ -176,8 +187,9 @@ src/state.stet). No change skips these proofs.
   (src/acyclic.stet). A loop that's found is a real one.
 - Each change to an attribution is recorded, and no record is made up, changed or removed. The
   record names every bundle that holds the file or a descendant of it, and no other (src/impact.stet).
-- A correction names every open release whose archive has the file or a descendant of it, and no
-  other. That they're oldest first, and each there once, is only tested.
+- The record also names every open release that includes the file or a descendant of it, and no
+  other. Descent is as the files say then, and not as it was at the release. That the releases are
+  oldest first, and each there once, is only tested.
 - A release is never removed, never gets another owner, and nothing that it recorded changes. Only
   its owner or a steward closes it, once.
 - A file's recorded size is that of the chunks that are stored for it. That they're the bytes which
@@ -190,11 +202,6 @@ src/state.stet). No change skips these proofs.
 A server that refused every change would keep those rules too, so it's the tests that show that a
 valid request is accepted, and that what's saved is what it said. Nothing looks again at rows that
 were saved before a rule was added.
-
-**Proved of replacing a license** (`save` in src/licenses.stet): each term is saved as the request
-gives it, or else as it was, and no other license changes. That doesn't cover a route that saves
-terms another way, though there's none today. Reading the request's JSON, and which requests are
-refused, are only tested.
 
 **Checked as each change is saved:** the rules above once more, and two that aren't proved. Those are
 the quotas, and that only a steward sets a role, and never their own. So a steward is always left,
@@ -209,4 +216,5 @@ reads their downloads with Python's tar reader.
 test/quotas.py has a member use up the quotas on files, bundles and corrections with small requests,
 on a server with 256 MB. test/most_releases.py does that with 10,000 releases of 256 files each, and
 test/largest_release.py releases 10,000 files by 640,000 authors, whose notice is over 128 MiB. Both
-then make corrections and change the terms. That those go through at any size isn't proved.
+then make corrections and change the terms. That those go through at any size isn't proved, and a
+change of terms has been seen to fail after a dozen of the largest releases (REVIEWS.md).
