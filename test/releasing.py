@@ -3,6 +3,7 @@ import hashlib
 import http.client
 import json
 import os
+import shutil
 import subprocess
 import time
 import uuid
@@ -32,28 +33,57 @@ class Client:
     def digest(self, path):
         return hashlib.sha256(self.send("GET", path)).hexdigest()
 
-    def listed(self, query):
+    def entries(self, query="", limit=200):
         found, cursor = [], ""
         while cursor is not None:
-            page = self.call("GET", f"/releases?limit=200&from={cursor}&{query}")
-            found += [item["id"] for item in page["items"]]
+            page = self.call("GET", f"/releases?limit={limit}&from={cursor}&{query}")
+            found += page["items"]
             cursor = page["next"]
         return found
+
+    def listed(self, query):
+        return [entry["id"] for entry in self.entries(query)]
+
+    def admit(self, name):
+        member = Client("/join", name)
+        self.call("PUT", f"/members/{member.id}/role", {"role": "member"})
+        return member
 
     def define(self, requires_source):
         self.call("PUT", "/licenses/BY", {"title": "BY", "requires_credit": True, "requires_source": requires_source})
 
-    def add_file(self, authors, sources=()):
-        file = self.call("POST", "/files", {"name": "a", **attribution(authors, sources)})["id"]
+    def describe(self, authors, sources=()):
+        return self.call("POST", "/files", {"name": "a", **attribution(authors, sources)})["id"]
+
+    def supply(self, file):
         self.call("PUT", f"/files/{file}/content", "cube();")
         return file
 
-    def correct(self, file, revision, authors):
-        body = {"revision": revision, "reason": "Oops.", **attribution(authors)}
+    def add_file(self, authors, sources=()):
+        return self.supply(self.describe(authors, sources))
+
+    def add_chain(self, numbers, authors_of, earlier=()):
+        """Describes a file for each number, with the one before as its source. Returns the whole chain."""
+        chain = list(earlier)
+        for number in numbers:
+            chain.append(self.describe(authors_of(number), chain[-1:]))
+        return chain
+
+    def correct(self, file, revision, authors, sources=()):
+        body = {"revision": revision, "reason": "Oops.", **attribution(authors, sources)}
         return self.call("POST", f"/files/{file}/corrections", body)["affected_releases"]
 
     def release(self, status=201, **choice):
         return self.call("POST", "/releases", {"name": "x" * 200, "place": "x" * 1_000, **choice}, status)
+
+    def close(self, release, status=200):
+        return self.call("POST", f"/releases/{release}/close", {"reason": "Replaced."}, status)
+
+
+def long_names(number, padding="x"):
+    """The most authors that a file may have, with the longest names, which no other number shares."""
+    names = [f"Author {number} {i}" for i in range(64)]
+    return [name + padding * ((200 - len(name)) // len(padding.encode())) for name in names]
 
 
 def attribution(authors, sources=()):
@@ -68,6 +98,7 @@ def timed(label, action):
 
 
 def run(check, **settings):
+    """Passes `check` the steward of a new server."""
     settings = dict(os.environ, STEWARD_NAME="sam", STEWARD_PASSWORD=PASSWORD, **settings)
     server = subprocess.Popen([os.environ["PROGRAM"]], env=settings, stdout=subprocess.PIPE, stderr=open("log", "a"))
     try:
@@ -76,3 +107,4 @@ def run(check, **settings):
     finally:
         server.kill()
         server.wait()
+        shutil.rmtree("data", ignore_errors=True)
