@@ -11,10 +11,12 @@ import ./access { Member }
 import ./archive
 import ./design { FileId }
 import ./downloads { Outcome }
+import ./lineage
 import ./manifest { Difference, Manifest, manifest_of }
 import ./notice
 import ./paging { Listing, Wanted }
 import ./plan { Plan }
+import ./recordings { Recordings }
 import ./report { Problem }
 import ./standing { check_up, Checkup, compare, is_todays, plan_today, Standing }
 import ./state { Choice, Closing, database, Holdings, Release, State }
@@ -272,6 +274,9 @@ data NewClosing is Json { reason: Sentence }
 
 fn close(member: Member, request: Request, id: Str, new: NewClosing) -> Response {
   database.write(request, member.caller, (state, tx) => {
+    // An ancestry or a recording may be of any size, and closing has to work all the same.
+    claim lineage.trace never called and Recordings.read never called
+
     var release = error.found(state.releases.get(id))
     access.check_may_change(tx, release.owner)
     if release.closed is not none { fail already_closed() }

@@ -1,4 +1,5 @@
 """What the scripts about releases share."""
+import contextlib
 import hashlib
 import http.client
 import json
@@ -97,14 +98,21 @@ def timed(label, action):
     return result
 
 
-def run(check, **settings):
-    """Passes `check` the steward of a new server."""
+@contextlib.contextmanager
+def serving(**settings):
+    """Runs the server on whatever data is here, and gives its steward."""
     settings = dict(os.environ, STEWARD_NAME="sam", STEWARD_PASSWORD=PASSWORD, **settings)
     server = subprocess.Popen([os.environ["PROGRAM"]], env=settings, stdout=subprocess.PIPE, stderr=open("log", "a"))
     try:
         assert server.stdout.readline(), "the server didn't start"
-        check(Client())
+        yield Client()
     finally:
         server.kill()
         server.wait()
-        shutil.rmtree("data", ignore_errors=True)
+
+
+def run(check, **settings):
+    """Passes `check` the steward of a new server."""
+    with serving(**settings) as sam:
+        check(sam)
+    shutil.rmtree("data")
