@@ -41,7 +41,7 @@
 - A release's sentences are compared letter for letter, within each license, and saying one twice is
   no difference. Nor is a reordered `remix_under`, though it rewords a sentence. `added` has today's
   spellings and titles, and `removed` has the release's.
-- Other writes wait while a release is saved or closed, which takes a few seconds for the largest.
+- Other writes wait while a release is saved, which takes a few seconds for the largest.
   A correction or a change of terms waits for up to an hour, and the rest get 503 after 30 seconds.
 - A closed release still shows what's `added` and `removed`, and today's problems.
 - Nobody resets another's password. If a thief has changed one, a steward can make that account an

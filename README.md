@@ -86,7 +86,7 @@ promoted, and restore the real stewards. Then start the server as usual.
 | `GET /releases` | Members | Lists them up to `standing`, oldest first. `?owner=` (an account's id) and `?standing=` narrow it. A page may be short or even empty, so follow `next` until it's null |
 | `GET /releases/:id/notice` | Members | Returns the notice as it was released |
 | `GET /releases/:id/download` | Members | Returns the archive as it was released, if it's current. Otherwise it gets 409, with the standing as its `error`, and the `problems` if that's `withheld` |
-| `POST /releases/:id/close` | Its owner, or a steward | Takes a `reason`, once the release is taken down or replaced. `closed` then has the `member`, `at` and `reason`. Closing it again gets 409 `closed` |
+| `POST /releases/:id/close` | Its owner, or a steward | Takes a `reason`, once the release is taken down or replaced. Returns it as the list shows it, where `closed` now has the `member`, `at` and `reason`. Closing it again gets 409 `closed` |
 | `GET /healthz` | Anyone | Says whether the server is up |
 
 A list with `items` takes `?limit=`, and `?from=` with the `next` of the page before. An error has a

@@ -283,6 +283,6 @@ fn close(member: Member, request: Request, id: Str, new: NewClosing) -> Response
 
     release.closed = Closing { member: tx.user_id, at: tx.now, reason: new.reason }
     state.releases.put(id, release)
-    http.json_of(200, view(id, release, check_up(state, id, release)))
+    http.json_of(200, summary(id, release, :closed))
   })
 }

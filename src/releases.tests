@@ -326,7 +326,7 @@ test "its owner closes a release that's been replaced, and it stays closed" {
     refused = close_release(ann, release)
     expect refused.status() == 403 and refused.text_at("error") == "not_yours"
     closed = close_release(bo, release)
-    expect closed.status() == 200 and closed.body == ann.get("/releases/{release}").body
+    expect closed.status() == 200 and closed.body == ann.get("/releases").json_at("items.0")
     expect closed.text_at("closed.member") == shop.bo_id
     expect closed.text_at("closed.reason") == "Replaced on the shop page."
     again = close_release(sam, release)
@@ -352,7 +352,8 @@ test "a steward can close a release that's withheld, which stays its owner's" {
     expect sam.post("/releases/{release}/close", `{"reason":""}`).status() == 400
 
     closed = close_release(sam, release)
-    expect closed.text_at("standing") == "closed" and closed.int_at("problem_count") == 2
+    expect closed.text_at("standing") == "closed"
+    expect ann.get("/releases/{release}").int_at("problem_count") == 2
     expect closed.text_at("owner") == shop.bo_id and closed.text_at("closed.member") != shop.bo_id
     expect ann.get("/releases/{release}/download").text_at("error") == "closed"
   })

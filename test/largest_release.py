@@ -32,7 +32,8 @@ def check(sam):
 
     # This leaves only the newest file, so nearly all of the release is removed.
     assert sam.correct(ids[-1], 1, authors_of(FILES - 1)) == [release]
-    closed = timed("close it", lambda: sam.call("POST", f"{path}/close", {"reason": "Replaced."}))
+    assert [timed("close it", lambda: sam.close(release))] == sam.entries()
+    closed = timed("show what it has lost", lambda: sam.call("GET", path))
     assert [work["id"] for work in closed["removed"]["works"]] == ids[:-1]
     assert timed("fetch its notice", lambda: sam.send("GET", f"{path}/notice")) == notice
 
