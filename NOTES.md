@@ -20,12 +20,13 @@
 9. No term of a license is lifted unless a steward's request says so.
 10. No change of roles leaves the collective without a steward.
 11. A bundle stays its owner's.
-12. A release is called current, or downloads, only if its credits, included files and conditions
-    are exactly those owed today.
+12. A release is called current, listed as current, or downloads, only if its credits, included files
+    and conditions are exactly those owed today.
 13. What a release recorded never changes, and it stays its owner's. It's never removed, and only
     its owner or a steward closes it, once.
 14. A correction names every release that it affects.
 15. However many releases there are, and however large, corrections and changes of terms go through.
+    No release, however large it was or has become, stops the list of releases or its own closing.
 16. Everyone whom a bundle thanks is named in its notice.
 17. Thanks never change who is credited, which files are included, or whether a bundle is withheld.
 
@@ -43,6 +44,7 @@
   spellings and titles, and `removed` has the release's.
 - Other writes wait while a release is saved, which takes a few seconds for the largest.
   A correction or a change of terms waits for up to an hour, and the rest get 503 after 30 seconds.
+- `unknown` isn't a filter, so `GET /releases?standing=unknown` gets 400.
 - A closed release still shows what's `added` and `removed`, and today's problems.
 - Nobody resets another's password. If a thief has changed one, a steward can make that account an
   applicant and admit a new one. The old one keeps its name, files, bundles and releases, which only

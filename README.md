@@ -142,6 +142,13 @@ the first of these that applies, so undoing a change makes it current again:
 | `outdated` | Anything is added or removed |
 | `current` | Otherwise |
 
+**The list compares ancestries of up to 20,000 authors' names,** counting a name once for each file
+that gives it, and each file as at least two. So that's 10,000 files with one or two authors each.
+An open release whose ancestry has more, or had when it was released, may be listed as `unknown`.
+It's then listed with no filter, and under both `outdated` and `withheld`, but under no other.
+`GET /releases/:id` and the download have no such limit, so they work out its standing if the server
+has the memory and the time. A release of any size can be closed.
+
 ## What's proved, and what's only tested
 
 These gaps apply throughout:

@@ -22,6 +22,8 @@
 //   `State.rules` proves that no route does those either.
 // - A release is called current, or downloads, though it isn't what's owed today. standing.stet
 //   proves when it's current, and archive.stet can't be given one that lacks a credit or a file.
+// - One large release stops the list, or can't be closed. releases.stet proves that closing
+//   compares nothing, and the list gives up at a limit (standing.stet), which is only tested.
 // - A release is changed, removed or given another owner, or a correction overlooks one.
 //   `State.rules` and impact.stet prove that no route does those.
 // - Releases stop a correction or a change of terms. They're on disk, neither of those edits one,

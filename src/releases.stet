@@ -18,7 +18,10 @@ import ./paging { Listing, Wanted }
 import ./plan { Plan }
 import ./recordings { Recordings }
 import ./report { Problem }
-import ./standing { check_up, Checkup, compare, is_todays, plan_today, Standing }
+import ./standing {
+  check_up, Checkup, compare, glance_at, is_current, is_todays, max_compared_names, plan_today,
+  Standing,
+}
 import ./state { Choice, Closing, database, Holdings, Release, State }
 import ./terms { Sentence, Title }
 import ./thanks { Thanks }
@@ -42,15 +45,15 @@ data Summary {
   at: Moment,
   files: Choice,
   closed: ClosingView?,
-  standing: Standing,
+  standing: Text,
 }
 
 Summary is Json { writes_null = true }
 
-fn summary(id: Str, release: Release, standing: Standing) -> Summary {
+fn summary(id: Str, release: Release, standing: Standing?) -> Summary {
   Release { name, place, owner, at, files, .. } = release
   closed = release.closed.map(it => ClosingView { member: it.member, at: it.at, reason: it.reason })
-  Summary { id, name, place, owner, at, files, closed, standing }
+  Summary { id, name, place, owner, at, files, closed, standing: standing?.name else "unknown" }
 }
 
 data ReleaseView is Json {
@@ -74,15 +77,29 @@ fn view(id: Str, release: Release, take checkup: Checkup) -> ReleaseView {
 
 data Filter is http.Query { owner: Text?, standing: Standing? }
 
+// A release whose standing is unknown may need its owner's attention, so it's listed with those
+// that do.
+fn Filter.allows(self, standing: Standing?) -> Bool {
+  wanted = @standing else return true
+  match standing {
+    some(known) => known == wanted
+    none => wanted is :outdated | :withheld
+  }
+}
+
 // A standing has to be worked out from a whole ancestry. So a page ends early once it has looked at
-// this many releases, or gone through this many works.
+// this many releases, or gone through as many names as one of them may have.
 const max_releases_per_page = 1_000
-const max_works_per_page = 10_000
 
 fn list(_: Member, request: Request, wanted: Wanted, filter: Filter) -> Listing<Summary> {
   database.read(request, state => {
-    page_of(state, wanted, filter, max_releases_per_page, max_works_per_page)
+    page_of(state, wanted, filter, max_releases_per_page, max_compared_names)
   })
+}
+
+spec fn Summary.is_true_if_current(self, state: State) -> Bool {
+  @standing != "current"
+    or (state.releases.row(@id) is some(release) and is_current(state, @id, release))
 }
 
 // `next` is the id of the last release that was looked at, whether or not it's listed.
@@ -91,8 +108,10 @@ fn page_of(
   wanted: Wanted,
   filter: Filter,
   max_releases: Int,
-  max_works: Int,
+  max_names: Int,
 ) -> Listing<Summary> {
+  claim every item in result.items { item.is_true_if_current(state) }
+
   // As in other lists, a cursor that was never given out gets the first page.
   from = if state.releases.has(wanted.from) { wanted.from[..] } else { "" }
   ids = match filter.owner {
@@ -101,24 +120,19 @@ fn page_of(
     none => state.releases.all().after(from).limit(max_releases + 1).keys()
   }
 
-  var items = List<Summary>(), works = 0
+  var items = List<Summary>(), cost = 0
   for done, id in ids {
-    if items.size == wanted.limit or done == max_releases or works >= max_works {
+    if items.size == wanted.limit or done == max_releases or cost >= max_names {
       return Listing { items, next: ids[done - 1] }
     }
 
     release = state.releases.get(id) else panic("it has just been found")
-    var standing = Standing.closed
-    if release.closed is none {
-      if filter.standing == :closed { continue }
-      checkup = check_up(state, id, release)
-      standing = checkup.standing
-      works += max(checkup.recorded.works.size, checkup.today.lineage.works.size)
-    }
+    cost += release.originals.size  // Even a release that isn't compared may have a large row.
+    if release.closed is none and filter.standing == :closed { continue }
 
-    if filter.standing is none or filter.standing == standing {
-      items.push(summary(id, release, standing))
-    }
+    glance = glance_at(state, id, release, max_names)
+    cost += glance.cost
+    if filter.allows(glance.standing) { items.push(summary(id, release, glance.standing)) }
   }
 
   Listing { items, next: none }

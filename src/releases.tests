@@ -1,6 +1,7 @@
 import tasks
 import server/scenarios { kill, start, TestClient }
 import ./catalog
+import ./design { Attribution }
 import ./report { CreditView, Included, TermsView, WorkView }
 import ./scenes {
   ask_to_release, bundle_of, close_release, describe, Draft, release_of, revise, sign_up, unpack,
@@ -262,7 +263,7 @@ test "a change of terms shows the originals and the sentence that a release lack
     expect pages(ann, "standing=outdated&owner={bo_id}") == [[release]]
     expect pages(ann, "standing=outdated&owner={ann_id}") == [[]]
     expect pages(ann, "standing=current") == [[]]
-    expect ann.get("/releases?standing=stale").status() == 400
+    for name in ["stale", "unknown"] { expect ann.get("/releases?standing={name}").status() == 400 }
   })
 }
 
@@ -459,6 +460,20 @@ test "following the list's pages gives each release that's asked for, once and o
   })
 }
 
+// Adds a release that recorded what the files `then` call for, and now leads to the files `now`.
+fn add_release(edit stored: State, id: Str, then: Choice, now: Choice) {
+  stored.recordings.add(id, "", manifest_of(plan_today(stored, then)))
+  stored.releases.put(id, Release {
+    name: "Kit",
+    place: "Shop",
+    owner: "bo",
+    at: Moment.epoch(),
+    files: now,
+    originals: [],
+    notice_size: 0,
+  })
+}
+
 test "a page that ends early, or even empty, leads on to the rest" {
   var stored = State {
     files: catalog.stored([("box", catalog.editable()), ("lid", catalog.editable(["box"]))]),
@@ -468,29 +483,50 @@ test "a page that ends early, or even empty, leads on to the rest" {
   for number in 0..9 {
     // Each has the lid's manifest, so those that chose the box are outdated.
     files: Choice = if number % 4 == 0 { ["box"] } else { ["lid"] }
-    stored.releases.put("{number}", Release {
-      name: "Kit",
-      place: "Shop",
-      owner: "bo",
-      at: Moment.epoch(),
-      files,
-      originals: [],
-      notice_size: 0,
-    })
-
-    stored.recordings.add("{number}", "", manifest_of(plan_today(stored, ["lid"])))
+    add_release(edit stored, "{number}", then: ["lid"], now: files)
   }
 
   filter = Filter { owner: each(none, some("bo")), standing: :outdated }
-  (max_releases, max_works) = each((2, 100), (100, 3))
+  (max_releases, max_names) = each((2, 100), (100, 6))
   var found = List<List<Text>>(), from: Text? = ""
   while from is some(cursor) {
-    page = page_of(stored, Wanted { from: cursor }, filter, max_releases, max_works)
+    page = page_of(stored, Wanted { from: cursor }, filter, max_releases, max_names)
     found.push(page.items.map(item => copy item.id))
     from = page.next
   }
 
   expect found == [["0"], [], ["4"], [], ["8"]]
+}
+
+test "a release is unknown just when it has or had too many names, and is then listed as in doubt" {
+  license = each("BY", "Free")
+  var stored = State {
+    files: catalog.stored([
+      ("hinge", catalog.editable(license: license)),
+      ("box", catalog.editable(["hinge"], license)),
+      ("lid", catalog.editable(["hinge", "box"], license)),
+      ("case", catalog.editable(["lid"], license)),
+      ("six", Attribution { ..catalog.editable(), authors: List.filled_by(6, i => "Ann {i}") }),
+      ("seven", Attribution { ..catalog.editable(), authors: List.filled_by(7, i => "Ann {i}") }),
+    ]),
+  }
+
+  for id, terms in catalog.licenses { stored.licenses.put(id, terms) }
+
+  // The limit here is six names, which is also what the lid's three files count as.
+  (then, now) = (each("lid", "six", "case", "seven"), each("lid", "six", "case", "seven"))
+  add_release(edit stored, "kit", [then], [now])
+  is_compared = [then, now].all(file => file is "lid" | "six")
+  expected = if not is_compared { "unknown" } else if then == now { "current" } else { "outdated" }
+
+  for name in ["", "closed", "withheld", "outdated", "current"] {
+    page =
+      page_of(stored, Wanted {}, Filter { owner: none, standing: Standing.from_name(name) }, 9, 6)
+    is_listed =
+      name == "" or name == expected or (not is_compared and name is "outdated" | "withheld")
+    expect page.items.size == if is_listed { 1 } else { 0 }
+    expect page.items.all(item => item.standing == expected)
+  }
 }
 
 test "a correction names the same releases, however many of the files in one it affects" {

@@ -8,13 +8,13 @@ import itertools
 
 from releasing import long_names, serving, timed
 
-MAX_COMPARED_NAMES = 25_000  # As README.md says.
+MAX_COMPARED_NAMES = 20_000  # As README.md says.
 
 # For each ancestry, its number of files and their authors.
 ANCESTRIES = {
     "one file": (1, lambda n: ["Ann Lee"]),
-    "many files": (10_000, lambda n: [f"Ann {n}", f"Bo {n}"]),
-    "slow names, within the limit": (390, lambda n: long_names(n, "한")),
+    "many files": (9_999, lambda n: [f"Ann {n}", f"Bo {n}"]),
+    "slow names, within the limit": (312, lambda n: long_names(n, "한")),
     "many short names": (5_000, lambda n: [f"{n} {i}" for i in range(64)]),
     "many long names": (2_600, long_names),
 }
@@ -22,7 +22,7 @@ ANCESTRIES = {
 
 def is_compared(ancestry):
     length, authors_of = ANCESTRIES[ancestry]
-    return length * len(authors_of(0)) + 1 <= MAX_COMPARED_NAMES
+    return length * max(len(authors_of(0)), 2) + 2 <= MAX_COMPARED_NAMES
 
 
 def release_every_pair(sam):

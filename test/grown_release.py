@@ -1,9 +1,10 @@
 #!/usr/bin/env python3
-"""Checks that a release which a correction has made huge is still listed, and can be closed."""
+"""Checks that a release which a correction has made huge is still listed and can be closed, and that
+one of 10,000 ordinary files is still compared."""
 from releasing import long_names, run, timed
 
 
-def check(sam, length):
+def check_huge(sam, length):
     sam.define(requires_source=False)
     ann, bo, cy = [sam.admit(name) for name in ("ann", "bo", "cy")]
     chain = ann.add_chain(range(min(length, 9_990)), long_names)
@@ -28,5 +29,21 @@ def check(sam, length):
     assert cy.listed("standing=closed") == [grown]
 
 
-run(lambda sam: check(sam, 2_000), STET_MEMORY="256M")
-run(lambda sam: check(sam, 19_000))
+def check_ordinary(sam):
+    sam.define(requires_source=False)
+    ann = sam.admit("ann")
+    chain = ann.add_chain(range(10_000), lambda n: [f"Ann {n}", f"Bo {n}"])
+    release = ann.release(files=[ann.supply(chain[-1])])["id"]
+    assert [entry["standing"] for entry in ann.entries()] == ["current"]
+    ann.correct(chain[0], 1, ["A"])
+    assert [entry["standing"] for entry in ann.entries()] == ["outdated"]
+
+    assert [ann.close(release)] == ann.entries()
+    shown = ann.call("GET", f"/releases/{release}")
+    assert shown["added"]["credits"] == [{"name": "A", "works": chain[:1]}]
+    assert [credit["name"] for credit in shown["removed"]["credits"]] == ["Ann 0", "Bo 0"]
+
+
+run(lambda sam: check_huge(sam, 2_000), STET_MEMORY="256M")
+run(lambda sam: check_huge(sam, 19_000))
+run(check_ordinary, STET_MEMORY="256M")
