@@ -55,6 +55,9 @@ import ./releases
 import ./state { database }
 
 fn add_routes(edit router: http.Router<Text>) {
+  // Any write may be given the store's own work to do, so none has less CPU time than main allows.
+  claim before http.Router<Text>.with(_, options, _) { options.cpu is none }
+
   accounts.add_routes(edit router)
   licenses.add_routes(edit router)
   files.add_routes(edit router)
