@@ -26,7 +26,8 @@
     its owner or a steward closes it, once.
 14. A correction names every release that it affects.
 15. However many releases there are, and however large, corrections and changes of terms go through.
-    No release, however large it was or has become, stops the list of releases or its own closing.
+    No release, however large it was or has become, stops the list of releases or its own closing,
+    or makes a small write fail.
 16. Everyone whom a bundle thanks is named in its notice.
 17. Thanks never change who is credited, which files are included, or whether a bundle is withheld.
 
@@ -44,6 +45,7 @@
   spellings and titles, and `removed` has the release's.
 - Other writes wait while a release is saved, which takes a few seconds for the largest.
   A correction or a change of terms waits for up to an hour, and the rest get 503 after 30 seconds.
+- After a run of large releases, a few writes take a second or two each, as the store tidies its log.
 - `unknown` isn't a filter, so `GET /releases?standing=unknown` gets 400.
 - A closed release still shows what's `added` and `removed`, and today's problems.
 - Nobody resets another's password. If a thief has changed one, a steward can make that account an

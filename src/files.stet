@@ -17,7 +17,7 @@ pub fn add_routes(edit router: http.Router<Text>) {
   // allow(mass-assignment): an uploader sets the whole attribution.
   router.write("POST /files", create)
 
-  router.with(http.Options { max_body: max_content_bytes, cpu: 5s, memory: 1 << 30 }, group => {
+  router.with(http.Options { max_body: max_content_bytes, memory: 1 << 30 }, group => {
     group.write("PUT /files/:id/content", upload)
   })
 }

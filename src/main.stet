@@ -28,6 +28,8 @@
 //   `State.rules` and impact.stet prove that no route does those.
 // - Releases stop a correction or a change of terms. They're on disk, neither of those edits one,
 //   and both are `patient` (state.stet). That's only tested.
+// - Large releases make a small write fail. Every route has the CPU time for its share of the
+//   store's work on them, which is only tested (slow/).
 // - A license loses a term that no steward's request lifted. licenses.stet proves that its `save`
 //   doesn't, so a new route has to use that too.
 // - The collective is left without a steward. `State.rules` checks that whoever sets a role is a
@@ -65,7 +67,7 @@ fn add_routes(edit router: http.Router<Text>) {
   router.health("/healthz", () => true)
 
   // These go through a whole ancestry, which may have many thousands of files.
-  router.with(http.Options { cpu: 20s, memory: 2 << 30 }, group => {
+  router.with(http.Options { memory: 2 << 30 }, group => {
     corrections.add_routes(edit group)
     downloads.add_routes(edit group)
     releases.add_routes(edit group)
@@ -82,6 +84,9 @@ fn main() {
   port = settings.port("PORT") else 8080
   http_config = http.Config {
     max_body: 65_536,
+    // The store has each write do a step of rewriting its log, on that request's CPU time. After
+    // large releases a step takes seconds, so every route has the most that's allowed.
+    cpu: 60s,
     staff_role: access.steward_rank,
     logged_params: ["id"],
   }
