@@ -10,7 +10,7 @@ import ./files
 import ./impact
 import ./lineage { Loop }
 import ./paging { Listing, Wanted }
-import ./state { Correction, database, patient }
+import ./state { Correction, database, patient, with_retries }
 import ./terms { Sentence }
 
 pub fn add_routes(edit router: http.Router<Text>) {
@@ -86,7 +86,7 @@ fn correct(
   body: http.Later<json.Doc>,
 ) -> Response {
   mentions_original = body.read().root().get("original") is not none
-  database.write(request, member.caller, (state, tx) => {
+  with_retries(() => database.write(request, member.caller, (state, tx) => {
     was = error.found(state.files.get(id))
     var file = was
     access.check_may_change(tx, file.uploader)
@@ -129,7 +129,7 @@ fn correct(
     }
 
     Created(view(file.revision, correction, affected_releases)).respond()
-  })
+  }))
 }
 
 data LoopRefusal is Json { error: Text, message: Text, chain: List<Text> }

@@ -22,7 +22,7 @@ import ./standing {
   check_up, Checkup, compare, glance_at, is_current, is_todays, max_compared_names, plan_today,
   Standing,
 }
-import ./state { Choice, Closing, database, Holdings, Release, State }
+import ./state { Choice, Closing, database, Holdings, Release, State, with_retries }
 import ./terms { Sentence, Title }
 import ./thanks { Thanks }
 
@@ -92,9 +92,9 @@ fn Filter.allows(self, standing: Standing?) -> Bool {
 const max_releases_per_page = 1_000
 
 fn list(_: Member, request: Request, wanted: Wanted, filter: Filter) -> Listing<Summary> {
-  database.read(request, state => {
+  with_retries(() => database.read(request, state => {
     page_of(state, wanted, filter, max_releases_per_page, max_compared_names)
-  })
+  }))
 }
 
 spec fn Summary.is_true_if_current(self, state: State) -> Bool {
@@ -217,7 +217,7 @@ fn create(member: Member, request: Request, new: NewRelease) -> Response {
     any chosen_by(_, asked) returned chosen { asked == new and chosen.1 == saved }
   }
 
-  database.write(request, member.caller, (state, tx) => {
+  with_retries(() => database.write(request, member.caller, (state, tx) => {
     access.check_is_member(tx)
     (files, thanks) = chosen_by(state, new)
     all_stored = files.all(file => state.files.has(file))
@@ -228,7 +228,7 @@ fn create(member: Member, request: Request, new: NewRelease) -> Response {
     (id, listed) = (tx.new_id(), manifest_of(today))
     release = record(edit state, id, new, files, thanks, today, listed, tx)
     Created(view(id, release, compare(listed, today, is_closed: false))).respond()
-  })
+  }))
 }
 
 fn record(
