@@ -101,6 +101,26 @@ test "an upload with no body isn't taken for a required source file" {
   })
 }
 
+test "an upload that doesn't match its digest is refused, and the file can still be supplied" {
+  with_collective((Collective { ann, .. }) => {
+    box = describe(ann, Draft {})
+    digest = "sha-256=:hbRBishT+0YEvYXCCNSFLP+O0Ss55XcMPGUWcsTwjZI=:"
+    for (header, body) in [
+      (digest, "cube(2"),
+      ("nonsense", "cube(20);"),
+      ("sha-512=:AAAA:", "cube(20);"),
+    ] {
+      refused = supply(ann.with_header("content-digest", header), box, body)
+      expect refused.status() == 400 and refused.text_at("error") == "wrong_digest"
+      expect ann.get("/files/{box}").json_at("content") == "null"
+    }
+
+    with_both = ann.with_header("content-digest", "sha-512=:AAAA:, {digest}")
+    expect supply(with_both, box, "cube(20);").status() == 200
+    expect unpack(ann.get("/files/{box}/download"))[1..] == ["files/{box}/box.scad: cube(20);"]
+  })
+}
+
 // The ways that HTTP clients send a file.
 table Sending | is_plain: Bool {
   bare        | true
