@@ -1,5 +1,7 @@
+import codec
 import gzip
 import multipart
+import sha256
 import tasks
 import server/scenarios { TestClient }
 import ./scenes { Collective, describe, Draft, supply, unpack, with_collective }
@@ -118,6 +120,61 @@ test "an upload that doesn't match its digest is refused, and the file can still
     with_both = ann.with_header("content-digest", "sha-512=:AAAA:, {digest}")
     expect supply(with_both, box, "cube(20);").status() == 200
     expect unpack(ann.get("/files/{box}/download"))[1..] == ["files/{box}/box.scad: cube(20);"]
+  })
+}
+
+// What a Content-Digest may list, and whether that says something else of the file's SHA-256.
+table Listed       | is_at_odds: Bool {
+  its_sha256       | false
+  anothers_sha256  | true
+  cut_short        | true
+  in_hex           | true
+  without_colons   | true
+  without_a_value  | true
+  other_algorithm  | false
+  under_other_name | false
+}
+
+fn Listed.of(self, file: Str) -> Text {
+  hash = sha256.sha256(file)
+  match self {
+    :its_sha256 => "sha-256=:{codec.base64(hash)}:"
+    :anothers_sha256 => "sha-256=:{codec.base64(sha256.sha256("{file};"))}:"
+    :cut_short => "sha-256=:{codec.base64(hash[..30])}:"
+    :in_hex => "sha-256=:{codec.hex(hash)}:"
+    :without_colons => "sha-256={codec.base64(hash)}"
+    :without_a_value => "sha-256"
+    :other_algorithm => "sha-512=:AAAA:"
+    :under_other_name => "id-sha-256=:{codec.base64(hash)}:"
+  }
+}
+
+test "whatever a digest lists, contents are stored just if it gives their SHA-256 and no other" {
+  set_time_limit(5m)
+  between = each(", ", ",", " ,\t", "\r\nContent-Digest: ")
+  var lists: List<List<Listed>> = [[]]
+  for first in Listed.all {
+    lists.push([first])
+    for second in Listed.all { lists.push([first, second]) }
+  }
+
+  with_collective((Collective { ann, .. }) => {
+    credentials = ann.headers.map(((name, value)) => "{name}: {value}\r\n").join("")
+    for number, listed in lists {
+      (box, file) = (describe(ann, Draft {}), "cube({number});")
+      digest = listed.map(it => it.of(file)).join(between)
+      head = "PUT /files/{box}/content HTTP/1.1\r\nhost: 127.0.0.1\r\ncontent-length: {file.size}"
+      request = "{head}\r\n{credentials}content-digest: {digest}\r\n\r\n{file}"
+      reply = scenarios.write("ann", request, 2s)[0]
+      if listed.has(:its_sha256) and not listed.any(it => it.is_at_odds) {
+        expect reply.status() == 200
+      } else {
+        expect reply.status() == 400 and reply.text_at("error") == "wrong_digest"
+        expect supply(ann, box, file).status() == 200
+      }
+
+      expect unpack(ann.get("/files/{box}/download"))[1..] == ["files/{box}/box.scad: {file}"]
+    }
   })
 }
 
