@@ -30,6 +30,7 @@
     or makes a small write fail.
 16. Everyone whom a bundle thanks is named in its notice.
 17. Thanks never change who is credited, which files are included, or whether a bundle is withheld.
+18. Contents that don't match the digest that came with them are never stored.
 
 ## Other rules
 - A bundle is worked out afresh for each request, so a correction or a change to the table of terms
@@ -51,6 +52,9 @@
 - Nobody resets another's password. If a thief has changed one, a steward can make that account an
   applicant and admit a new one. The old one keeps its name, files, bundles and releases, which only
   stewards can then change or close.
+- A `Content-Digest` has `sha-256` in lower case, in padded base64 and with no parameters. If it has
+  two, both have to be the body's. It may take several header lines, but a trailer isn't read. An
+  upload that's empty, partial or wrapped is refused for that first.
 - Contents that were uploaded by mistake stay, and count against their uploader's quota.
 - A license always allows remixes under itself, so the table can't say "no derivatives".
 - A file can be described without contents, as for an outside work. That only withholds a bundle

@@ -70,7 +70,7 @@ promoted, and restore the real stewards. Then start the server as usual.
 | `GET /licenses` | Members | Returns the table of terms |
 | `PUT /licenses/:id` | Stewards | Adds or replaces a license's terms. Each term that it has now has to be sent again, or lifted |
 | `POST /files` | Members | Describes a file, with a `name` and an attribution |
-| `PUT /files/:id/content` | Its uploader, or a steward | Supplies its contents, once. The body is the file's own bytes, so a `Content-Range`, a `Content-Encoding` or a multipart form is refused. An empty body gets 400 `empty_upload`, and the file can still be supplied later. Empty contents that an earlier version stored stay as they are, and count as present |
+| `PUT /files/:id/content` | Its uploader, or a steward | Supplies its contents, once. The body is the file's own bytes, so a `Content-Range`, a `Content-Encoding` or a multipart form is refused. An empty body gets 400 `empty_upload`, and the file can still be supplied later. So it can after 400 `wrong_digest`, which an upload gets if it has a `Content-Digest` that doesn't give the body's SHA-256 as `sha-256=:BASE64:`. Other algorithms beside that are ignored. Empty contents that an earlier version stored stay as they are, and count as present |
 | `GET /files`, `GET /files/:id` | Members | Returns descriptions |
 | `POST /files/:id/corrections` | Its uploader, or a steward | Takes the file's current `revision`, a `reason` and a whole new attribution. If the file has an `original`, that has to be sent again, or sent as null. Returns the `affected_bundles` and `affected_releases`, or 409 and the `chain` if the file would be its own ancestor |
 | `GET /files/:id/corrections` | Members | Lists its corrections, each with the bundles and releases that it affected |
@@ -200,7 +200,7 @@ src/state.stet). No change skips these proofs.
 - A release is never removed, never gets another owner, and nothing that it recorded changes. Only
   its owner or a steward closes it, once.
 - A file's recorded size is that of the chunks that are stored for it. That they're the bytes which
-  the client sent, and that the SHA-256 is theirs, is only tested.
+  the client sent, and that the SHA-256 is theirs and matches any `Content-Digest`, is only tested.
 - Files, their contents and licenses are never removed, contents are never replaced, and no
   file is given empty ones. Whatever a file, a bundle or a license refers to is in the store.
 - Only a steward changes the table of terms, and only its owner or a steward changes a file or a

@@ -1,4 +1,5 @@
 // The routes for adding design files and looking them up.
+import codec
 import error
 import format { Flat }
 import json { Json }
@@ -90,10 +91,24 @@ fn check_is_plain_file(request: Request) {
   }
 }
 
+// Nor must bytes that were damaged on the way. `sha256` is the body's, in hex. If the header gives
+// two, the body has to match both.
+fn check_digest(request: Request, sha256: Str) {
+  header = request.header_bytes("content-digest") else return
+  hash = codec.from_hex(sha256) else panic("it's in hex")
+  given = header.split(',').map(it => it.trim()).filter(it => it.cut('=').0 == "sha-256")
+  error.check(
+    not given.is_empty() and given.all(it => it == "sha-256=:{codec.base64(hash)}:"),
+    "Content-Digest has to give the body's SHA-256, as sha-256=:BASE64:",
+    "wrong_digest",
+  )
+}
+
 fn upload(member: Member, request: Request, id: Str, body: http.Body) -> Response {
   error.check(not body.bytes.is_empty(), "the body is empty, so send the file", "empty_upload")
   check_is_plain_file(request)
   sha256 = contents.digest_of(body.bytes)  // Other writers would wait for this inside the change.
+  check_digest(request, sha256)
   database.write(request, member.caller, (state, tx) => {
     var file = error.found(state.files.get(id))
     access.check_may_change(tx, file.uploader)

@@ -34,8 +34,9 @@
 //   doesn't, so a new route has to use that too.
 // - The collective is left without a steward. `State.rules` checks that whoever sets a role is a
 //   steward, and that it isn't their own.
-// - A fragment is kept as a file's contents, or a correction drops a credit just by leaving a field
-//   out. files.stet and corrections.stet refuse those requests, which is only tested.
+// - A fragment, or bytes that don't match their digest, are kept as a file's contents, or a
+//   correction drops a credit just by leaving a field out. files.stet and corrections.stet refuse
+//   those requests, which is only tested.
 
 import cores
 import settings
