@@ -2,8 +2,8 @@ import json
 import tasks
 import server/scenarios { kill, start, TestClient }
 import ./scenes {
-  ask_to_release, bundle_of, bundle_thanking, Collective, Draft, release_of, revise, unpack, upload,
-  with_collective,
+  ask_to_release, ask_to_thank, bundle_of, bundle_thanking, Collective, Draft, release_of, revise,
+  unpack, upload, with_collective,
 }
 
 with scenarios
@@ -190,5 +190,34 @@ test "a bundle that's deleted as it's released has its thanks recorded, or isn't
     } else {
       expect made.text_at("error") == "unknown_bundle"
     }
+  })
+}
+
+test "a thanked name can't have square brackets, or be a heading" {
+  with_collective((Collective { ann, .. }) => {
+    box = upload(ann, Draft {})
+    for name in [
+      "Eve Adler [1]",
+      "Ann Lee [2]",
+      "[1] x, under BY",
+      "Eve [",
+      "Eve ]",
+      "CREDITS",
+      "thanks",
+      "WORKS",
+      "Sharing  Conditions",
+    ] {
+      refused = ask_to_thank(ann, [box], ["Di Novak", name])
+      expect refused.status() == 400
+      for part in ["thanks[1]", "[ or ]", "CREDITS, THANKS, WORKS or SHARING CONDITIONS"] {
+        expect refused.text_at("message").contains(part)
+      }
+    }
+
+    expect ann.get("/bundles").int_at("items.size") == 0
+    kit = bundle_thanking(ann, [box], ["Eve Adler (Leeds)", "Leeds Metal Works"])
+    expect ann.get("/bundles/{kit}/notice").body
+      .contains("\nTHANKS\nEve Adler (Leeds)\nLeeds Metal Works\n\n")
+    _ = upload(ann, Draft { authors: ["Ann Lee [ed.]", "Works"] })
   })
 }
