@@ -11,7 +11,7 @@ import ./impact
 import ./lineage
 import ./recordings { Recordings }
 import ./terms { max_licenses, Sentence, Terms, Title }
-import ./thanks { Thanks }
+import ./thanks { may_be_thanked, Thanks }
 
 pub type Choice = List<FileId> where 1 <= it.size <= 256, "must have 1 to 256 ids"
 pub data Bundle { name: Title, owner: Text, files: Choice, thanks: Thanks = [] }
@@ -214,6 +214,12 @@ pub State is saved_state.Stored {
       tx.keeps_rule("a bundle names only stored files", chooses_stored_files(before, after))
     proved require kept_choices
 
+    kept_thanks = tx.keeps_rule(
+      "no new thanks pass for a credit or a heading",
+      adds_plain_thanks(before, after),
+    )
+    proved require kept_thanks
+
     kept_record = tx.keeps_rule(
       "each change to an attribution is recorded",
       records_corrections(before, after, tx),
@@ -390,6 +396,14 @@ fn chooses_stored_files(before: State, after: State) -> Bool {
     before.bundles,
     bundle => bundle.files,
     ids => { ids.all(id => after.files.has(id)) },
+  )
+}
+
+fn adds_plain_thanks(before: State, after: State) -> Bool {
+  after.bundles.all_new_values(
+    before.bundles,
+    bundle => bundle.thanks,
+    names => { names.all(name => may_be_thanked(name)) },
   )
 }
 

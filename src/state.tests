@@ -222,6 +222,17 @@ test "a bundle names only stored files" {
     == "a bundle names only stored files"
 }
 
+test "no new thanks pass for a credit or a heading, though older ones stay" {
+  misleading = Bundle { ..kit, thanks: ["Di Novak", each("Eve Adler [1]", "WORKS")] }
+  expect refusal("ann", state => state.bundles.put(each("kit", "new"), misleading))
+    == "no new thanks pass for a credit or a heading"
+
+  var older = sample()
+  older.bundles.put("kit", misleading)
+  expect refusal_in(older, "ann", state => state.bundles.put("new", kit)) is none
+  expect refusal_in(older, "ann", state => state.bundles.remove("kit")) is none
+}
+
 test "a member has at most 1,000 bundles" {
   expect is_allowed("ann", state => for i in 1..1_000 { state.bundles.put("{i}", kit) })
   expect refusal("ann", state => for i in 1..1_001 { state.bundles.put("{i}", kit) })

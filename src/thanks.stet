@@ -5,6 +5,15 @@ import ./design { AuthorName }
 
 pub type Thanks = List<AuthorName> where it.size <= 64, "must have at most 64 names"
 
+const headings = ["CREDITS", "THANKS", "WORKS", "SHARING CONDITIONS"]
+
+// A thanked name is a line of the notice, so it mustn't pass for a heading, or for a credit or a
+// work, which have numbers in square brackets. Older bundles may thank such names.
+pub fn may_be_thanked(name: Str) -> Bool {
+  key = author_key(name)
+  not (name.has('[') or name.has(']') or headings.any(heading => author_key(heading) == key))
+}
+
 pub spec fn mentions(names: [Text], key: Text) -> Bool {
   any name in names { author_key(name) == key }
 }

@@ -221,3 +221,28 @@ test "a thanked name can't have square brackets, or be a heading" {
     _ = upload(ann, Draft { authors: ["Ann Lee [ed.]", "Works"] })
   })
 }
+
+test "no heading, credit or work of a notice can be thanked, however it's spelled" {
+  with_workshop((Workshop { bo, mesh, kit, .. }) => {
+    var lines = List<Text>()
+    for section in bo.get("/bundles/{kit}/notice").body.split_text("\n\n") {
+      lines.extend(section.lines().map(line => copy line).filter(line => line.has('[')))
+      lines.push(section.lines()[0])
+    }
+
+    expect lines.has("Ann Lee [2]") and lines.has("SHARING CONDITIONS")
+    for line in lines {
+      for spelled in [
+        line,
+        line.lower_ascii(),
+        " {line}\u{3000}",
+        line.replace(" ", "\u{a0} "),
+        "{line[..2]}\u{200b}{line[2..]}",
+      ] {
+        expect ask_to_thank(bo, [mesh], [spelled]).status() == 400
+      }
+    }
+
+    expect bo.get("/bundles").int_at("items.size") == 1
+  })
+}
