@@ -1,10 +1,9 @@
 # Notes
 
 ## Open questions about the spec
-- **Should `THANKS` repeat an author who is already in the credits?** The ticket on thanks prints
-  every name, but the spec has each author who is owed credit appear exactly once (rule 1). So such
-  a name is left out of `THANKS`. They're still named in the notice (rule 16), as the credits spell
-  it, and the bundle's `thanks` keeps them.
+- **Should an upload be refused if its `Content-Digest` comes as a trailer?** The ticket only speaks
+  of the header, and the server library doesn't show trailers. So such an upload is taken as one with
+  no digest, and rule 18 doesn't protect it.
 
 ## Rules that must always hold
 1. Every author who is owed credit appears exactly once in a bundle's notice.
@@ -69,10 +68,12 @@
 - The notice uses the spelling of the first work that credits the author.
 - An author is left out of the credits if none of their works in the notice asks for credit.
 - A bundle thanks up to 64 names, each of which could be an author's, and they needn't be members.
+  Brackets that only look like `[` and `]`, such as full-width ones, are allowed.
   Its notice lists them under `THANKS`, in the order given. A name that's given twice is printed as
   first spelled, in its first place. If there's nobody to list, there's no section.
-- Who is left out of `THANKS` for being in the credits is worked out afresh too. So a correction or
-  a change of terms can move a name from one section to the other.
+- Someone whom the credits name is left out of `THANKS`, and that's worked out afresh too. So a
+  correction or a change of terms can move a name from one section to the other.
+- A bundle that was saved with thanks which would be refused today can still be released with them.
 - A release of a bundle records its notice with the thanks, which are no difference for its standing.
   A release of `files`, a single file's notice and a report have no thanks.
 - A correction can't change a file's name, and is refused if it changes nothing.

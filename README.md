@@ -110,7 +110,10 @@ Two people who share a name get one credit, unless it tells them apart, as in "A
 
 **A bundle's thanks** are for people who helped, who needn't be members. Its notice lists them under
 `THANKS`, between the credits and the works, in the order given and each once. Someone who is already
-in the credits isn't named again.
+in the credits isn't named again. So that thanks can't pass for credits, `POST /bundles` gets 400 if
+a thanked name has `[` or `]`, or is the same name as `CREDITS`, `THANKS`, `WORKS` or
+`SHARING CONDITIONS`, as "Sharing  conditions" is. Bundles that were saved before that rule keep
+their thanks.
 
 **A license's terms** have a `title`, and these:
 
@@ -201,6 +204,8 @@ src/state.stet). No change skips these proofs.
   its owner or a steward closes it, once.
 - A file's recorded size is that of the chunks that are stored for it. That they're the bytes which
   the client sent, and that the SHA-256 is theirs and matches any `Content-Digest`, is only tested.
+- No bundle is given thanks that have a square bracket, or are the same name as one of four headings.
+  That those are the notice's headings is only tested.
 - Files, their contents and licenses are never removed, contents are never replaced, and no
   file is given empty ones. Whatever a file, a bundle or a license refers to is in the store.
 - Only a steward changes the table of terms, and only its owner or a steward changes a file or a

@@ -8,7 +8,7 @@ import ./access { Member }
 import ./paging { Listing, Wanted }
 import ./state { Bundle, Choice, database }
 import ./terms { Title }
-import ./thanks { Thanks }
+import ./thanks { may_be_thanked, NewThanks, Thanks }
 
 pub fn add_routes(edit router: http.Router<Text>) {
   router.read("GET /bundles", list)
@@ -40,7 +40,7 @@ fn show(_: Member, request: Request, id: Str) -> BundleView {
   database.read(request, state => view(id, error.found(state.bundles.get(id))))
 }
 
-data NewBundle is Json { name: Title, files: Choice, thanks: Thanks = [] }
+data NewBundle is Json { name: Title, files: Choice, thanks: NewThanks = [] }
 
 fn create(member: Member, request: Request, new: NewBundle) -> Response {
   database.write(request, member.caller, (state, tx) => {
@@ -49,6 +49,8 @@ fn create(member: Member, request: Request, new: NewBundle) -> Response {
     error.check(all_stored, "one of those files isn't in the store", "unknown_file")
     id = tx.new_id()
     bundle = Bundle { name: new.name, owner: tx.user_id, files: new.files, thanks: new.thanks }
+    prove every name in new.thanks { may_be_thanked(name) }
+    prove bundle.thanks.all(name => may_be_thanked(name))
     state.bundles.insert(id, bundle)
     Created(view(id, bundle)).respond()
   })

@@ -7,6 +7,7 @@
 //   is.
 // - Someone whom a bundle thanks isn't named in its notice, or a credited author is named again
 //   under its thanks. notice.stet and thanks.stet prove that neither happens.
+// - A thanked name passes for a credit or a heading. `State.rules` proves that no route saves one.
 // - Thanks change who is credited, what's included or whether a bundle is withheld. A plan is made
 //   without them, and what's proved of a notice and an archive holds for any thanks.
 // - A bundle goes out without a required source file, or with terms that conflict. promises.stet

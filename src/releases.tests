@@ -7,6 +7,7 @@ import ./scenes {
   ask_to_release, bundle_of, close_release, describe, Draft, release_of, revise, sign_up, unpack,
   upload, with_collective,
 }
+import ./state { Bundle }
 import ./terms { Terms }
 
 with scenarios
@@ -527,6 +528,26 @@ test "a release is unknown just when it has or had too many names, and is then l
     expect page.items.size == if is_listed { 1 } else { 0 }
     expect page.items.all(item => item.standing == expected)
   }
+}
+
+test "an older bundle's thanks are printed and released as they were saved" {
+  var stored = State { files: catalog.stored([("box", catalog.editable())]) }
+  stored.licenses.put("BY", by)
+  stored.bundles.put("kit", Bundle {
+    name: "Kit",
+    owner: "bo",
+    files: ["box"],
+    thanks: ["Eve Adler [1]", "WORKS"],
+  })
+
+  new = NewRelease { name: "Kit", place: "Shop", bundle: "kit", files: none }
+  (files, thanks) = chosen_by(stored, new)
+  today = plan_today(stored, files)
+  tx = saved_state.fake_tx("bo", Moment.epoch())
+  release = record(edit stored, "first", new, files, thanks, today, manifest_of(today), tx)
+  expect stored.recordings.notice("first")
+    .starts_with("CREDITS\nAnn Lee [1]\n\nTHANKS\nEve Adler [1]\nWORKS\n\nWORKS\n")
+  expect check_up(stored, "first", release).standing is :current
 }
 
 test "a correction names the same releases, however many of the files in one it affects" {

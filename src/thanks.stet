@@ -14,6 +14,11 @@ pub fn may_be_thanked(name: Str) -> Bool {
   not (name.has('[') or name.has(']') or headings.any(heading => author_key(heading) == key))
 }
 
+pub type ThankedName = AuthorName
+  where may_be_thanked(it), "can't have [ or ], or be CREDITS, THANKS, WORKS or SHARING CONDITIONS"
+
+pub type NewThanks = List<ThankedName> where it.size <= 64, "must have at most 64 names"
+
 pub spec fn mentions(names: [Text], key: Text) -> Bool {
   any name in names { author_key(name) == key }
 }
