@@ -85,8 +85,9 @@
   is at sources/ID/NAME. If stored contents can't be read from the disk, the download fails.
 - The list of problems ends after 100 of them, or once its chains have 10,000 steps.
   `problem_count` counts them all.
-- Names, titles, conditions and reasons are one line each. A file's name has up to 100 bytes and no
-  slash or backslash, an author's name or a title 200 bytes, and a condition or a reason 1,000.
+- Names, titles, conditions and reasons are one line each, with no control characters or invisible
+  direction marks, and a refusal says so. A file's name has up to 100 bytes and no slash or
+  backslash, an author's name or a title 200 bytes, and a condition or a reason 1,000.
 - A file has up to 50 MiB, 64 authors and 64 sources, and a bundle has up to 256 chosen files. The
   table has up to 100 licenses, each with up to 16 conditions.
 - Contents count against the member who described the file, even if a steward supplies them.

@@ -10,10 +10,12 @@ pub fn is_one_line(text: Str) -> Bool {
 }
 
 pub type Title = Text
-  where it.size <= 200 and is_one_line(it), "must be one line of up to 200 bytes"
+  where it.size <= 200 and is_one_line(it),
+    "must be one line of up to 200 bytes, and control characters and invisible direction marks aren't allowed"
 
 pub type Sentence = Text
-  where it.size <= 1_000 and is_one_line(it), "must be one line of up to 1000 bytes"
+  where it.size <= 1_000 and is_one_line(it),
+    "must be one line of up to 1000 bytes, and control characters and invisible direction marks aren't allowed"
 
 pub type LicenseId = Text
   where is_license_id(it), "must be a letter or digit, and up to 63 more or any of . + -"
