@@ -181,6 +181,8 @@ src/releases.stet, src/archive.stet and src/promises.stet):
 | What's proved | What's only tested |
 |-|-|
 | It's current just when it's open, its files wouldn't be withheld, and it recorded the same credits, works, included files and sentences as they call for today. Then it credits each author for just the works that owe it, and includes just the files that a download would | That each work's license and the sentences, which it takes from the report, are right. When two sentences are the same. The entries of `added` and `removed`, and the list's filters and pages |
+| The list only calls it current if it is | That the list calls it current whenever it is and is within the limit, its other standings there, and that the limit keeps a page small enough |
+| The handler that closes it follows no ancestry, and reads neither its notice nor its lists | That closing then works at any size |
 | Its archive is only made while it's current, and has the recorded files, in order and at their recorded paths | That it has the same bytes as the first download |
 | `POST /releases` saves the credits and included files that the release's `files` call for at that moment. It saves a notice with those credits and its bundle's thanks, or no thanks if it has no bundle. What's saved reads back the same | That its `files` are the ones that the request or its bundle chose, and that the works and sentences are saved as the report has them |
 
@@ -228,5 +230,11 @@ reads their downloads with Python's tar reader.
 test/quotas.py has a member use up the quotas on files, bundles and corrections with small requests,
 on a server with 256 MB. test/most_releases.py does that with 10,000 releases of 256 files each, and
 test/largest_release.py releases 10,000 files by 640,000 authors, whose notice is over 128 MiB. Both
-then make corrections and change the terms. That those go through at any size isn't proved, and a
-change of terms has been seen to fail after a dozen of the largest releases (REVIEWS.md).
+then make corrections and change the terms. That those go through at any size isn't proved.
+test/grown_release.py and test/every_size.py list and close releases that have grown or shrunk, also
+with 256 MB, and test/largest_compared.py lists the largest that's still compared. The list needs
+about 100 MB for that, beside what's stored.
+
+The scripts in slow/ aren't in the gate. Run each in an empty folder, with the built server's path in
+`PROGRAM` and a free `PORT`. One lists and closes the largest releases with Korean names. The other two
+make every kind of small request between dozens of the largest releases, and need 10 GB of disk.
