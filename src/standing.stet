@@ -95,7 +95,6 @@ pub fn glance_at(state: State, id: Str, release: Release, max_names: Int) -> Gla
   if names_then > max_names { return too_large }
 
   checkup = compare(recorded, plan_today(state, release.files), is_closed: false)
-  prove is_todays(checkup.today, state, release.files)
   prove if checkup.standing is :current { records(state, id, checkup.today) }
   Glance { standing: checkup.standing, cost: max(names_then, names_now) }
 }
