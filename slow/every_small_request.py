@@ -5,8 +5,11 @@ The store's work falls on whichever writes come next, so this draws their order 
 The releases have to go through too. A new route that saves belongs in `small_requests`.
 """
 import itertools
+import os
 import random
+import sys
 
+sys.path.append(os.path.join(os.path.dirname(__file__), "..", "test"))
 from releasing import PASSWORD, Client, long_names, run
 
 RELEASES = 40

@@ -1,7 +1,10 @@
 #!/usr/bin/env python3
 """Lists and closes the largest releases whose authors' names are the slowest to compare."""
+import os
+import sys
 import time
 
+sys.path.append(os.path.join(os.path.dirname(__file__), "..", "test"))
 from releasing import long_names, run, timed
 
 

@@ -1,5 +1,9 @@
 #!/usr/bin/env python3
 """Checks that small writes go through after large releases, whose notices are about 134 MB each."""
+import os
+import sys
+
+sys.path.append(os.path.join(os.path.dirname(__file__), "..", "test"))
 from releasing import Client, long_names, run
 
 
