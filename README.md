@@ -232,9 +232,10 @@ on a server with 256 MB. test/most_releases.py does that with 10,000 releases of
 test/largest_release.py releases 10,000 files by 640,000 authors, whose notice is over 128 MiB. Both
 then make corrections and change the terms. That those go through at any size isn't proved.
 test/grown_release.py and test/every_size.py list and close releases that have grown or shrunk, also
-with 256 MB, and test/largest_compared.py lists the largest that's still compared. The list needs
-about 100 MB for that, beside what's stored.
+with 256 MB, and test/largest_compared.py lists the largest that's still compared. A server with
+256 MB has just enough to compare 10,000 files with two long names and 64 sources each, if it stores
+little else.
 
 The scripts in slow/ aren't in the gate. Run each in an empty folder, with the built server's path in
 `PROGRAM` and a free `PORT`. One lists and closes the largest releases with Korean names. The other two
-make every kind of small request between dozens of the largest releases, and need 10 GB of disk.
+make small requests of every kind between up to 40 of the largest releases, and need 10 GB of disk.
