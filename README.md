@@ -70,7 +70,7 @@ promoted, and restore the real stewards. Then start the server as usual.
 | `GET /licenses` | Members | Returns the table of terms |
 | `PUT /licenses/:id` | Stewards | Adds or replaces a license's terms. Each term that it has now has to be sent again, or lifted |
 | `POST /files` | Members | Describes a file, with a `name` and an attribution |
-| `PUT /files/:id/content` | Its uploader, or a steward | Supplies its contents, once. The body is the file's own bytes, so a `Content-Range`, a `Content-Encoding` or a multipart form is refused. An empty body gets 400 `empty_upload`, and the file can still be supplied later. So it can after 400 `wrong_digest`, which an upload gets if it has a `Content-Digest` that doesn't give the body's SHA-256 as `sha-256=:BASE64:`. Other algorithms beside that are ignored. Empty contents that an earlier version stored stay as they are, and count as present |
+| `PUT /files/:id/content` | Its uploader, or a steward | Supplies its contents, once, of up to 50 MiB. The body is the file's own bytes, so a `Content-Range`, a `Content-Encoding` or a multipart form is refused. An empty body gets 400 `empty_upload`, and the file can still be supplied later. So it can after 400 `wrong_digest`, which an upload gets if it has a `Content-Digest` that doesn't give the body's SHA-256 as `sha-256=:BASE64:`. Other algorithms beside that are ignored. Only a header is checked, and a digest that's sent as a trailer isn't. Empty contents that an earlier version stored stay as they are, and count as present |
 | `GET /files`, `GET /files/:id` | Members | Returns descriptions |
 | `POST /files/:id/corrections` | Its uploader, or a steward | Takes the file's current `revision`, a `reason` and a whole new attribution. If the file has an `original`, that has to be sent again, or sent as null. Returns the `affected_bundles` and `affected_releases`, or 409 and the `chain` if the file would be its own ancestor |
 | `GET /files/:id/corrections` | Members | Lists its corrections, each with the bundles and releases that it affected |
@@ -83,7 +83,7 @@ promoted, and restore the real stewards. Then start the server as usual.
 | `GET /files/:id/report`, `…/notice`, `…/download` | Members | The same, for a bundle of that one file that thanks nobody |
 | `POST /releases` | Members | Takes a `name`, the `place` where it's published, and either anyone's `bundle` or some `files`. Records what their download holds now, including a bundle's thanks, and returns the release, or else that download's 409 |
 | `GET /releases/:id` | Members | Returns its `id`, `name`, `place`, `owner`, `at`, `files` and `closed`, and as of today its `standing`, `added`, `removed`, `problem_count` and `problems` |
-| `GET /releases` | Members | Lists them up to `standing`, oldest first. `?owner=` (an account's id) and `?standing=` narrow it. A page may be short or even empty, so follow `next` until it's null |
+| `GET /releases` | Members | Lists them up to `standing`, oldest first. `?owner=` (an account's id) and `?standing=` (any but `unknown`) narrow it. A page may be short or even empty, so follow `next` until it's null |
 | `GET /releases/:id/notice` | Members | Returns the notice as it was released |
 | `GET /releases/:id/download` | Members | Returns the archive as it was released, if it's current. Otherwise it gets 409, with the standing as its `error`, and the `problems` if that's `withheld` |
 | `POST /releases/:id/close` | Its owner, or a steward | Takes a `reason`, once the release is taken down or replaced. Returns it as the list shows it, where `closed` now has the `member`, `at` and `reason`. Closing it again gets 409 `closed` |
@@ -113,7 +113,7 @@ Two people who share a name get one credit, unless it tells them apart, as in "A
 in the credits isn't named again. So that thanks can't pass for credits, `POST /bundles` gets 400 if
 a thanked name has `[` or `]`, or is the same name as `CREDITS`, `THANKS`, `WORKS` or
 `SHARING CONDITIONS`, as "Sharing  conditions" is. Bundles that were saved before that rule keep
-their thanks.
+their thanks, and can be released with them.
 
 **A license's terms** have a `title`, and these:
 
