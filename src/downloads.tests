@@ -8,9 +8,11 @@ import ./catalog
 import ./design { Attribution, Design, Designs }
 import ./main
 import ./scenes {
-  bundle_of, Collective, describe, Draft, revise, supply, unpack, upload, with_collective,
+  bundle_of, Collective, define_license, describe, Draft, revise, supply, unpack, upload,
+  with_collective,
 }
 import ./terms { Terms }
+import ./workshop { mesh_by_bo }
 
 with scenarios
 
@@ -46,8 +48,7 @@ test "a change to the table of terms applies to bundles that were saved before i
     kit = bundle_of(ann, [upload(ann, Draft {}), upload(ann, Draft { license: "NC" })])
     expect ann.get("/bundles/{kit}/report").text_at("status") == "ready"
 
-    picky = `{"title":"BY","requires_credit":true,"requires_source":false,"never_with":["NC"]}`
-    expect sam.put("/licenses/BY", picky).status() == 200
+    define_license(sam, "BY", Terms { ..catalog.licenses["BY"], never_with: ["NC"] })
     expect ann.get("/bundles/{kit}/report").text_at("problems.0.kind") == "licenses_clash"
   })
 }
@@ -95,7 +96,6 @@ test "a download has the notice, each chosen file once, and the required origina
   })
 }
 
-const mesh_by_bo = Draft { name: "box.stl", authors: ["Bo Chen"], editable: false }
 const gcode_by_bo = Draft { ..mesh_by_bo, name: "box.gcode", license: "SA" }
 
 test "G-code comes with the editable file behind its mesh, and without the mesh" {

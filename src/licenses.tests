@@ -2,7 +2,9 @@ import json
 import random
 import tasks
 import server/scenarios { Reply, anonymous, kill, start }
-import ./scenes { admit, Collective, Draft, log_in_steward, upload, with_collective, with_server }
+import ./scenes {
+  admit, Collective, define_license, Draft, log_in_steward, upload, with_collective, with_server,
+}
 
 with scenarios
 
@@ -120,7 +122,7 @@ test "a term only changes to what a request says, and is only refused for being 
   var rng = random.new(seed)
   with_collective((Collective { sam, .. }) => {
     for _ in 0..8 {
-      expect sam.put("/licenses/L", json.encode(random_terms(edit rng))).status() == 200
+      define_license(sam, "L", random_terms(edit rng))
       before = sam.get("/licenses")
       wanted = json.parse(json.encode(random_terms(edit rng)))
 

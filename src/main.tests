@@ -5,8 +5,9 @@ import server/request_search
 import server/scenarios { anonymous, as_user, power_loss, Reply, start, TestClient }
 import ./catalog
 import ./scenes {
-  admit, ask_to_release, bundle_thanking, close_release, Collective, describe, Draft,
-  log_in_steward, release_of, revise, sign_up, supply, unpack, upload, with_collective, with_server,
+  admit, ask_to_release, bundle_thanking, close_release, Collective, define_license, describe,
+  Draft, log_in_steward, release_of, revise, sign_up, supply, unpack, upload, with_collective,
+  with_server,
 }
 
 with scenarios
@@ -29,7 +30,7 @@ fn set_up_member(name: Str) -> Customer {
   }
 
   expect revise(member, drawing, 1, corrected).status() == 201
-  expect sam.put("/licenses/NC", json.encode(catalog.licenses["NC"])).status() == 200
+  define_license(sam, "NC", catalog.licenses["NC"])
 
   (joined, _) = sign_up("{name}-applicant")
   passwords = "old_password={name}-applicant+password&new_password=a+new+password"

@@ -12,8 +12,8 @@ import ./notice
 import ./plan
 import ./report { Problem, Report }
 import ./scenes {
-  ask_to_release, bundle_thanking, close_release, describe, Draft, log_in_steward, revise, supply,
-  unpack, with_server,
+  ask_to_release, bundle_thanking, close_release, define_license, describe, Draft, log_in_steward,
+  revise, supply, unpack, with_server,
 }
 import ./state { Bundle, Bundles }
 import ./terms { LicenseIds, Licenses, Terms }
@@ -307,13 +307,10 @@ fn File.draft(self, name: Str, spelling: Int, given: [Text]) -> Draft {
 fn World.publish(self, steward: TestClient) -> List<Text> {
   // Terms can only mention licenses that are there already, so each is first defined without any.
   for id, terms in @table() {
-    plain = Terms { ..terms, remix_under: none, never_with: [] }
-    expect steward.put("/licenses/{id}", json.encode(plain)).status() == 200
+    define_license(steward, id, Terms { ..terms, remix_under: none, never_with: [] })
   }
 
-  for id, terms in @table() {
-    expect steward.put("/licenses/{id}", json.encode(terms)).status() == 200
-  }
+  for id, terms in @table() { define_license(steward, id, terms) }
 
   var given = List<Text>()
   for number, file in @files {
@@ -527,7 +524,7 @@ test "releases agree with the model, through corrections, changes of terms and c
             random_license(edit rng, own)
           }
 
-          expect sam.put("/licenses/{own}", json.encode(world.table()["{own}"])).status() == 200
+          define_license(sam, "{own}", world.table()["{own}"])
         }
         else => {
           number = rng.below(file_count)

@@ -4,15 +4,15 @@ import ./catalog
 import ./design { Attribution }
 import ./report { CreditView, Included, TermsView, WorkView }
 import ./scenes {
-  ask_to_release, bundle_of, close_release, describe, Draft, release_of, revise, sign_up, unpack,
-  upload, with_collective,
+  ask_to_release, bundle_of, close_release, define_license, describe, Draft, release_of, revise,
+  sign_up, unpack, upload, with_collective,
 }
 import ./state { Bundle }
 import ./terms { Terms }
+import ./workshop { hinge_by_cy, with_workshop, Workshop }
 
 with scenarios
 
-const hinge_by_cy = Draft { name: "hinge.scad", authors: ["Cy Okoro"] }
 const hinge_by_both = Draft { ..hinge_by_cy, authors: ["Cy Okoro", "Ann Lee"] }
 const by = catalog.licenses["BY"]
 const pass_on = "Pass on the editable originals, of the work and of any remix."
@@ -31,16 +31,14 @@ data Shop {
   archive: List<u8>,
 }
 
-// Ann's box borrows Cy's hinge. Bo has exported it, saved that as a kit, and released the kit.
-fn with_shop(scene: fn(Shop)) {
-  with_collective(people => {
-    (sam, ann, bo) = (people.sam, people.ann, people.bo)
-    define(sam, "SA", Terms { ..catalog.licenses["SA"], conditions: ["Say what you changed."] })
-    hinge = upload(ann, hinge_by_cy)
-    box = upload(ann, Draft { sources: [hinge] })
-    mesh =
-      upload(bo, Draft { name: "box.stl", authors: ["Bo Chen"], editable: false, original: box })
-    kit = bundle_of(bo, [mesh])
+// Bo has released the workshop's kit.
+fn with_release(scene: fn(Shop)) {
+  with_workshop(thanks: [], (Workshop { sam, ann, bo, hinge, box, mesh, kit }) => {
+    define_license(sam, "SA", Terms {
+      ..catalog.licenses["SA"],
+      conditions: ["Say what you changed."],
+    })
+
     made = ask_to_release(bo, "bundle", kit)
     expect made.status() == 201
     release = made.text_at("id")
@@ -51,10 +49,6 @@ fn with_shop(scene: fn(Shop)) {
     archive = bo.get("/bundles/{kit}/download").bytes()
     scene(Shop { sam, ann, bo, bo_id, hinge, box, mesh, kit, release, notice, archive })
   })
-}
-
-fn define(steward: TestClient, license: Str, terms: Terms) {
-  expect steward.put("/licenses/{license}", json.encode(terms)).status() == 200
 }
 
 // Checks a release's standing, all that has been added and removed, and what can be fetched.
@@ -123,7 +117,7 @@ fn Shop.originals(self) -> List<Included> {
 }
 
 test "a release outlives its bundle and a restart" {
-  with_shop(shop => {
+  with_release(shop => {
     Shop { bo, release, kit, .. } = shop
     at = bo.get("/releases/{release}").text_at("at")
     nothing = `{"credits":[],"works":[],"files":[],"terms":[]}`
@@ -157,7 +151,7 @@ test "a release outlives its bundle and a restart" {
 }
 
 test "a member can release anyone's bundle, and owns that release" {
-  with_shop((Shop { ann, kit, box, mesh, .. }) => {
+  with_release((Shop { ann, kit, box, mesh, .. }) => {
     made = ask_to_release(ann, "bundle", kit)
     expect made.status() == 201 and made.json_at("files") == json.encode([mesh])
     expect made.text_at("owner") == ann.get("/files/{box}").text_at("uploader")
@@ -165,7 +159,7 @@ test "a member can release anyone's bundle, and owns that release" {
 }
 
 test "a release takes a name, a place, and exactly one of a bundle and stored files" {
-  with_shop((Shop { bo, kit, mesh, .. }) => {
+  with_release((Shop { bo, kit, mesh, .. }) => {
     of_kit = `"bundle":"` + kit + `"`
     for fields in [
       `"name":"Kit","place":"Shop"`,
@@ -188,7 +182,7 @@ test "a release takes a name, a place, and exactly one of a bundle and stored fi
 }
 
 test "there's nothing to fetch for what wasn't released" {
-  with_shop((Shop { bo, kit, .. }) => {
+  with_release((Shop { bo, kit, .. }) => {
     for part in ["", "/notice", "/download"] {
       for id in [kit, "x".repeat(4_000)] { expect bo.get("/releases/{id}{part}").status() == 404 }
     }
@@ -196,7 +190,7 @@ test "there's nothing to fetch for what wasn't released" {
 }
 
 test "a choice that's withheld gets what its download would" {
-  with_shop((Shop { bo, release, .. }) => {
+  with_release((Shop { bo, release, .. }) => {
     lid = describe(bo, Draft {})
     refused = ask_to_release(bo, "files", [lid])
     expect refused.status() == 409 and refused.body == bo.get("/files/{lid}/download").body
@@ -207,7 +201,7 @@ test "a choice that's withheld gets what its download would" {
 }
 
 test "a forgotten author puts a release out of date, until that's undone" {
-  with_shop(shop => {
+  with_release(shop => {
     Shop { ann, bo, hinge, release, .. } = shop
     expect bo.delete("/bundles/{shop.kit}").status() == 204
     corrected = revise(ann, hinge, 1, hinge_by_both)
@@ -223,11 +217,11 @@ test "a forgotten author puts a release out of date, until that's undone" {
 }
 
 test "a new spelling and a new title leave a release current" {
-  with_shop(shop => {
+  with_release(shop => {
     Shop { sam, ann, hinge, release, .. } = shop
     corrected = revise(ann, hinge, 1, Draft { authors: ["CY OKORO"] })
     expect named_by(corrected) == [release]
-    define(sam, "BY", Terms { ..by, title: "Credit only" })
+    define_license(sam, "BY", Terms { ..by, title: "Credit only" })
     shop.expect_standing(release, :current)
 
     expect shop.notice.contains("Cy Okoro") and shop.notice.contains("BY: Attribution")
@@ -237,7 +231,7 @@ test "a new spelling and a new title leave a release current" {
 }
 
 test "a release's files stay in the order that they were released in" {
-  with_shop(shop => {
+  with_release(shop => {
     ann = shop.ann
     (logo, box) = (upload(ann, Draft { license: "SA" }), upload(ann, Draft { license: "SA" }))
     lid = upload(ann, Draft { license: "SA", sources: [logo, box] })
@@ -251,8 +245,8 @@ test "a release's files stay in the order that they were released in" {
 }
 
 test "a change of terms shows the originals and the sentence that a release lacks" {
-  with_shop(shop => {
-    define(shop.sam, "BY", Terms { ..by, requires_source: true })
+  with_release(shop => {
+    define_license(shop.sam, "BY", Terms { ..by, requires_source: true })
     shop.expect_standing(shop.release, :outdated, added: Difference {
       files: shop.originals(),
       terms: [TermsView { license: "BY", title: "Attribution", conditions: [pass_on] }],
@@ -269,7 +263,7 @@ test "a change of terms shows the originals and the sentence that a release lack
 }
 
 test "a release is withheld once its files would be" {
-  with_shop(shop => {
+  with_release(shop => {
     Shop { ann, bo, hinge, release, .. } = shop
     expect revise(ann, hinge, 1, Draft { ..hinge_by_cy, license: "SA" }).status() == 201
     conditions: List<Text> = [
@@ -294,7 +288,7 @@ test "a release is withheld once its files would be" {
 }
 
 test "a release is withheld even if nothing has been added or removed" {
-  with_shop(shop => {
+  with_release(shop => {
     ann = shop.ann
     (logo, lid) = (upload(ann, Draft { license: "SA" }), upload(ann, Draft {}))
     release = release_of(ann, [logo, lid])
@@ -304,7 +298,7 @@ test "a release is withheld even if nothing has been added or removed" {
 }
 
 test "a source that's dropped shows as removed, as the release recorded it" {
-  with_shop(shop => {
+  with_release(shop => {
     Shop { ann, hinge, box, release, .. } = shop
     removed = Difference { ..shop.hinge_credit("Cy Okoro"), works: [shop.hinge_under("BY")] }
     dropped = revise(ann, box, 1, Draft {})
@@ -318,7 +312,7 @@ test "a source that's dropped shows as removed, as the release recorded it" {
 }
 
 test "its owner closes a release that's been replaced, and it stays closed" {
-  with_shop(shop => {
+  with_release(shop => {
     Shop { sam, ann, bo, hinge, release, .. } = shop
     expect revise(ann, hinge, 1, hinge_by_both).status() == 201
     replacement = release_of(bo, [shop.mesh])
@@ -347,7 +341,7 @@ test "its owner closes a release that's been replaced, and it stays closed" {
 }
 
 test "a steward can close a release that's withheld, which stays its owner's" {
-  with_shop(shop => {
+  with_release(shop => {
     Shop { sam, ann, release, .. } = shop
     expect revise(ann, shop.hinge, 1, Draft { ..hinge_by_cy, license: "SA" }).status() == 201
     expect close_release(sam, "typo").status() == 404
@@ -362,7 +356,7 @@ test "a steward can close a release that's withheld, which stays its owner's" {
 }
 
 test "of two who close a release at once, only one does" {
-  with_shop((Shop { sam, bo, release, .. }) => {
+  with_release((Shop { sam, bo, release, .. }) => {
     (first, second) = simulate(only: [], () => {
       tasks.all(() => close_release(bo, release), () => close_release(sam, release))
     })
@@ -374,9 +368,9 @@ test "of two who close a release at once, only one does" {
 }
 
 test "a correction names a release whose archive has the file, even once nothing leads to that" {
-  with_shop(shop => {
+  with_release(shop => {
     Shop { ann, bo, hinge, box, mesh, .. } = shop
-    define(shop.sam, "BY", Terms { ..by, requires_source: true })
+    define_license(shop.sam, "BY", Terms { ..by, requires_source: true })
     with_originals = release_of(bo, [mesh])
 
     // This leaves both releases withheld, and they're named all the same.
@@ -391,7 +385,7 @@ test "a correction names a release whose archive has the file, even once nothing
 
 test "a release that's made during a correction either has it, or is named by it" {
   set_time_limit(5m)
-  with_shop(shop => {
+  with_release(shop => {
     Shop { ann, bo, hinge, mesh, .. } = shop
     with_di = Draft { authors: ["Cy Okoro", "Di Novak"] }
     (release, corrected) = simulate(only: [], () => {
@@ -410,7 +404,7 @@ test "a release that's made during a correction either has it, or is named by it
 }
 
 test "the list has each release up to its standing, and only for members" {
-  with_shop((Shop { bo, release, .. }) => {
+  with_release((Shop { bo, release, .. }) => {
     (listed, shown) = (bo.get("/releases").json_at("items.0"), bo.get("/releases/{release}").body)
     expect listed.ends_with(`"standing":"current"}`) and shown.starts_with(listed.trim_suffix("}"))
 
@@ -422,7 +416,7 @@ test "the list has each release up to its standing, and only for members" {
 }
 
 test "following the list's pages gives each release that's asked for, once and oldest first" {
-  with_shop(shop => {
+  with_release(shop => {
     Shop { ann, bo, bo_id, .. } = shop
     (logo, lid) = (upload(ann, Draft {}), upload(ann, Draft { editable: false }))
     var made: List<(Text, Bool, Standing)> = [(shop.release, true, :current)]
@@ -551,7 +545,7 @@ test "an older bundle's thanks are printed and released as they were saved" {
 }
 
 test "a correction names the same releases, however many of the files in one it affects" {
-  with_shop(shop => {
+  with_release(shop => {
     Shop { ann, hinge, release, .. } = shop
     remixes = List.filled_by(each(1, 40), _ => upload(ann, Draft { sources: [hinge] }))
     _ = release_of(ann, [upload(ann, Draft {})])

@@ -3,6 +3,8 @@ import json { Json }
 import server/scenarios { Reply, TestClient, anonymous, as_user }
 import ./catalog
 import ./main
+import ./tar { text_at }
+import ./terms { Terms }
 
 pub const steward_settings = ["STEWARD_NAME=sam", "STEWARD_PASSWORD=sam password"]
 
@@ -27,15 +29,17 @@ pub fn log_in(name: Str) -> TestClient {
 
 pub fn log_in_steward() -> TestClient { log_in("sam") }
 
+pub fn define_license(steward: TestClient, license: Str, terms: Terms) {
+  expect steward.put("/licenses/{license}", json.encode(terms)).status() == 200
+}
+
 pub data Collective { sam: TestClient, ann: TestClient, bo: TestClient }
 
 // Runs a scene with the catalog's table of terms, the steward Sam, and the members Ann and Bo.
 pub fn with_collective(scene: fn(Collective)) {
   with_server(() => {
     sam = log_in_steward()
-    for id, terms in catalog.licenses {
-      expect sam.put("/licenses/{id}", json.encode(terms)).status() == 200
-    }
+    for id, terms in catalog.licenses { define_license(sam, id, terms) }
 
     scene(Collective { sam, ann: admit(sam, "ann"), bo: admit(sam, "bo") })
   })
@@ -127,8 +131,8 @@ pub fn unpack(reply: Reply) -> List<Text> {
   bytes = reply.bytes()
   var entries = List<Text>(), at = 0
   while bytes[at] != 0 {
-    (name, folder) = (field(bytes, at, 100), field(bytes, at + 345, 155))
-    size = Int(field(bytes, at + 124, 12).parse_digits(8) else panic("a size is in octal"))
+    (name, folder) = (text_at(bytes, at, 100), text_at(bytes, at + 345, 155))
+    size = Int(text_at(bytes, at + 124, 12).parse_digits(8) else panic("a size is in octal"))
     path = if folder.is_empty() { name } else { "{folder}/{name}" }
     entries.push("{path}: {bytes[at + 512..at + 512 + size].utf8_lossy()}")
     at += 512 + size.round_up(512)
@@ -137,5 +141,3 @@ pub fn unpack(reply: Reply) -> List<Text> {
   expect bytes.size == at + 1024
   entries
 }
-
-fn field(bytes: [u8], at: Size, width: Size) -> Text { bytes[at..at + width].cut(0).0.utf8_lossy() }

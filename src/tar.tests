@@ -1,4 +1,5 @@
-fn text_at(block: [u8], at: Size, width: Size) -> Text {
+// The text in a field of a header, up to its padding.
+pub fn text_at(block: [u8], at: Size, width: Size) -> Text {
   block[at..at + width].cut(0).0.utf8_lossy()
 }
 

@@ -5,25 +5,13 @@ import ./scenes {
   ask_to_release, ask_to_thank, bundle_of, bundle_thanking, Collective, Draft, release_of, revise,
   unpack, upload, with_collective,
 }
+import ./workshop { hinge_by_cy, with_workshop, Workshop }
 
 with scenarios
 
-const hinge_by_cy = Draft { name: "hinge.scad", authors: ["Cy Okoro"] }
 const all_credits = "CREDITS\nCy Okoro [1]\nAnn Lee [2]\nBo Chen [3]\n\n"
 
-data Workshop { ann: TestClient, bo: TestClient, hinge: Text, mesh: Text, kit: Text }
-
-// Ann's box borrows Cy's hinge. Bo has exported it, and saved that as a kit that thanks Eve and Di.
-fn with_workshop(scene: fn(Workshop)) {
-  with_collective((Collective { ann, bo, .. }) => {
-    hinge = upload(ann, hinge_by_cy)
-    box = upload(ann, Draft { sources: [hinge] })
-    mesh =
-      upload(bo, Draft { name: "box.stl", authors: ["Bo Chen"], editable: false, original: box })
-    kit = bundle_thanking(bo, [mesh], ["Eve Adler", "Di Novak"])
-    scene(Workshop { ann, bo, hinge, mesh, kit })
-  })
-}
+fn with_thanks(scene: fn(Workshop)) { with_workshop(thanks: ["Eve Adler", "Di Novak"], scene) }
 
 // Checks that a bundle's notice is `opening` and then the mesh's own works and conditions, and that
 // its download has that notice and the mesh's own files.
@@ -39,7 +27,7 @@ fn Workshop.expect_notice(self, bundle: Str, opening: Str) {
 }
 
 test "a bundle's notice has its thanks between the credits and the works, even after a restart" {
-  with_workshop(shop => {
+  with_thanks(shop => {
     for _ in 0..2 {
       shop.expect_notice(shop.kit, "{all_credits}THANKS\nEve Adler\nDi Novak\n\n")
       expect shop.bo.get("/bundles/{shop.kit}/notice").body.starts_with("""
@@ -63,7 +51,7 @@ test "a bundle's notice has its thanks between the credits and the works, even a
 }
 
 test "with nobody to thank, a bundle's notice is its file's own" {
-  with_workshop((Workshop { bo, mesh, .. }) => {
+  with_thanks((Workshop { bo, mesh, .. }) => {
     own = bo.get("/files/{mesh}/notice").body
     expect own.starts_with("{all_credits}WORKS\n")
     for kit in [bundle_of(bo, [mesh]), bundle_thanking(bo, [mesh], [])] {
@@ -73,7 +61,7 @@ test "with nobody to thank, a bundle's notice is its file's own" {
 }
 
 test "a name that's given twice is printed as first spelled, in its first place" {
-  with_workshop(shop => {
+  with_thanks(shop => {
     kit = bundle_thanking(shop.bo, [shop.mesh], ["Di Novak", "Eve Adler", "DI NOVAK"])
     shop.expect_notice(kit, "{all_credits}THANKS\nDi Novak\nEve Adler\n\n")
 
@@ -83,7 +71,7 @@ test "a name that's given twice is printed as first spelled, in its first place"
 }
 
 test "all 64 names are printed, in order" {
-  with_workshop(shop => {
+  with_thanks(shop => {
     testers = List.filled_by(64, i => "Tester {i + 1}")
     kit = bundle_thanking(shop.bo, [shop.mesh], testers)
     shop.expect_notice(kit, "{all_credits}THANKS\n{testers.join("\n")}\n\n")
@@ -91,7 +79,7 @@ test "all 64 names are printed, in order" {
 }
 
 test "an author who is both credited and thanked is named once, in the credits" {
-  with_workshop(shop => {
+  with_thanks(shop => {
     kit = bundle_thanking(shop.bo, [shop.mesh], ["Cy Okoro", "Eve Adler", "ANN  LEE"])
     shop.expect_notice(kit, "{all_credits}THANKS\nEve Adler\n\n")
     shop.expect_notice(bundle_thanking(shop.bo, [shop.mesh], ["bo chen"]), all_credits)
@@ -99,7 +87,7 @@ test "an author who is both credited and thanked is named once, in the credits" 
 }
 
 test "a correction moves a name between the thanks and the credits" {
-  with_workshop(shop => {
+  with_thanks(shop => {
     kit = bundle_thanking(shop.bo, [shop.mesh], ["cy okoro", "eve adler"])
     shop.expect_notice(kit, "{all_credits}THANKS\neve adler\n\n")
 
@@ -114,7 +102,7 @@ test "a correction moves a name between the thanks and the credits" {
 }
 
 test "thanks change nothing in a report, whether or not the bundle is withheld" {
-  with_workshop((Workshop { ann, bo, hinge, mesh, kit }) => {
+  with_thanks((Workshop { ann, bo, hinge, mesh, kit, .. }) => {
     first = bo.get("/bundles/{kit}/notice").body
     expect bo.get("/bundles/{kit}/report").body == bo.get("/files/{mesh}/report").body
 
@@ -131,7 +119,7 @@ test "thanks change nothing in a report, whether or not the bundle is withheld" 
 }
 
 test "a release of a bundle keeps its thanks, which are no difference, and one of files has none" {
-  with_workshop((Workshop { bo, mesh, kit, .. }) => {
+  with_thanks((Workshop { bo, mesh, kit, .. }) => {
     (of_kit, of_mesh) = (ask_to_release(bo, "bundle", kit).text_at("id"), release_of(bo, [mesh]))
     notice = bo.get("/bundles/{kit}/notice").body
     archive = bo.get("/bundles/{kit}/download").bytes()
@@ -152,7 +140,7 @@ test "a release of a bundle keeps its thanks, which are no difference, and one o
 }
 
 test "a release takes no thanks of its own" {
-  with_workshop((Workshop { bo, mesh, kit, .. }) => {
+  with_thanks((Workshop { bo, mesh, kit, .. }) => {
     for choice in [`"bundle":` + json.encode(kit), `"files":` + json.encode([mesh])] {
       for thanks in [`["Eve Adler"]`, "[]"] {
         body = `{"name":"Kit","place":"Our shop page",` + choice + `,"thanks":` + thanks + `}`
@@ -165,7 +153,7 @@ test "a release takes no thanks of its own" {
 }
 
 test "a release that only thanks someone is outdated once they're owed credit" {
-  with_workshop((Workshop { ann, bo, hinge, kit, .. }) => {
+  with_thanks((Workshop { ann, bo, hinge, kit, .. }) => {
     release = ask_to_release(bo, "bundle", kit).text_at("id")
     by_both = Draft { ..hinge_by_cy, authors: ["Cy Okoro", "Eve Adler"] }
     expect revise(ann, hinge, 1, by_both).status() == 201
@@ -178,7 +166,7 @@ test "a release that only thanks someone is outdated once they're owed credit" {
 }
 
 test "a bundle that's deleted as it's released has its thanks recorded, or isn't released" {
-  with_workshop((Workshop { ann, bo, kit, .. }) => {
+  with_thanks((Workshop { ann, bo, kit, .. }) => {
     notice = bo.get("/bundles/{kit}/notice").body
     (made, deleted) = simulate(only: [], () => {
       tasks.all(() => ask_to_release(ann, "bundle", kit), () => bo.delete("/bundles/{kit}"))
@@ -223,7 +211,7 @@ test "a thanked name can't have square brackets, or be a heading" {
 }
 
 test "no heading, credit or work of a notice can be thanked, however it's spelled" {
-  with_workshop((Workshop { bo, mesh, kit, .. }) => {
+  with_thanks((Workshop { bo, mesh, kit, .. }) => {
     var lines = List<Text>()
     for section in bo.get("/bundles/{kit}/notice").body.split_text("\n\n") {
       lines.extend(section.lines().map(line => copy line).filter(line => line.has('[')))
