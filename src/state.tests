@@ -26,7 +26,7 @@ fn sample() -> State {
   state.contents.add("box", "cube();")
   state.bundles.put("kit", kit)
   state.files.put("remix", file_of("cy", ["box"]))
-  state.corrections.put(("remix", 1), correction_by("cy", by_bo))
+  state.corrections.put(("remix", 1), correction_by("cy"))
   state
 }
 
@@ -94,7 +94,7 @@ test "the table has at most 100 licenses" {
     == "The table of terms is full."
 }
 
-fn correction_by(member: Str, after: Attribution) -> Correction {
+fn correction_by(member: Str, after: Attribution = by_bo) -> Correction {
   Correction {
     member,
     at: Moment.epoch(),
@@ -105,10 +105,15 @@ fn correction_by(member: Str, after: Attribution) -> Correction {
   }
 }
 
-// Corrects the box, and records that.
-fn correct(edit state: State, member: Str, attribution: Attribution) {
-  state.files.put("box", Design { ..box(), attribution, revision: 2 })
-  state.corrections.put(("box", 2), correction_by(member, attribution))
+// Gives the box this attribution and revision, and saves the record, whether or not that agrees.
+fn correct_box(
+  edit state: State,
+  record: Correction,
+  attribution: Attribution = by_bo,
+  revision: Int = 2,
+) {
+  state.files.put("box", Design { ..box(), attribution, revision })
+  state.corrections.put(("box", revision), record)
 }
 
 const by_bo = Attribution { authors: ["Bo Chen"], license: "BY", sources: [], editable: true }
@@ -116,8 +121,8 @@ const by_bo = Attribution { authors: ["Bo Chen"], license: "BY", sources: [], ed
 test "only its uploader or a steward can change a file" {
   rule = "only its uploader or a steward can change a file"
   member = each("ann", "sam")
-  expect is_allowed(member, state => correct(edit state, member, by_bo))
-  expect refusal("bo", state => correct(edit state, "bo", by_bo)) == rule
+  expect is_allowed(member, state => correct_box(edit state, correction_by(member)))
+  expect refusal("bo", state => correct_box(edit state, correction_by("bo"))) == rule
   expect refusal("bo", state => state.files.put("lid", file_of("ann"))) == rule
   expect refusal("di", state => state.files.put("lid", file_of("di"))) == rule
 }
@@ -172,7 +177,7 @@ test "no file is given empty contents, and one that has them can still be correc
   before.contents = Contents()
   expect refusal_in(before, "ann", state => {
     state.files.put("box", Design { ..empty_box, attribution: by_bo, revision: 2 })
-    state.corrections.put(("box", 2), correction_by("ann", by_bo))
+    state.corrections.put(("box", 2), correction_by("ann"))
   }) is none
 }
 
@@ -241,7 +246,7 @@ test "a member has at most 1,000 bundles" {
 
 test "no file is its own ancestor" {
   looped = Attribution { ..by_bo, sources: [each("box", "remix")] }
-  expect refusal("ann", state => correct(edit state, "ann", looped))
+  expect refusal("ann", state => correct_box(edit state, correction_by("ann", looped), looped))
     == "no file is its own ancestor"
 }
 
@@ -249,34 +254,28 @@ test "each change to an attribution is recorded" {
   rule = "each change to an attribution is recorded"
   unrecorded = Design { ..box(), attribution: by_bo, revision: 2 }
   expect refusal("ann", state => state.files.put("box", unrecorded)) == rule
-  expect refusal("ann", state => correct(edit state, "sam", by_bo)) == rule
+  expect refusal("ann", state => correct_box(edit state, correction_by("sam"))) == rule
 
-  made = correction_by("ann", by_bo)
+  made = correction_by("ann")
   for record in [
     Correction { ..made, before: by_bo },
     Correction { ..made, after: made.before },
     Correction { ..made, at: made.at - 1s },
   ] {
-    expect refusal("ann", state => correct_as(edit state, 2, record)) == rule
+    expect refusal("ann", state => correct_box(edit state, record)) == rule
   }
-}
-
-// Credits the box to Bo, whatever the record says.
-fn correct_as(edit state: State, revision: Int, record: Correction) {
-  state.files.put("box", Design { ..box(), attribution: by_bo, revision })
-  state.corrections.put(("box", revision), record)
 }
 
 test "a file's revision goes up by one with each correction, and at no other time" {
   rule = "each change to an attribution is recorded"
-  expect refusal("ann", state => correct_as(edit state, each(1, 3), correction_by("ann", by_bo)))
-    == rule
+  made = correction_by("ann")
+  expect refusal("ann", state => correct_box(edit state, made, revision: each(1, 3))) == rule
   expect refusal("ann", state => state.files.put("box", Design { ..box(), revision: 2 })) == rule
 }
 
 test "only a change to an attribution is recorded" {
   for key in [("box", 1), ("box", 2), ("typo", 2)] {
-    expect refusal("bo", state => state.corrections.put(key, correction_by("ann", by_bo)))
+    expect refusal("bo", state => state.corrections.put(key, correction_by("ann")))
       == "only a change to an attribution is recorded"
   }
 }
@@ -289,8 +288,8 @@ test "a correction names just the bundles that it affects" {
 
   for listed in ["kit remixed", "", "kit", "kit kit remixed", "kit remixed unrelated"] {
     affected_bundles = listed.words().map(id => Text(id))
-    record = Correction { ..correction_by("ann", by_bo), affected_bundles }
-    expect refusal_in(before, "ann", state => correct_as(edit state, 2, record))
+    record = Correction { ..correction_by("ann"), affected_bundles }
+    expect refusal_in(before, "ann", state => correct_box(edit state, record))
       == if listed == "kit remixed" {
         none
       } else {
@@ -307,11 +306,9 @@ test "a correction is never changed or removed" {
 test "a member makes at most 10,000 corrections" {
   earlier = each(9_999, 10_000)
   var before = sample()
-  for i in 0..earlier {
-    before.corrections.put(("older", i), correction_by("ann", by_bo))
-  }
+  for i in 0..earlier { before.corrections.put(("older", i), correction_by("ann")) }
 
-  expect refusal_in(before, "ann", state => correct(edit state, "ann", by_bo))
+  expect refusal_in(before, "ann", state => correct_box(edit state, correction_by("ann")))
     == if earlier < 10_000 { none } else { some("You have made too many corrections.") }
 }
 
@@ -428,7 +425,7 @@ test "a correction names just the releases that it affects" {
     each("remixed shipped", "", "remixed", "closed remixed shipped", "remixed shipped unrelated")
   names_releases = each(true, false)
   broken = refusal_in(before, "ann", state => {
-    correct_as(edit state, 2, Correction { ..correction_by("ann", by_bo), names_releases })
+    correct_box(edit state, Correction { ..correction_by("ann"), names_releases })
     state.recordings.add_affected("box", 2, listed.words().map(id => Text(id)))
   })
 
@@ -475,7 +472,7 @@ test "a member whose notices fill their 16 GiB can still make a correction" {
   var before = sample()
   add_release(edit before, "huge", Release { ..release_by("ann"), notice_size: (16 << 30) - 7 })
   expect refusal_in(before, "ann", state => {
-    correct_as(edit state, 2, Correction { ..correction_by("ann", by_bo), names_releases: true })
+    correct_box(edit state, Correction { ..correction_by("ann"), names_releases: true })
     state.recordings.add_affected("box", 2, ["huge"])
   }) is none
 }

@@ -1,3 +1,4 @@
+import json
 import server/scenarios { Reply }
 import ./scenes { Collective, describe, Draft, release_of, upload, with_collective }
 
