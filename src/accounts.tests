@@ -1,7 +1,11 @@
 import json
 import tasks
 import server/scenarios { Reply, anonymous, as_user, start, TestClient, wait }
-import ./scenes { admit, Collective, Draft, log_in_steward, sign_up, with_collective, with_server }
+import ./scenes {
+  admit, ask_to_release, Collective, Draft, log_in_steward, revise, sign_up, with_collective,
+  with_server,
+}
+import ./workshop { with_workshop, Workshop }
 
 with scenarios
 
@@ -65,6 +69,29 @@ fn people(steward: TestClient) -> List<Person> {
 
 fn stewards(steward: TestClient) -> List<Text> {
   people(steward).filter(person => person.role is :steward).map(person => person.name).sorted()
+}
+
+test "a dismissed member's files stay theirs and download as before, but only a steward corrects them" {
+  with_workshop(thanks: [], (Workshop { sam, ann, bo, hinge, box, mesh, kit }) => {
+    (id, release) = (ids(sam), ask_to_release(bo, "bundle", kit).text_at("id"))
+    archive = bo.get("/files/{mesh}/download")
+    expect archive.status() == 200
+    expect give_role(sam, id["ann"], "applicant") == 204
+
+    expect bo.get("/files/{box}").text_at("uploader") == id["ann"]
+    for path in ["/files/{mesh}/download", "/releases/{release}/download"] {
+      expect bo.get(path).bytes() == archive.bytes()
+    }
+
+    by_di = Draft { authors: ["Di Novak"] }
+    expect revise(ann, hinge, 1, by_di).status() == 403
+    corrected = revise(sam, hinge, 1, by_di)
+    expect corrected.status() == 201
+    expect corrected.json_at("affected_releases") == json.encode([release])
+
+    own = sam.put("/members/{id["sam"]}/role", `{"role":"member"}`)
+    expect own.status() == 403 and own.text_at("error") == "outranked"
+  })
 }
 
 const lax_terms = `{"title":"Lax","requires_credit":false,"requires_source":false}`
@@ -194,6 +221,17 @@ test "whichever roles are set at once, a steward is left" (changes: List<RoleCha
     statuses = simulate(only: [], () => tasks.map(changes, change => change.send(all, id)))
     expect statuses.all(status => status is 204 | 403)
     expect Who.all.any(who => role_shown_by(all.client(who)) is :steward)
+  })
+}
+
+test "logging out ends just that session, even after a restart" {
+  with_collective((Collective { bo, .. }) => {
+    sessions = [bo, scenes.log_in("bo")]
+    expect bo.post("/logout", "").status() == 204
+    expect sessions.map(client => client.get("/licenses").status()) == [401, 200]
+
+    start([])
+    expect sessions.map(client => client.get("/licenses").status()) == [401, 200]
   })
 }
 

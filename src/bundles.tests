@@ -1,8 +1,9 @@
 import json
 import server/scenarios { kill, start }
 import ./scenes {
-  ask_to_thank, bundle_of, bundle_thanking, Collective, describe, Draft, with_collective,
+  ask_to_thank, bundle_of, bundle_thanking, Collective, describe, Draft, unpack, with_collective,
 }
+import ./workshop { with_workshop, Workshop }
 
 with scenarios
 
@@ -25,6 +26,17 @@ test "a bundle needs at least one file, and all of them have to be stored" {
     expect ann.post("/bundles", `{"name":"Kit","files":[]}`).status() == 400
     expect ann.post("/bundles", `{"name":"Kit","files":["typo"]}`).text_at("error")
       == "unknown_file"
+  })
+}
+
+test "a bundle has up to 256 files, counting repeats, and its download has each once" {
+  with_workshop(thanks: [], (Workshop { bo, mesh, .. }) => {
+    kit = bundle_of(bo, List.filled(256, mesh))
+    paths = unpack(bo.get("/bundles/{kit}/download")).map(entry => copy entry.cut(':').0)
+    expect paths == ["NOTICE.txt", "files/{mesh}/box.stl"]
+
+    too_many = json.object().put("name", "Kit").put("files", List.filled(257, mesh))
+    expect bo.post("/bundles", too_many.finish()).status() == 400
   })
 }
 

@@ -2,11 +2,11 @@ import tasks
 import server/scenarios { Reply }
 import ./catalog
 import ./scenes {
-  bundle_of, Collective, define_license, describe, Draft, revise, supply, unpack, upload,
-  with_collective,
+  ask_to_release, bundle_of, Collective, define_license, describe, Draft, revise, supply, unpack,
+  upload, with_collective,
 }
 import ./terms { Terms }
-import ./workshop { mesh_by_bo }
+import ./workshop { mesh_by_bo, with_workshop, Workshop }
 
 with scenarios
 
@@ -87,6 +87,20 @@ test "a download has the notice, each chosen file once, and the required origina
 
     both = unpack(bo.get("/bundles/{bundle_of(bo, [box, mesh])}/download"))
     expect both[1..] == ["files/{box}/box.scad: box.scad", "files/{mesh}/box.stl: box.stl"]
+  })
+}
+
+test "a file, its bundle and their release download alike, each under its own name" {
+  with_workshop(thanks: [], (Workshop { bo, mesh, kit, .. }) => {
+    release = ask_to_release(bo, "bundle", kit).text_at("id")
+    archive = bo.get("/files/{mesh}/download").bytes()
+    for (kind, id) in [("file", mesh), ("bundle", kit), ("release", release)] {
+      download = bo.get("/{kind}s/{id}/download")
+      expect download.status() == 200 and download.bytes() == archive
+      name = "{kind}-{id}.tar"
+      expect download.header("content-disposition")
+        == "attachment; filename=\"{name}\"; filename*=UTF-8''{name}"
+    }
   })
 }
 

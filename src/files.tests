@@ -56,6 +56,20 @@ test "a file needs a safe name, authors that can be printed, and a list of sourc
   })
 }
 
+test "a file has up to 64 authors and 64 sources, counting repeats" {
+  with_collective((Collective { ann, .. }) => {
+    box = describe(ann, Draft {})
+    for (count, status) in [(64, 201), (65, 400)] {
+      for draft in [
+        Draft { authors: List.filled(count, "Ann Lee") },
+        Draft { sources: List.filled(count, box) },
+      ] {
+        expect ann.post("/files", json.encode(draft)).status() == status
+      }
+    }
+  })
+}
+
 test "a file's contents are supplied once, by its uploader or a steward" {
   with_collective((Collective { sam, ann, bo }) => {
     (box, lid) = (describe(ann, Draft {}), describe(ann, Draft {}))
@@ -103,12 +117,14 @@ test "an upload with no body isn't taken for a required source file" {
   })
 }
 
+// The Content-Digest of "cube(20);".
+const cube_digest = "sha-256=:hbRBishT+0YEvYXCCNSFLP+O0Ss55XcMPGUWcsTwjZI=:"
+
 test "an upload that doesn't match its digest is refused, and the file can still be supplied" {
   with_collective((Collective { ann, .. }) => {
     box = describe(ann, Draft {})
-    digest = "sha-256=:hbRBishT+0YEvYXCCNSFLP+O0Ss55XcMPGUWcsTwjZI=:"
     for (header, body) in [
-      (digest, "cube(2"),
+      (cube_digest, "cube(2"),
       ("nonsense", "cube(20);"),
       ("sha-512=:AAAA:", "cube(20);"),
     ] {
@@ -117,9 +133,33 @@ test "an upload that doesn't match its digest is refused, and the file can still
       expect ann.get("/files/{box}").json_at("content") == "null"
     }
 
-    with_both = ann.with_header("content-digest", "sha-512=:AAAA:, {digest}")
+    with_both = ann.with_header("content-digest", "sha-512=:AAAA:, {cube_digest}")
     expect supply(with_both, box, "cube(20);").status() == 200
     expect unpack(ann.get("/files/{box}/download"))[1..] == ["files/{box}/box.scad: cube(20);"]
+  })
+}
+
+test "an upload with several faults is refused for the first of them" {
+  with_collective((Collective { ann, bo, .. }) => {
+    lid = describe(ann, Draft { name: "lid.scad" })
+    plain = bo.with_header("content-digest", cube_digest)
+    wrapped = plain.with_header("content-encoding", "gzip")
+    partial = wrapped.with_header("content-range", "bytes 0-5/9")
+    for (client, body, status, code) in [
+      (partial, "", 400, "empty_upload"),
+      (partial, "cube(2", 400, "partial_upload"),
+      (wrapped, "cube(2", 415, "wrapped_upload"),
+      (plain, "cube(2", 400, "wrong_digest"),
+      (plain, "cube(20);", 403, "not_yours"),
+    ] {
+      refused = supply(client, lid, body)
+      expect refused.status() == status and refused.text_at("error") == code
+    }
+
+    uploader = ann.with_header("content-digest", cube_digest)
+    expect supply(uploader, lid, "cube(20);").status() == 200
+    again = supply(uploader, lid, "cube(20);")
+    expect again.status() == 409 and again.text_at("error") == "has_content"
   })
 }
 

@@ -55,6 +55,13 @@ test "no sequence of requests breaks a rule" (seed: request_search.Seed) {
   request_search.run(with_table, seed, set_up_member)
 }
 
+test "anyone can ask whether the server is up" {
+  with_server(() => {
+    reply = anonymous().get("/healthz")
+    expect reply.status() == 200 and reply.body == "ok"
+  })
+}
+
 fn keyed(client: TestClient, key: Str) -> TestClient { client.with_header("idempotency-key", key) }
 
 test "whatever fails, what was acknowledged is kept, and a retry isn't saved twice" {

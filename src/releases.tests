@@ -4,8 +4,8 @@ import ./catalog
 import ./design { Attribution }
 import ./report { CreditView, Included, TermsView, WorkView }
 import ./scenes {
-  ask_to_release, bundle_of, close_release, define_license, describe, Draft, release_of, revise,
-  sign_up, unpack, upload, with_collective,
+  ask_to_release, bundle_of, close_release, define_license, describe, Draft, pages_of, release_of,
+  revise, sign_up, unpack, upload, with_collective,
 }
 import ./state { Bundle }
 import ./terms { Terms }
@@ -89,16 +89,8 @@ fn named_by(correction: scenarios.Reply) -> List<Text> {
   json.parse(correction.body).at("affected_releases").decode<List<Text>>()
 }
 
-// The ids on each page of the list, following `next` to its end.
 fn pages(client: TestClient, query: Str = "") -> List<List<Text>> {
-  var found = List<List<Text>>(), from = ""
-  loop {
-    reply = client.get("/releases?from={from}&{query}")
-    expect reply.status() == 200
-    found.push(List.filled_by(reply.int_at("items.size"), i => reply.text_at("items.{i}.id")))
-    if reply.json_at("next") == "null" { return found }
-    from = reply.text_at("next")
-  }
+  pages_of(client, "/releases?{query}", "id")
 }
 
 fn Shop.hinge_under(self, license: Str) -> WorkView {
@@ -164,6 +156,12 @@ test "a release takes a name, a place, and exactly one of a bundle and stored fi
     for fields in [
       `"name":"Kit","place":"Shop"`,
       `"name":"Kit","place":"Shop","files":["` + mesh + `"],` + of_kit,
+    ] {
+      unclear = bo.post("/releases", "\{{fields}}")
+      expect unclear.status() == 400 and unclear.text_at("error") == "bundle_or_files"
+    }
+
+    for fields in [
       `"name":"Kit","place":"Shop","files":[]`,
       `"name":"Kit",` + of_kit,
       `"name":"Kit","place":"Two\nlines",` + of_kit,
@@ -178,6 +176,13 @@ test "a release takes a name, a place, and exactly one of a bundle and stored fi
 
     refused = ask_to_release(bo, "files", [mesh, "typo"])
     expect refused.status() == 400 and refused.text_at("error") == "unknown_file"
+  })
+}
+
+test "a release has up to 256 files, counting repeats" {
+  with_workshop(thanks: [], (Workshop { bo, mesh, .. }) => {
+    expect ask_to_release(bo, "files", List.filled(256, mesh)).status() == 201
+    expect ask_to_release(bo, "files", List.filled(257, mesh)).status() == 400
   })
 }
 

@@ -125,6 +125,19 @@ pub fn close_release(client: TestClient, id: Str) -> Reply {
   client.post("/releases/{id}/close", `{"reason":"Replaced on the shop page."}`)
 }
 
+// One field of the items on each page of a list, following `next` until it's null. The path has to
+// have a query.
+pub fn pages_of(client: TestClient, path: Str, field: Str) -> List<List<Text>> {
+  var found = List<List<Text>>(), from = ""
+  loop {
+    reply = client.get("{path}&from={from}")
+    expect reply.status() == 200
+    found.push(List.filled_by(reply.int_at("items.size"), i => reply.text_at("items.{i}.{field}")))
+    if reply.json_at("next") == "null" { return found }
+    from = reply.text_at("next")
+  }
+}
+
 // Reads a download, and returns each entry as "path: contents".
 pub fn unpack(reply: Reply) -> List<Text> {
   expect reply.status() == 200
