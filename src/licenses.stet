@@ -4,12 +4,13 @@ import json { Json }
 import server/http { Request, Response }
 import server/verbs { Verbs }
 import ./access { Member, Steward }
-import ./state { database, patient, State }
+import ./state { database, State }
 import ./terms { Conditions, LicenseId, LicenseIds, Terms, Title }
+import ./patience
 
 pub fn add_routes(edit router: http.Router<Text>) {
   router.read("GET /licenses", list)
-  router.with(patient, group => group.write("PUT /licenses/:id", define))
+  router.with(patience.patient, group => group.write("PUT /licenses/:id", define))
 }
 
 data LicenseList is Json { licenses: Map<Text, Terms> }

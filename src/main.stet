@@ -28,7 +28,7 @@
 // - A release is changed, removed or given another owner, or a correction overlooks one.
 //   `State.rules` and impact.stet prove that no route does those.
 // - Releases stop a correction or a change of terms. They're on disk, neither of those edits one,
-//   and both are `patient` (state.stet). That's only tested.
+//   and both are `patient` (patience.stet). That's only tested.
 // - Large releases make a small write fail. Every route has the CPU time for its share of the
 //   store's work on them, which is only tested (slow/).
 // - A license loses a term that no steward's request lifted. licenses.stet proves that its `save`

@@ -22,9 +22,10 @@ import ./standing {
   check_up, Checkup, compare, glance_at, is_current, is_todays, max_compared_names, plan_today,
   Standing,
 }
-import ./state { Choice, Closing, database, Holdings, Release, State, with_retries }
+import ./state { Choice, Closing, database, Holdings, Release, State }
 import ./terms { Sentence, Title }
 import ./thanks { Thanks }
+import ./patience
 
 pub fn add_routes(edit router: http.Router<Text>) {
   router.read("GET /releases", list)
@@ -92,7 +93,7 @@ fn Filter.allows(self, standing: Standing?) -> Bool {
 const max_releases_per_page = 1_000
 
 fn list(_: Member, request: Request, wanted: Wanted, filter: Filter) -> Listing<Summary> {
-  with_retries(() => database.read(request, state => {
+  patience.with_retries(() => database.read(request, state => {
     page_of(state, wanted, filter, max_releases_per_page, max_compared_names)
   }))
 }
@@ -217,7 +218,7 @@ fn create(member: Member, request: Request, new: NewRelease) -> Response {
     any chosen_by(_, asked) returned chosen { asked == new and chosen.1 == saved }
   }
 
-  with_retries(() => database.write(request, member.caller, (state, tx) => {
+  patience.with_retries(() => database.write(request, member.caller, (state, tx) => {
     access.check_is_member(tx)
     (files, thanks) = chosen_by(state, new)
     all_stored = files.all(file => state.files.has(file))

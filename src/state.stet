@@ -1,6 +1,4 @@
 // The stored data, and the rules that every change to it has to follow.
-import error
-import server/http
 import server/saved_state { Tx }
 import server/store
 import ./access
@@ -117,25 +115,6 @@ pub fn State.affected_releases(self, id: Str, revision: Int, record: Correction)
 }
 
 pub const database = saved_state.Database<State>.new()
-
-// For a write that has to go through, whatever has been released. It may have to wait behind large
-// releases, or read a great many. On a route with a `time_limit`, a change has no limit on its CPU.
-pub const patient = http.Options { time_limit: 1h }
-
-const max_tries = 3
-
-// For a read or a write that computes for over a second between reads of the disk. While the store
-// digests large releases, it may end one of those with 503, and another try gets the newer files.
-pub fn with_retries<T>(attempt: fn() -> T fails error.Error) -> T {
-  for _ in 1..max_tries {
-    return attempt() catch e {
-      if e.status == 503 and e.had_no_effect() { continue }
-      fail e
-    }
-  }
-
-  attempt()
-}
 
 pub State is saved_state.Stored {
   keeps_members = true

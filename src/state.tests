@@ -476,19 +476,3 @@ test "a member whose notices fill their 16 GiB can still make a correction" {
     state.recordings.add_affected("box", 2, ["huge"])
   }) is none
 }
-
-test "only a 503 that had no effect is tried again, and not for ever" {
-  (failure, expected_tries) = each(
-    (error.new(503), max_tries),
-    (error.new(503).as_partly_done(), 1),
-    (error.new(507), 1),
-    (error.conflict(), 1),
-  )
-  var tries = 0
-  expect with_retries<Int>(() => {
-    tries += 1
-    fail failure
-  }) fails error.Error { .. }
-
-  expect tries == expected_tries
-}
