@@ -3,54 +3,10 @@
 // change often breaks a second one too.
 import server/members
 import ./catalog { content_of }
-import ./contents { Content }
-import ./design { Attribution, Design, Sources }
-import ./manifest { Manifest }
-
-const plain = Terms { title: "Plain", requires_credit: true, requires_source: false }
-const kit = Bundle { name: "Kit", owner: "ann", files: ["box"] }
-
-fn file_of(uploader: Str, sources: Sources = [], license: Str = "BY") -> Design {
-  attribution = Attribution { authors: ["Ann Lee"], license, sources, editable: true }
-  Design { name: "box.scad", uploader, attribution }
-}
-
-fn box() -> Design { Design { ..file_of("ann"), content: content_of("cube();") } }
-
-// Ann has uploaded the file "box" and saved the bundle "kit". Cy has remixed the box, and made a
-// correction.
-fn sample() -> State {
-  var state = State {}
-  state.licenses.put("BY", plain)
-  state.files.put("box", box())
-  state.contents.add("box", "cube();")
-  state.bundles.put("kit", kit)
-  state.files.put("remix", file_of("cy", ["box"]))
-  state.corrections.put(("remix", 1), correction_by("cy"))
-  state
-}
-
-// Returns the first rule that `user_id` would break by this edit, or its message if it has one. Sam
-// is the only steward, and Di is only an applicant.
-fn refusal_in(before: State, user_id: Str, make_edit: fn(edit State)) -> Text? {
-  role = match user_id {
-    "sam" => access.steward_rank
-    "di" => 0
-    else => access.member_rank
-  }
-
-  var after = copy before, tx = saved_state.fake_tx(user_id, Moment.epoch(), role)
-  make_edit(edit after)
-  saved_state.run_rules(before, after, edit tx)
-  tx.broken_rule.map(broken => "{broken.text()}")
-}
-
-fn refusal(user_id: Str, make_edit: fn(edit State)) -> Text? {
-  refusal_in(sample(), user_id, make_edit)
-}
-
-fn is_allowed(user_id: Str, make_edit: fn(edit State)) -> Bool {
-  refusal(user_id, make_edit) is none
+import ./design { Attribution, Design }
+import ./sample_store {
+  add_lid, add_release, box, by_bo, closed_by, correct_box, correction_by, file_of, is_allowed, kit,
+  plain, refusal, refusal_in, release_by, sample,
 }
 
 // Returns the rule that a caller would break by making an applicant of themselves, or of another.
@@ -88,36 +44,6 @@ test "a license is never removed, and mentions only others in the table" {
   }
 }
 
-test "the table has at most 100 licenses" {
-  expect is_allowed("sam", state => for i in 1..100 { state.licenses.put("L{i}", plain) })
-  expect refusal("sam", state => for i in 1..101 { state.licenses.put("L{i}", plain) })
-    == "The table of terms is full."
-}
-
-fn correction_by(member: Str, after: Attribution = by_bo) -> Correction {
-  Correction {
-    member,
-    at: Moment.epoch(),
-    reason: "Oops.",
-    before: box().attribution,
-    after,
-    affected_bundles: ["kit"],
-  }
-}
-
-// Gives the box this attribution and revision, and saves the record, whether or not that agrees.
-fn correct_box(
-  edit state: State,
-  record: Correction,
-  attribution: Attribution = by_bo,
-  revision: Int = 2,
-) {
-  state.files.put("box", Design { ..box(), attribution, revision })
-  state.corrections.put(("box", revision), record)
-}
-
-const by_bo = Attribution { authors: ["Bo Chen"], license: "BY", sources: [], editable: true }
-
 test "only its uploader or a steward can change a file" {
   rule = "only its uploader or a steward can change a file"
   member = each("ann", "sam")
@@ -142,12 +68,6 @@ test "a file is never removed or replaced" {
 
 test "stored bytes are never lost" {
   expect refusal("sam", state => state.contents = Contents()) == "stored bytes are never lost"
-}
-
-// Adds a file whose row has this size, and stores this many bytes for it.
-fn add_lid(edit state: State, size: Size, stored: Size) {
-  state.files.put("lid", Design { ..file_of("bo"), content: Content { size, sha256: "" } })
-  state.contents.add("lid", List.filled(stored, u8(0)))
 }
 
 test "a file's size is that of its stored bytes" {
@@ -189,22 +109,6 @@ test "a file names a license in the table, and files that were stored" {
   }
 }
 
-test "a member has at most 10,000 files" {
-  file = file_of("ann")
-  expect is_allowed("ann", state => for i in 1..10_000 { state.files.put("{i}", file) })
-  expect refusal("ann", state => for i in 1..10_001 { state.files.put("{i}", file) })
-    == "You have too many files."
-}
-
-test "a member has at most 16 GiB" {
-  excess = each(0, 1)
-  var before = sample()
-  content = Content { size: (16 << 30) - 7, sha256: "" }
-  before.files.put("scan", Design { ..file_of("bo"), content })
-  expect refusal_in(before, "bo", state => add_lid(edit state, 7 + excess, 7 + excess))
-    == if excess == 0 { none } else { some("That member has no room for more contents.") }
-}
-
 test "only its owner or a steward can change a bundle" {
   rule = "only its owner or a steward can change a bundle"
   expect is_allowed(each("ann", "sam"), state => state.bundles.remove("kit"))
@@ -236,12 +140,6 @@ test "no new thanks pass for a credit or a heading, though older ones stay" {
   older.bundles.put("kit", misleading)
   expect refusal_in(older, "ann", state => state.bundles.put("new", kit)) is none
   expect refusal_in(older, "ann", state => state.bundles.remove("kit")) is none
-}
-
-test "a member has at most 1,000 bundles" {
-  expect is_allowed("ann", state => for i in 1..1_000 { state.bundles.put("{i}", kit) })
-  expect refusal("ann", state => for i in 1..1_001 { state.bundles.put("{i}", kit) })
-    == "You have too many bundles."
 }
 
 test "no file is its own ancestor" {
@@ -303,35 +201,6 @@ test "a correction is never changed or removed" {
     == "a correction is never changed or removed"
 }
 
-test "a member makes at most 10,000 corrections" {
-  earlier = each(9_999, 10_000)
-  var before = sample()
-  for i in 0..earlier { before.corrections.put(("older", i), correction_by("ann")) }
-
-  expect refusal_in(before, "ann", state => correct_box(edit state, correction_by("ann")))
-    == if earlier < 10_000 { none } else { some("You have made too many corrections.") }
-}
-
-const unlisted = Manifest { credits: [], works: [], files: [], terms: [] }
-
-fn release_by(owner: Str) -> Release {
-  Release {
-    name: "Kit",
-    place: "Shop",
-    owner,
-    at: Moment.epoch(),
-    files: ["box"],
-    originals: [],
-    notice_size: 7,
-  }
-}
-
-fn add_release(edit state: State, id: Str, release: Release) {
-  state.releases.put(id, release)
-  state.recordings.add(id, "CREDITS", unlisted)
-  for file in release.held() { state.holdings.put((file, id), ()) }
-}
-
 // Returns the rule that this edit would break, once Bo has released the box as "shop".
 fn refusal_once_released(user_id: Str, make_edit: fn(edit State)) -> Text? {
   var before = sample()
@@ -387,10 +256,6 @@ test "a release stays its owner's, and is never changed or removed" {
   }
 }
 
-fn closed_by(member: Str, at: Moment = Moment.epoch(), reason: Sentence = "Replaced.") -> Release {
-  Release { ..release_by("bo"), closed: Closing { member, at, reason } }
-}
-
 test "only its owner or a steward closes a release, once and in their own name" {
   rule = "only its owner or a steward closes a release, once and in their own name"
   user = each("bo", "sam")
@@ -435,44 +300,4 @@ test "a correction names just the releases that it affects" {
     } else {
       some("a correction names just the releases that it affects")
     }
-}
-
-test "a member makes at most 10,000 releases, closed or not, and can still close them" {
-  earlier = each(9_999, 10_000)
-  var before = sample()
-  before.releases.put("open", release_by("bo"))
-  for i in 1..earlier { before.releases.put("{i}", closed_by("bo")) }
-
-  expect refusal_in(before, "bo", state => add_release(edit state, "shop", release_by("bo")))
-    == if earlier < 10_000 { none } else { some("You have made too many releases.") }
-  expect refusal_in(before, "ann", state => add_release(edit state, "shop", release_by("ann")))
-    is none
-  expect refusal_in(before, "bo", state => state.releases.put("open", closed_by("bo"))) is none
-}
-
-test "a member's contents and notices share their 16 GiB" {
-  excess = each(0, 1)
-  var before = sample()
-  before.files.put("scan", Design {
-    ..file_of("bo"),
-    content: Content { size: 8 << 30, sha256: "" },
-  })
-
-  before.releases.put("huge", Release { ..closed_by("bo"), notice_size: (8 << 30) - 7 + excess })
-
-  expect refusal_in(before, "bo", state => add_release(edit state, "shop", release_by("bo")))
-    == if excess == 0 { none } else { some("You have no room for that release's notice.") }
-  expect refusal_in(before, "bo", state => add_lid(edit state, 7, 7))
-    == if excess == 0 { none } else { some("That member has no room for more contents.") }
-  expect refusal_in(before, "ann", state => add_release(edit state, "shop", release_by("ann")))
-    is none
-}
-
-test "a member whose notices fill their 16 GiB can still make a correction" {
-  var before = sample()
-  add_release(edit before, "huge", Release { ..release_by("ann"), notice_size: (16 << 30) - 7 })
-  expect refusal_in(before, "ann", state => {
-    correct_box(edit state, Correction { ..correction_by("ann"), names_releases: true })
-    state.recordings.add_affected("box", 2, ["huge"])
-  }) is none
 }
