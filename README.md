@@ -194,7 +194,7 @@ Those two routes are the only ones that make a release or save terms. A new one 
 its own.
 
 **Proved of every route that saves,** including any that's added later (`State.rules` in
-src/state.stet). No change skips these proofs.
+src/rules.stet). No change skips these proofs.
 - No file is its own ancestor. A new store has no loop, and no change can add one
   (src/acyclic.stet). A loop that's found is a real one.
 - Each change to an attribution is recorded, and no record is made up, changed or removed. The
@@ -220,7 +220,7 @@ were saved before a rule was added.
 **Checked as each change is saved:** the rules above once more, and two that aren't proved. Those are
 the quotas, and that only a steward sets a role, and never their own. So a steward is always left,
 given that the library refuses a change whose caller has just been dismissed, which is only tested.
-Each rule has a test that breaks it on purpose (src/state.tests).
+Each rule has a test that breaks it on purpose (src/rules.tests).
 
 **Tested:** reports, notices, corrections, releases and the running server's downloads are compared with a
 slow model (src/model.tests). Other tests cover each route, simultaneous requests, crashes and disk
