@@ -5,9 +5,9 @@ import json { Json }
 import server/http { Created, Reply, Request, Response }
 import server/verbs { Verbs }
 import ./access { Member }
+import ./one_line { Title }
 import ./paging { Listing, Wanted }
 import ./state { Bundle, Choice, database }
-import ./terms { Title }
 import ./thanks { may_be_thanked, NewThanks, Thanks }
 
 pub fn add_routes(edit router: http.Router<Text>) {

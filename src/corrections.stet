@@ -9,16 +9,16 @@ import ./design { Attribution }
 import ./files
 import ./impact
 import ./lineage { Loop }
+import ./one_line { Sentence }
 import ./paging { Listing, Wanted }
+import ./patience { patient, with_retries }
 import ./state { Correction, database }
-import ./terms { Sentence }
-import ./patience
 
 pub fn add_routes(edit router: http.Router<Text>) {
   router.read("GET /files/:id/corrections", list)
   router.read("GET /files/:id/bundles", preview)
 
-  router.with(patience.patient, group => {
+  router.with(patient, group => {
     // allow(mass-assignment): a correction replaces the whole attribution.
     group.write("POST /files/:id/corrections", correct)
   })
@@ -87,7 +87,7 @@ fn correct(
   body: http.Later<json.Doc>,
 ) -> Response {
   mentions_original = body.read().root().get("original") is not none
-  patience.with_retries(() => database.write(request, member.caller, (state, tx) => {
+  with_retries(() => database.write(request, member.caller, (state, tx) => {
     was = error.found(state.files.get(id))
     var file = was
     access.check_may_change(tx, file.uploader)

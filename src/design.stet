@@ -2,24 +2,10 @@
 import json { Json }
 import server/store
 import ./contents { Content }
-import ./terms { is_one_line, LicenseId }
+import ./one_line { AuthorName, FileName }
+import ./terms { LicenseId }
 
 pub type FileId = Text where it.size <= 64
-
-// A name becomes the last part of a path in a download, so it mustn't lead to another folder.
-pub type FileName = Text
-  where is_file_name(it),
-    "must be one line of up to 100 bytes, with no slash or backslash, and control characters and invisible direction marks aren't allowed"
-
-fn is_file_name(text: Str) -> Bool {
-  text.size <= 100
-    and is_one_line(text)
-    and not (text.has('/') or text.has('\\') or text == "." or text == "..")
-}
-
-pub type AuthorName = Text
-  where it.size <= 200 and is_one_line(it),
-    "must be one line of up to 200 bytes, and control characters and invisible direction marks aren't allowed"
 
 pub type Authors = List<AuthorName> where 1 <= it.size <= 64, "must have 1 to 64 names"
 pub type Sources = List<FileId> where it.size <= 64, "must have at most 64 ids"

@@ -7,7 +7,8 @@ import server/http { Created, Reply, Request, Response }
 import server/verbs { Verbs }
 import ./access { Member }
 import ./contents { Content, max_content_bytes }
-import ./design { Attribution, Design, FileName }
+import ./design { Attribution, Design }
+import ./one_line { FileName }
 import ./paging { Listing, Wanted }
 import ./state { database, State }
 

@@ -4,13 +4,14 @@ import json { Json }
 import server/http { Request, Response }
 import server/verbs { Verbs }
 import ./access { Member, Steward }
+import ./one_line { Title }
+import ./patience { patient }
 import ./state { database, State }
-import ./terms { Conditions, LicenseId, LicenseIds, Terms, Title }
-import ./patience
+import ./terms { Conditions, LicenseId, LicenseIds, Terms }
 
 pub fn add_routes(edit router: http.Router<Text>) {
   router.read("GET /licenses", list)
-  router.with(patience.patient, group => group.write("PUT /licenses/:id", define))
+  router.with(patient, group => group.write("PUT /licenses/:id", define))
 }
 
 data LicenseList is Json { licenses: Map<Text, Terms> }

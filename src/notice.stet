@@ -1,9 +1,9 @@
 // The notice that travels with a download.
 import ./credits { author_key, Credits }
 import ./lineage { Work }
+import ./one_line { is_one_line }
 import ./plan { Plan }
 import ./report
-import ./terms { is_one_line }
 import ./thanks { names_to_list, thanked, Thanks }
 
 const nobody = "None of these works asks for credit."

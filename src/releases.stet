@@ -14,7 +14,9 @@ import ./downloads { Outcome }
 import ./lineage
 import ./manifest { Difference, Manifest, manifest_of }
 import ./notice
+import ./one_line { Sentence, Title }
 import ./paging { Listing, Wanted }
+import ./patience { with_retries }
 import ./plan { Plan }
 import ./recordings { Recordings }
 import ./report { Problem }
@@ -23,9 +25,7 @@ import ./standing {
   Standing,
 }
 import ./state { Choice, Closing, database, Holdings, Release, State }
-import ./terms { Sentence, Title }
 import ./thanks { Thanks }
-import ./patience
 
 pub fn add_routes(edit router: http.Router<Text>) {
   router.read("GET /releases", list)
@@ -93,7 +93,7 @@ fn Filter.allows(self, standing: Standing?) -> Bool {
 const max_releases_per_page = 1_000
 
 fn list(_: Member, request: Request, wanted: Wanted, filter: Filter) -> Listing<Summary> {
-  patience.with_retries(() => database.read(request, state => {
+  with_retries(() => database.read(request, state => {
     page_of(state, wanted, filter, max_releases_per_page, max_compared_names)
   }))
 }
@@ -218,7 +218,7 @@ fn create(member: Member, request: Request, new: NewRelease) -> Response {
     any chosen_by(_, asked) returned chosen { asked == new and chosen.1 == saved }
   }
 
-  patience.with_retries(() => database.write(request, member.caller, (state, tx) => {
+  with_retries(() => database.write(request, member.caller, (state, tx) => {
     access.check_is_member(tx)
     (files, thanks) = chosen_by(state, new)
     all_stored = files.all(file => state.files.has(file))

@@ -5,8 +5,9 @@ import ./catalog { content_of }
 import ./contents { Content }
 import ./design { Attribution, Design, Sources }
 import ./manifest { Manifest }
+import ./one_line { Sentence }
 import ./state { Bundle, Closing, Correction, Release, State }
-import ./terms { Sentence, Terms }
+import ./terms { Terms }
 
 pub const plain = Terms { title: "Plain", requires_credit: true, requires_source: false }
 pub const kit = Bundle { name: "Kit", owner: "ann", files: ["box"] }

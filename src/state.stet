@@ -5,8 +5,9 @@ import server/saved_state
 import server/store
 import ./contents { Contents }
 import ./design { Attribution, Designs, FileId }
+import ./one_line { Sentence, Title }
 import ./recordings { Recordings }
-import ./terms { Sentence, Terms, Title }
+import ./terms { Terms }
 import ./thanks { Thanks }
 
 pub type Choice = List<FileId> where 1 <= it.size <= 256, "must have 1 to 256 ids"

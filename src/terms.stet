@@ -1,21 +1,6 @@
 // The collective's table of terms, which has a row for each license.
 import json { Json }
-import unicode
-
-// Text that's printed in a notice has to be visible, and a line break in it could pass for a line
-// of the notice's own.
-pub fn is_one_line(text: Str) -> Bool {
-  text.chars.any(char => not char.is_space() and not unicode.is_default_ignorable(char))
-    and not text.chars.any(char => char.is_unsafe_to_print())
-}
-
-pub type Title = Text
-  where it.size <= 200 and is_one_line(it),
-    "must be one line of up to 200 bytes, and control characters and invisible direction marks aren't allowed"
-
-pub type Sentence = Text
-  where it.size <= 1_000 and is_one_line(it),
-    "must be one line of up to 1000 bytes, and control characters and invisible direction marks aren't allowed"
+import ./one_line { Sentence, Title }
 
 pub type LicenseId = Text
   where is_license_id(it), "must be a letter or digit, and up to 63 more or any of . + -"

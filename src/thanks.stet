@@ -1,7 +1,7 @@
 // The people whom a bundle thanks. A plan is made without them, so they can't change who is
 // credited, what's included or whether it's withheld.
 import ./credits { author_key, Credits }
-import ./design { AuthorName }
+import ./one_line { AuthorName }
 
 pub type Thanks = List<AuthorName> where it.size <= 64, "must have at most 64 names"
 
