@@ -5,6 +5,7 @@ import json { Json }
 import server/http { Created, Reply, Request, Response }
 import server/verbs { Verbs }
 import ./access { Member }
+import ./choices { check_all_stored }
 import ./one_line { Title }
 import ./paging { Listing, Wanted }
 import ./state { Bundle, Choice, database }
@@ -45,8 +46,7 @@ data NewBundle is Json { name: Title, files: Choice, thanks: NewThanks = [] }
 fn create(member: Member, request: Request, new: NewBundle) -> Response {
   database.write(request, member.caller, (state, tx) => {
     access.check_is_member(tx)
-    all_stored = new.files.all(file => state.files.has(file))
-    error.check(all_stored, "one of those files isn't in the store", "unknown_file")
+    check_all_stored(state, new.files)
     id = tx.new_id()
     bundle = Bundle { name: new.name, owner: tx.user_id, files: new.files, thanks: new.thanks }
     prove every name in new.thanks { may_be_thanked(name) }

@@ -6,6 +6,7 @@ import server/http { Request, Response }
 import server/verbs { Verbs }
 import ./access { Member }
 import ./archive { Archive }
+import ./choices { is_todays, plan_today }
 import ./notice
 import ./plan { Plan }
 import ./report { Problem }
@@ -46,48 +47,40 @@ pub fn add_routes(edit router: http.Router<Text>) {
 
 type Subject = bundle | file
 
-fn look_up(state: State, subject: Subject, id: Str) -> Plan {
+data Found { plan: Plan, thanks: Thanks }
+
+fn look_up(state: State, subject: Subject, id: Str) -> Found {
   claim if succeeds {
     match subject {
-      :bundle => state.bundles.row(id) is some(bundle) and result.is_for(state.files, bundle.files)
-      :file => result.is_for(state.files, [id])
+      :bundle => state.bundles.row(id) is some(bundle)
+        and is_todays(result.plan, state, bundle.files)
+        and result.thanks == bundle.thanks
+      :file => is_todays(result.plan, state, [id]) and result.thanks.is_empty()
     }
   }
 
-  claim if succeeds {
-    every license: Text { result.licenses.get(license) == state.licenses.row(license) }
-  }
-
-  licenses = state.licenses.all().to_map()
   match subject {
-    :bundle => plan.plan_for(state.files, licenses, error.found(state.bundles.get(id)).files)
+    :bundle => {
+      bundle = error.found(state.bundles.get(id))
+      Found { plan: plan_today(state, bundle.files), thanks: bundle.thanks }
+    }
     :file => {
       if not state.files.has(id) { fail error.not_found() }
-      plan.plan_for(state.files, licenses, [id])
+      Found { plan: plan_today(state, [id]), thanks: [] }
     }
-  }
-}
-
-fn thanks_of(state: State, subject: Subject, id: Str) -> Thanks {
-  claim if succeeds {
-    match subject {
-      :bundle => state.bundles.row(id)?.thanks == result
-      :file => result.is_empty()
-    }
-  }
-
-  match subject {
-    :bundle => error.found(state.bundles.get(id)).thanks
-    :file => []
   }
 }
 
 spec fn has_found_thanks(subject: Subject, id: Str, thanks: Thanks) -> Bool {
-  any thanks_of(_, kind, key) returned found { kind == subject and key == id and found == thanks }
+  any look_up(_, kind, key) returned found {
+    kind == subject and key == id and found.thanks == thanks
+  }
 }
 
 fn report_reply(request: Request, subject: Subject, id: Str) -> Response {
-  database.read(request, state => http.json_of(200, report.report_on(look_up(state, subject, id))))
+  database.read(request, state => {
+    http.json_of(200, report.report_on(look_up(state, subject, id).plan))
+  })
 }
 
 fn notice_reply(request: Request, subject: Subject, id: Str) -> Response {
@@ -95,8 +88,8 @@ fn notice_reply(request: Request, subject: Subject, id: Str) -> Response {
 
   database.read(request, state => {
     found = look_up(state, subject, id)
-    if found.is_withheld() { return refusal(found) }
-    http.text(200, notice.notice_for(found, thanks_of(state, subject, id)))
+    if found.plan.is_withheld() { return refusal(found.plan) }
+    http.text(200, notice.notice_for(found.plan, found.thanks))
   })
 }
 
@@ -114,10 +107,10 @@ fn download(request: Request, subject: Subject, id: Str, edit out: http.Stream) 
 
   outcome = database.read(request, state => {
     found = look_up(state, subject, id)
-    if found.is_withheld() {
-      Outcome.refused(refusal(found))
+    if found.plan.is_withheld() {
+      Outcome.refused(refusal(found.plan))
     } else {
-      :ready(archive.archive_for(found, thanks_of(state, subject, id)))
+      :ready(archive.archive_for(found.plan, found.thanks))
     }
   })
 

@@ -9,6 +9,7 @@ import server/saved_state { Tx }
 import server/verbs { Verbs }
 import ./access { Member }
 import ./archive
+import ./choices { check_all_stored, is_todays, plan_today }
 import ./design { FileId }
 import ./downloads { Outcome }
 import ./lineage
@@ -21,8 +22,7 @@ import ./plan { Plan }
 import ./recordings { Recordings }
 import ./report { Problem }
 import ./standing {
-  check_up, Checkup, compare, glance_at, is_current, is_todays, max_compared_names, plan_today,
-  Standing,
+  check_up, Checkup, compare, glance_at, is_current, max_compared_names, Standing,
 }
 import ./state { Choice, Closing, database, Holdings, Release, State }
 import ./thanks { Thanks }
@@ -221,8 +221,7 @@ fn create(member: Member, request: Request, new: NewRelease) -> Response {
   with_retries(() => database.write(request, member.caller, (state, tx) => {
     access.check_is_member(tx)
     (files, thanks) = chosen_by(state, new)
-    all_stored = files.all(file => state.files.has(file))
-    error.check(all_stored, "one of those files isn't in the store", "unknown_file")
+    check_all_stored(state, files)
     today = plan_today(state, files)
     if today.is_withheld() { return downloads.refusal(today) }
 

@@ -1,9 +1,10 @@
 // Whether a release is still what's owed today.
 import json { Json }
+import ./choices { is_todays, plan_today }
 import ./lineage
 import ./manifest { Difference, Manifest, manifest_of }
 import ./plan { Plan }
-import ./state { Choice, Release, State }
+import ./state { Release, State }
 
 pub type Standing = closed | withheld | outdated | current
 pub Standing is Json
@@ -14,17 +15,6 @@ pub data Checkup {
   standing: Standing,
   added: Difference,
   removed: Difference,
-}
-
-pub spec fn is_todays(today: Plan, state: State, chosen: [Text]) -> Bool {
-  today.is_for(state.files, chosen)
-    and every license: Text { today.licenses.get(license) == state.licenses.row(license) }
-}
-
-pub fn plan_today(state: State, chosen: Choice) -> Plan {
-  claim is_todays(result, state, chosen)
-
-  plan.plan_for(state.files, state.licenses.all().to_map(), chosen)
 }
 
 // Compares what the stored release `id` recorded with what its files call for in this state.
