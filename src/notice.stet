@@ -6,6 +6,14 @@ import ./plan { Plan }
 import ./report
 import ./thanks { names_to_list, thanked, Thanks }
 
+// A notice's parts, in order. thanks.stet keeps a thanked name from passing for one's heading.
+pub table Section | heading: Str {
+  credits         | "CREDITS"
+  thanks          | "THANKS"
+  works           | "WORKS"
+  conditions      | "SHARING CONDITIONS"
+}
+
 const nobody = "None of these works asks for credit."
 
 // How a notice refers to some works, as in "[1, 4]".
@@ -79,7 +87,7 @@ fn people_sections(credits: Credits, thanks: Thanks) -> Text {
   if names.is_empty() { return credits_section(credits) }
 
   prove every name in names { not name.has('\n') } by { has_no_break(name) }
-  [credits_section(credits), section("THANKS", names)].join("\n")
+  [credits_section(credits), section(Section.thanks.heading, names)].join("\n")
 }
 
 fn credits_section(credits: Credits) -> Text {
@@ -88,7 +96,7 @@ fn credits_section(credits: Credits) -> Text {
 
   var lines = credits.map((_, credit) => "{credit.name} {numbers(credit.works)}")
   if credits.is_empty() { lines.push(nobody) }
-  section("CREDITS", lines)
+  section(Section.credits.heading, lines)
 }
 
 fn section(title: Str, lines: [Text]) -> Text {
@@ -112,7 +120,7 @@ fn works_section(plan: Plan) -> Text {
   claim result.parts('\n')[0] == "WORKS"
   claim numbers_works(result, plan.lineage.works)
 
-  var text = "WORKS\n"
+  var text = "{Section.works.heading}\n"
   for at, work in plan.lineage.works {
     invariant text.starts_with("WORKS\n")
     invariant text.ends_with("\n") and numbers_works(text, plan.lineage.works[..at])
@@ -132,7 +140,7 @@ fn works_section(plan: Plan) -> Text {
 }
 
 fn conditions_section(plan: Plan) -> Text {
-  var text = "SHARING CONDITIONS\n"
+  var text = "{Section.conditions.heading}\n"
   for terms in report.terms_in(plan) {
     text.add("{terms.license}: {terms.title}\n")
     for condition in terms.conditions { text.add("    {condition}\n") }

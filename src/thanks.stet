@@ -1,19 +1,21 @@
 // The people whom a bundle thanks. A plan is made without them, so they can't change who is
 // credited, what's included or whether it's withheld.
 import ./credits { author_key, Credits }
+import ./notice { Section }
 import ./one_line { AuthorName }
 
 pub type Thanks = List<AuthorName> where it.size <= 64, "must have at most 64 names"
-
-const headings = ["CREDITS", "THANKS", "WORKS", "SHARING CONDITIONS"]
 
 // A thanked name is a line of the notice, so it mustn't pass for a heading, or for a credit or a
 // work, which have numbers in square brackets. Older bundles may thank such names.
 pub fn may_be_thanked(name: Str) -> Bool {
   key = author_key(name)
-  not (name.has('[') or name.has(']') or headings.any(heading => author_key(heading) == key))
+  not (name.has('[')
+    or name.has(']')
+    or Section.all.any(section => author_key(section.heading) == key))
 }
 
+// A message can't be built from parts, so this one repeats the headings.
 pub type ThankedName = AuthorName
   where may_be_thanked(it), "can't have [ or ], or be CREDITS, THANKS, WORKS or SHARING CONDITIONS"
 
