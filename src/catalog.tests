@@ -1,6 +1,8 @@
 // The tests' table of terms, and a small store of files for those that need no server. There, a
 // file's id is also its name.
-import ./contents { Content, digest_of }
+import codec
+import sha256
+import ./contents { Content }
 import ./design { Attribution, Design, Designs, Sources }
 import ./terms { Licenses, Terms }
 
@@ -34,7 +36,9 @@ pub fn export_of(original: Str, license: Str = "BY") -> Attribution {
   Attribution { ..editable(license: license), editable: false, original }
 }
 
-pub fn content_of(bytes: [u8]) -> Content { Content { size: bytes.size, sha256: digest_of(bytes) } }
+pub fn content_of(bytes: [u8]) -> Content {
+  Content { size: bytes.size, sha256: codec.hex(sha256.sha256(bytes)) }
+}
 
 // Each file has contents, unless it's listed in `empty`.
 pub fn stored(entries: [(Str, Attribution)], empty: [Str] = []) -> Designs {

@@ -1,7 +1,5 @@
 // Keeps the bytes of design files. They're in the store, on disk, so that a file's bytes and the
 // row which says that it has them are saved in one change.
-import codec
-import sha256
 import server/store
 import ./design { Designs }
 
@@ -11,10 +9,8 @@ pub const max_content_bytes = 50 << 20
 // A download only holds one chunk in memory at a time.
 const chunk_bytes = 256 << 10
 
-// What a file's row says about its bytes.
+// What a file's row says about its bytes. `sha256` is in hex.
 pub data Content { size: Size, sha256: Text }
-
-pub fn digest_of(bytes: [u8]) -> Text { codec.hex(sha256.sha256(bytes)) }
 
 pub fn Content.chunk_count(self) -> Int { @size.ceil_div(chunk_bytes) }
 

@@ -3,6 +3,7 @@ import codec
 import error
 import format { Flat }
 import json { Json }
+import sha256
 import server/http { Created, Reply, Request, Response }
 import server/verbs { Verbs }
 import ./access { Member }
@@ -92,11 +93,10 @@ fn check_is_plain_file(request: Request) {
   }
 }
 
-// Nor must bytes that were damaged on the way. `sha256` is the body's, in hex. If the header gives
-// two, the body has to match both.
-fn check_digest(request: Request, sha256: Str) {
+// Contents never change, so bytes that were damaged on the way mustn't be stored. `hash` is the
+// body's SHA-256. If the header gives two, the body has to match both.
+fn check_digest(request: Request, hash: [u8]) {
   header = request.header_bytes("content-digest") else return
-  hash = codec.from_hex(sha256) else panic("it's in hex")
   given = header.split(',').map(it => it.trim()).filter(it => it.cut('=').0 == "sha-256")
   error.check(
     not given.is_empty() and given.all(it => it == "sha-256=:{codec.base64(hash)}:"),
@@ -108,8 +108,8 @@ fn check_digest(request: Request, sha256: Str) {
 fn upload(member: Member, request: Request, id: Str, body: http.Body) -> Response {
   error.check(not body.bytes.is_empty(), "the body is empty, so send the file", "empty_upload")
   check_is_plain_file(request)
-  sha256 = contents.digest_of(body.bytes)  // Other writers would wait for this inside the change.
-  check_digest(request, sha256)
+  hash = sha256.sha256(body.bytes)  // Other writers would wait for this inside the change.
+  check_digest(request, hash)
   database.write(request, member.caller, (state, tx) => {
     var file = error.found(state.files.get(id))
     access.check_may_change(tx, file.uploader)
@@ -117,7 +117,7 @@ fn upload(member: Member, request: Request, id: Str, body: http.Body) -> Respons
       fail error.conflict("contents never change, so add a new file instead", code: "has_content")
     }
 
-    file.content = Content { size: body.bytes.size, sha256 }
+    file.content = Content { size: body.bytes.size, sha256: codec.hex(hash) }
     state.files.put(id, file)
     state.contents.add(id, body.bytes)
     http.json_of(200, view(id, file))
