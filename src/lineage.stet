@@ -59,26 +59,6 @@ pub fn trace(files: Designs, ids: [Text]) -> Lineage {
   lineage
 }
 
-// A file takes more to work through than its one author would, since it may have many sources.
-pub const min_names_per_file = 2
-
-// How many authors the stored files `ids` and their ancestors have, counting a name once for each
-// file that gives it, and at least two for a file. It's none past `limit`, and looks no further.
-pub fn count_names(files: Designs, ids: [Text], limit: Int) -> Int? {
-  var found = Set.of(ids), waiting = found.keys(), names = 0
-  while waiting.pop() is some(id) {
-    file = files.get(id) else panic("a file is never removed")
-    names += max(file.attribution.authors.size, min_names_per_file)
-    if names > limit { return none }
-
-    for parent in file.attribution.parents() {
-      if found.add(parent) { waiting.push(parent) }
-    }
-  }
-
-  names
-}
-
 // Finds a loop that the stored file `id` is on, or descends from.
 pub fn find_loop(files: Designs, id: Str) -> Loop? {
   claim if result is none {

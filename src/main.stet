@@ -24,7 +24,7 @@
 // - A release is called current, or downloads, though it isn't what's owed today. standing.stet
 //   proves when it's current, and archive.stet can't be given one that lacks a credit or a file.
 // - One large release stops the list, or can't be closed. releases.stet proves that closing
-//   compares nothing, and the list gives up at a limit (standing.stet), which is only tested.
+//   compares nothing, and the list gives up at a limit (release_list.stet), which is only tested.
 // - A release is changed, removed or given another owner, or a correction overlooks one.
 //   `State.rules` and impact.stet prove that no route does those.
 // - Releases stop a correction or a change of terms. They're on disk, neither of those edits one,
@@ -55,6 +55,7 @@ import ./corrections
 import ./downloads
 import ./files
 import ./licenses
+import ./release_list
 import ./releases
 import ./state { database }
 
@@ -72,6 +73,7 @@ fn add_routes(edit router: http.Router<Text>) {
   router.with(http.Options { memory: 2 << 30 }, group => {
     corrections.add_routes(edit group)
     downloads.add_routes(edit group)
+    release_list.add_routes(edit group)
     releases.add_routes(edit group)
   })
 }

@@ -3,7 +3,6 @@
 import bytes { Bytes }
 import json { Json }
 import ./credits { author_key, Credit, owes }
-import ./lineage { min_names_per_file }
 import ./plan { Plan }
 import ./report { CreditView, Included, sentence_key, TermsView, WorkView }
 
@@ -96,11 +95,6 @@ proof fn keeps_the_credits(listed: Manifest, plan: Plan) {
       and listed.credits.has(credit)
       and listed.is_for_work(credit, work.id)
   }
-}
-
-// The fewest names that its works can have given, as `lineage.count_names` counts them.
-pub fn Manifest.fewest_names(self) -> Int {
-  max(@works.size * min_names_per_file, @credits.sum(credit => credit.works.size))
 }
 
 // What one manifest has and another lacks, in the order and the spelling of the first.

@@ -16,45 +16,21 @@ import ./lineage
 import ./manifest { Difference, Manifest, manifest_of }
 import ./notice
 import ./one_line { Sentence, Title }
-import ./paging { Listing, Wanted }
 import ./patience { with_retries }
 import ./plan { Plan }
 import ./recordings { Recordings }
+import ./release_list { as_listed, count_names, summary, Summary }
 import ./report { Problem }
-import ./standing {
-  check_up, Checkup, compare, glance_at, is_current, max_compared_names, Standing,
-}
+import ./standing { check_up, Checkup, compare }
 import ./state { Choice, Closing, database, Holdings, Release, State }
 import ./thanks { Thanks }
 
 pub fn add_routes(edit router: http.Router<Text>) {
-  router.read("GET /releases", list)
   router.read("GET /releases/:id", show)
   router.read("GET /releases/:id/notice", show_notice)
   router.stream("GET /releases/:id/download", download)
   router.write("POST /releases", create)
   router.write("POST /releases/:id/close", close)
-}
-
-data ClosingView { member: Text, at: Moment, reason: Text }
-
-data Summary {
-  id: Text,
-  name: Text,
-  place: Text,
-  owner: Text,
-  at: Moment,
-  files: Choice,
-  closed: ClosingView?,
-  standing: Text,
-}
-
-Summary is Json { writes_null = true }
-
-fn summary(id: Str, release: Release, standing: Standing?) -> Summary {
-  Release { name, place, owner, at, files, .. } = release
-  closed = release.closed.map(it => ClosingView { member: it.member, at: it.at, reason: it.reason })
-  Summary { id, name, place, owner, at, files, closed, standing: standing?.name else "unknown" }
 }
 
 data ReleaseView is Json {
@@ -68,75 +44,12 @@ data ReleaseView is Json {
 fn view(id: Str, release: Release, take checkup: Checkup) -> ReleaseView {
   Checkup { today, standing, added, removed, .. } = take checkup
   ReleaseView {
-    summary: Flat(summary(id, release, standing)),
+    summary: Flat(summary(id, release, as_listed(standing))),
     added,
     removed,
     problem_count: today.problem_count(),
     problems: report.problems_in(today),
   }
-}
-
-data Filter is http.Query { owner: Text?, standing: Standing? }
-
-// A release whose standing is unknown may need its owner's attention, so it's listed with those
-// that do.
-fn Filter.allows(self, standing: Standing?) -> Bool {
-  wanted = @standing else return true
-  match standing {
-    some(known) => known == wanted
-    none => wanted is :outdated | :withheld
-  }
-}
-
-// A standing has to be worked out from a whole ancestry. So a page ends early once it has looked at
-// this many releases, or gone through as many names as one of them may have.
-const max_releases_per_page = 1_000
-
-fn list(_: Member, request: Request, wanted: Wanted, filter: Filter) -> Listing<Summary> {
-  with_retries(() => database.read(request, state => {
-    page_of(state, wanted, filter, max_releases_per_page, max_compared_names)
-  }))
-}
-
-spec fn Summary.is_true_if_current(self, state: State) -> Bool {
-  @standing != "current"
-    or (state.releases.row(@id) is some(release) and is_current(state, @id, release))
-}
-
-// `next` is the id of the last release that was looked at, whether or not it's listed.
-fn page_of(
-  state: State,
-  wanted: Wanted,
-  filter: Filter,
-  max_releases: Int,
-  max_names: Int,
-) -> Listing<Summary> {
-  claim every item in result.items { item.is_true_if_current(state) }
-
-  // As in other lists, a cursor that was never given out gets the first page.
-  from = if state.releases.has(wanted.from) { wanted.from[..] } else { "" }
-  ids = match filter.owner {
-    some(owner) =>
-      state.releases.all_with_key(it => it.owner, owner).after(from).limit(max_releases + 1).keys()
-    none => state.releases.all().after(from).limit(max_releases + 1).keys()
-  }
-
-  var items = List<Summary>(), cost = 0
-  for done, id in ids {
-    if items.size == wanted.limit or done == max_releases or cost >= max_names {
-      return Listing { items, next: ids[done - 1] }
-    }
-
-    release = state.releases.get(id) else panic("it has just been found")
-    cost += release.originals.size  // Even a release that isn't compared may have a large row.
-    if release.closed is none and filter.standing == :closed { continue }
-
-    glance = glance_at(state, id, release, max_names)
-    cost += glance.cost
-    if filter.allows(glance.standing) { items.push(summary(id, release, glance.standing)) }
-  }
-
-  Listing { items, next: none }
 }
 
 fn show(_: Member, request: Request, id: Str) -> Response {
@@ -289,7 +202,7 @@ data NewClosing is Json { reason: Sentence }
 fn close(member: Member, request: Request, id: Str, new: NewClosing) -> Response {
   database.write(request, member.caller, (state, tx) => {
     // An ancestry or a recording may be of any size, and closing has to work all the same.
-    claim lineage.trace never called and Recordings.read never called
+    claim lineage.trace never called and count_names never called and Recordings.read never called
 
     var release = error.found(state.releases.get(id))
     access.check_may_change(tx, release.owner)

@@ -1,15 +1,14 @@
 import tasks
-import server/scenarios { kill, start, TestClient }
+import server/scenarios { kill, start }
 import ./catalog
-import ./design { Attribution }
 import ./report { CreditView, Included, TermsView, WorkView }
 import ./scenes {
-  ask_to_release, bundle_of, close_release, define_license, describe, Draft, pages_of, release_of,
-  revise, sign_up, unpack, upload, with_collective,
+  ask_to_release, close_release, define_license, describe, Draft, release_of, release_pages, revise,
+  unpack, upload,
 }
 import ./state { Bundle }
 import ./terms { Terms }
-import ./workshop { hinge_by_cy, with_workshop, Workshop }
+import ./workshop { hinge_by_cy, Shop, with_release, with_workshop, Workshop }
 
 with scenarios
 
@@ -17,45 +16,11 @@ const hinge_by_both = Draft { ..hinge_by_cy, authors: ["Cy Okoro", "Ann Lee"] }
 const by = catalog.licenses["BY"]
 const pass_on = "Pass on the editable originals, of the work and of any remix."
 
-data Shop {
-  sam: TestClient,
-  ann: TestClient,
-  bo: TestClient,
-  bo_id: Text,
-  hinge: Text,
-  box: Text,
-  mesh: Text,
-  kit: Text,
-  release: Text,
-  notice: Text,  // This and the archive are the kit's, when it was released.
-  archive: List<u8>,
-}
-
-// Bo has released the workshop's kit.
-fn with_release(scene: fn(Shop)) {
-  with_workshop(thanks: [], (Workshop { sam, ann, bo, hinge, box, mesh, kit }) => {
-    define_license(sam, "SA", Terms {
-      ..catalog.licenses["SA"],
-      conditions: ["Say what you changed."],
-    })
-
-    made = ask_to_release(bo, "bundle", kit)
-    expect made.status() == 201
-    release = made.text_at("id")
-    expect made.body == ann.get("/releases/{release}").body
-
-    bo_id = bo.get("/bundles/{kit}").text_at("owner")
-    notice = bo.get("/bundles/{kit}/notice").body
-    archive = bo.get("/bundles/{kit}/download").bytes()
-    scene(Shop { sam, ann, bo, bo_id, hinge, box, mesh, kit, release, notice, archive })
-  })
-}
-
 // Checks a release's standing, all that has been added and removed, and what can be fetched.
 fn Shop.expect_standing(
   self,
   release: Str,
-  standing: Standing,
+  standing: standing.Standing,
   added: Difference = Difference {},
   removed: Difference = Difference {},
 ) {
@@ -87,10 +52,6 @@ fn Shop.expect_standing(
 fn named_by(correction: scenarios.Reply) -> List<Text> {
   expect correction.status() == 201
   json.parse(correction.body).at("affected_releases").decode<List<Text>>()
-}
-
-fn pages(client: TestClient, query: Str = "") -> List<List<Text>> {
-  pages_of(client, "/releases?{query}", "id")
 }
 
 fn Shop.hinge_under(self, license: Str) -> WorkView {
@@ -201,7 +162,7 @@ test "a choice that's withheld gets what its download would" {
     expect refused.status() == 409 and refused.body == bo.get("/files/{lid}/download").body
     expect refused.text_at("error") == "withheld" and refused.int_at("problem_count") == 1
     expect refused.text_at("problems.0.kind") == "missing_content"
-    expect pages(bo) == [[release]]
+    expect release_pages(bo) == [[release]]
   })
 }
 
@@ -259,10 +220,10 @@ test "a change of terms shows the originals and the sentence that a release lack
 
     Shop { ann, bo_id, release, .. } = shop
     ann_id = ann.get("/files/{shop.box}").text_at("uploader")
-    expect pages(ann, "standing=outdated") == [[release]]
-    expect pages(ann, "standing=outdated&owner={bo_id}") == [[release]]
-    expect pages(ann, "standing=outdated&owner={ann_id}") == [[]]
-    expect pages(ann, "standing=current") == [[]]
+    expect release_pages(ann, "standing=outdated") == [[release]]
+    expect release_pages(ann, "standing=outdated&owner={bo_id}") == [[release]]
+    expect release_pages(ann, "standing=outdated&owner={ann_id}") == [[]]
+    expect release_pages(ann, "standing=current") == [[]]
     for name in ["stale", "unknown"] { expect ann.get("/releases?standing={name}").status() == 400 }
   })
 }
@@ -406,127 +367,6 @@ test "a release that's made during a correction either has it, or is named by it
       shop.expect_standing(release, :current)
     }
   })
-}
-
-test "the list has each release up to its standing, and only for members" {
-  with_release((Shop { bo, release, .. }) => {
-    (listed, shown) = (bo.get("/releases").json_at("items.0"), bo.get("/releases/{release}").body)
-    expect listed.ends_with(`"standing":"current"}`) and shown.starts_with(listed.trim_suffix("}"))
-
-    (applicant, _) = sign_up("di")
-    for path in ["", "/{release}", "/{release}/notice", "/{release}/download"] {
-      expect applicant.get("/releases{path}").status() == 403
-    }
-  })
-}
-
-test "following the list's pages gives each release that's asked for, once and oldest first" {
-  with_release(shop => {
-    Shop { ann, bo, bo_id, .. } = shop
-    (logo, lid) = (upload(ann, Draft {}), upload(ann, Draft { editable: false }))
-    var made: List<(Text, Bool, Standing)> = [(shop.release, true, :current)]
-    for is_bos in [false, true, true, false] {
-      owner = if is_bos { bo } else { ann }
-      closed = release_of(owner, [lid])
-      expect close_release(owner, closed).status() == 200
-      made.push((closed, is_bos, :closed))
-      made.push((release_of(owner, [lid]), is_bos, :withheld))
-      made.push((release_of(owner, [logo]), is_bos, :outdated))
-      made.push((release_of(owner, [shop.mesh]), is_bos, :current))
-    }
-
-    expect revise(ann, logo, 1, Draft { authors: ["Di Novak"] }).status() == 201
-    expect revise(ann, lid, 1, Draft { editable: false, license: "SA" }).status() == 201
-    for owner in ["", bo_id] {
-      for name in ["", "closed", "withheld", "outdated", "current"] {
-        expected = made.filter_map(((id, is_bos, standing)) => {
-          if (owner == "" or is_bos) and (name == "" or standing.name == name) {
-            copy id
-          } else {
-            none
-          }
-        })
-
-        for limit in [1, 3, 200] {
-          found = pages(ann, "owner={owner}&standing={name}&limit={limit}")
-          expect found.flat_map(page => copy page) == expected
-          expect found.all(page => page.size <= limit)
-        }
-      }
-    }
-
-    expect pages(ann, "owner=nobody") == [[]]
-    expect ann.get("/releases?from=zzz").int_at("items.size") == made.size
-  })
-}
-
-// Adds a release that recorded what the files `then` call for, and now leads to the files `now`.
-fn add_release(edit stored: State, id: Str, then: Choice, now: Choice) {
-  stored.recordings.add(id, "", manifest_of(plan_today(stored, then)))
-  stored.releases.put(id, Release {
-    name: "Kit",
-    place: "Shop",
-    owner: "bo",
-    at: Moment.epoch(),
-    files: now,
-    originals: [],
-    notice_size: 0,
-  })
-}
-
-test "a page that ends early, or even empty, leads on to the rest" {
-  var stored = State {
-    files: catalog.stored([("box", catalog.editable()), ("lid", catalog.editable(["box"]))]),
-  }
-
-  stored.licenses.put("BY", by)
-  for number in 0..9 {
-    // Each has the lid's manifest, so those that chose the box are outdated.
-    files: Choice = if number % 4 == 0 { ["box"] } else { ["lid"] }
-    add_release(edit stored, "{number}", then: ["lid"], now: files)
-  }
-
-  filter = Filter { owner: each(none, some("bo")), standing: :outdated }
-  (max_releases, max_names) = each((2, 100), (100, 6))
-  var found = List<List<Text>>(), from: Text? = ""
-  while from is some(cursor) {
-    page = page_of(stored, Wanted { from: cursor }, filter, max_releases, max_names)
-    found.push(page.items.map(item => copy item.id))
-    from = page.next
-  }
-
-  expect found == [["0"], [], ["4"], [], ["8"]]
-}
-
-test "a release is unknown just when it has or had too many names, and is then listed as in doubt" {
-  license = each("BY", "Free")
-  var stored = State {
-    files: catalog.stored([
-      ("hinge", catalog.editable(license: license)),
-      ("box", catalog.editable(["hinge"], license)),
-      ("lid", catalog.editable(["hinge", "box"], license)),
-      ("case", catalog.editable(["lid"], license)),
-      ("six", Attribution { ..catalog.editable(), authors: List.filled_by(6, i => "Ann {i}") }),
-      ("seven", Attribution { ..catalog.editable(), authors: List.filled_by(7, i => "Ann {i}") }),
-    ]),
-  }
-
-  for id, terms in catalog.licenses { stored.licenses.put(id, terms) }
-
-  // The limit here is six names, which is also what the lid's three files count as.
-  (then, now) = (each("lid", "six", "case", "seven"), each("lid", "six", "case", "seven"))
-  add_release(edit stored, "kit", [then], [now])
-  is_compared = [then, now].all(file => file is "lid" | "six")
-  expected = if not is_compared { "unknown" } else if then == now { "current" } else { "outdated" }
-
-  for name in ["", "closed", "withheld", "outdated", "current"] {
-    page =
-      page_of(stored, Wanted {}, Filter { owner: none, standing: Standing.from_name(name) }, 9, 6)
-    is_listed =
-      name == "" or name == expected or (not is_compared and name is "outdated" | "withheld")
-    expect page.items.size == if is_listed { 1 } else { 0 }
-    expect page.items.all(item => item.standing == expected)
-  }
 }
 
 test "an older bundle's thanks are printed and released as they were saved" {

@@ -138,6 +138,11 @@ pub fn pages_of(client: TestClient, path: Str, field: Str) -> List<List<Text>> {
   }
 }
 
+// The ids on each page of the list of releases.
+pub fn release_pages(client: TestClient, query: Str = "") -> List<List<Text>> {
+  pages_of(client, "/releases?{query}", "id")
+}
+
 // Reads a download, and returns each entry as "path: contents".
 pub fn unpack(reply: Reply) -> List<Text> {
   expect reply.status() == 200

@@ -1,7 +1,6 @@
 // Whether a release is still what's owed today.
 import json { Json }
 import ./choices { is_todays, plan_today }
-import ./lineage
 import ./manifest { Difference, Manifest, manifest_of }
 import ./plan { Plan }
 import ./state { Release, State }
@@ -43,17 +42,6 @@ pub fn check_up(state: State, id: Str, release: Release) -> Checkup {
   )
 }
 
-// A list only compares ancestries that have up to this many names, by `lineage.count_names`.
-pub const max_compared_names = 20_000
-
-// No ancestry within that limit has a notice this large. A work and two credits take at most 1,222
-// bytes, and a full table of terms takes under 4 MB.
-const max_compared_notice = 16 << 20
-
-// `standing` is none if the release is too large to compare. `cost` is about how many names were
-// gone through to find out.
-pub data Glance { standing: Standing?, cost: Int }
-
 // Whether the release is open, and recorded just what its files call for in this state.
 pub spec fn is_current(state: State, id: Text, release: Release) -> Bool {
   release.closed is none and any today: Plan {
@@ -61,32 +49,13 @@ pub spec fn is_current(state: State, id: Text, release: Release) -> Bool {
   }
 }
 
-spec fn records(state: State, id: Text, today: Plan) -> Bool {
+// Whether the release `id` recorded just what this plan calls for.
+pub spec fn records(state: State, id: Text, today: Plan) -> Bool {
   every saved: Manifest {
     if state.recordings.holds_manifest(id, saved) {
       saved.is_within(manifest_of(today)) and manifest_of(today).is_within(saved)
     }
   }
-}
-
-// Like `check_up`, but it gives up if the ancestry has over `max_names`, or had when it was
-// released. So it takes little time and memory, whatever their size.
-pub fn glance_at(state: State, id: Str, release: Release, max_names: Int) -> Glance {
-  claim (result.standing == :closed) == (release.closed is not none)
-  claim if result.standing == :current { is_current(state, id, release) }
-
-  if release.closed is not none { return Glance { standing: :closed, cost: 0 } }
-
-  too_large = Glance { standing: none, cost: max_names }
-  if release.notice_size > max_compared_notice { return too_large }
-  names_now = lineage.count_names(state.files, release.files, max_names) else return too_large
-  recorded = state.recordings.manifest(id)
-  names_then = recorded.fewest_names()
-  if names_then > max_names { return too_large }
-
-  checkup = compare(recorded, plan_today(state, release.files), is_closed: false)
-  prove if checkup.standing is :current { records(state, id, checkup.today) }
-  Glance { standing: checkup.standing, cost: max(names_then, names_now) }
 }
 
 pub fn compare(take recorded: Manifest, take today: Plan, is_closed: Bool) -> Checkup {
