@@ -55,6 +55,7 @@ import ./corrections
 import ./downloads
 import ./files
 import ./licenses
+import ./new_release
 import ./release_list
 import ./releases
 import ./state { database }
@@ -75,6 +76,7 @@ fn add_routes(edit router: http.Router<Text>) {
     downloads.add_routes(edit group)
     release_list.add_routes(edit group)
     releases.add_routes(edit group)
+    new_release.add_routes(edit group)
   })
 }
 
