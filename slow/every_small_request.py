@@ -10,7 +10,7 @@ import random
 import sys
 
 sys.path.append(os.path.join(os.path.dirname(__file__), "..", "test"))
-from releasing import PASSWORD, Client, long_names, run
+from harness import PASSWORD, Client, long_names, run
 
 RELEASES = 40
 
@@ -18,20 +18,19 @@ RELEASES = 40
 def small_requests(sam, bo, name):
     """Returns some short errands, which between them use every route that saves."""
     def use_account():
-        account = Client("/join", name)
-        sam.call("PUT", f"/members/{account.id}/role", {"role": "member"})
+        account = sam.admit(name)
         account.call("POST", "/password", {"old_password": PASSWORD, "new_password": PASSWORD})
-        Client("/login", name).call("POST", "/logout")
+        Client("/login", name).call("POST", "/logout", status=204)
 
     def use_bundle():
-        kit = bo.call("POST", "/bundles", {"name": "Kit", "files": [bo.add_file(["Bo Chen"])]})["id"]
+        kit = bo.bundle([bo.add_file(["Bo Chen"])])
         bo.send("GET", f"/bundles/{kit}/download")
-        bo.call("DELETE", f"/bundles/{kit}")
+        bo.call("DELETE", f"/bundles/{kit}", status=204)
 
     def use_release():
         file = bo.add_file(["Bo Chen"])
         release = bo.release(files=[file])["id"]
-        assert bo.correct(file, 1, ["Cy Okoro"]) == [release]
+        assert bo.correct(file, 1, ["Cy Okoro"])["affected_releases"] == [release]
         assert bo.listed(f"owner={bo.id}&standing=outdated") == [release]
         bo.close(release)
 

@@ -5,7 +5,7 @@ import sys
 import time
 
 sys.path.append(os.path.join(os.path.dirname(__file__), "..", "test"))
-from releasing import long_names, run, timed
+from harness import long_names, run, timed
 
 
 def check(sam):
@@ -14,7 +14,7 @@ def check(sam):
     chain = bo.add_chain(range(9_999), lambda number: long_names(number, "한"))
     bo.supply(chain[-1])
     made = [timed("release them", lambda: bo.release(files=chain[-1:]))["id"] for _ in range(3)]
-    assert bo.correct(chain[0], 1, ["A"]) == made
+    assert bo.correct(chain[0], 1, ["A"])["affected_releases"] == made
 
     entries = timed("list them", bo.entries)
     assert [(entry["id"], entry["standing"]) for entry in entries] == [(release, "unknown") for release in made]

@@ -4,7 +4,7 @@ import os
 import sys
 
 sys.path.append(os.path.join(os.path.dirname(__file__), "..", "test"))
-from releasing import Client, long_names, run
+from harness import Client, long_names, run
 
 
 def check(sam):

@@ -6,9 +6,7 @@ The server then has too little memory to compare the larger ones.
 """
 import itertools
 
-from releasing import long_names, serving, timed
-
-MAX_COMPARED_NAMES = 20_000  # As README.md says.
+from harness import MAX_COMPARED_NAMES, Client, Server, long_names, timed
 
 # For each ancestry, its number of files and their authors.
 ANCESTRIES = {
@@ -59,7 +57,7 @@ def check(sam, standings):
     assert replies == sam.entries() == sam.entries("standing=closed")
 
 
-with serving() as sam:
-    standings = timed("release every pair", lambda: release_every_pair(sam))
-with serving(STET_MEMORY="256M") as sam:
-    check(sam, standings)
+with Server():
+    standings = timed("release every pair", lambda: release_every_pair(Client()))
+with Server(STET_MEMORY="256M"):
+    check(Client(), standings)

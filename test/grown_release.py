@@ -1,7 +1,7 @@
 #!/usr/bin/env python3
 """Checks that a release which a correction has made huge is still listed and can be closed, and that
 one of 10,000 ordinary files is still compared."""
-from releasing import long_names, run, timed
+from harness import long_names, run, timed
 
 
 def check_huge(sam, length):
@@ -11,7 +11,7 @@ def check_huge(sam, length):
     chain = bo.add_chain(range(9_990, length), long_names, chain)
     bos, cys = bo.add_file(["Bo Chen"]), cy.add_file(["Cy Okoro"])
     first, grown, last = [member.release(files=[file])["id"] for member, file in [(cy, cys), (bo, bos), (cy, cys)]]
-    assert bo.correct(bos, 1, ["Bo Chen"], chain[-1:]) == [grown]
+    assert bo.correct(bos, 1, ["Bo Chen"], chain[-1:])["affected_releases"] == [grown]
 
     for limit in 1, 50:
         entries = timed("list them", lambda: cy.entries(limit=limit))

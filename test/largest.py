@@ -1,65 +1,28 @@
 #!/usr/bin/env python3
 """Runs the built server at its limits, and reads its downloads with Python's own tar reader."""
 import hashlib
-import http.client
-import json
 import os
-import subprocess
 import tarfile
-import time
+
+from harness import Client, Server, timed
 
 FILES, AUTHORS, SOURCES, LICENSES, BUNDLES, CHOSEN = 10_000, 64, 64, 100, 1_000, 256
 CONTENT_BYTES = 50 << 20
 THANKS = [f"{number:02}" + "é" * 99 for number in range(64)]
 
 
-def start():
-    settings = dict(os.environ, STEWARD_NAME="sam", STEWARD_PASSWORD="a long password")
-    server = subprocess.Popen(
-        [os.environ["PROGRAM"]], env=settings, stdout=subprocess.PIPE, stderr=open("log", "a")
-    )
-    assert server.stdout.readline(), "the server didn't start"
-    return server
-
-
-class Client:
-    def __init__(self, route="/login", name="sam"):
-        self.connection = http.client.HTTPConnection("127.0.0.1", int(os.environ["PORT"]), timeout=120)
-        self.token = None
-        account = self.call("POST", route, {"name": name, "password": "a long password"})
-        self.id, self.token = account["id"], account["token"]
-
-    def send(self, method, path, body=None, status=200):
-        headers = {"authorization": f"Bearer {self.token}"} if self.token else {}
-        if isinstance(body, dict):
-            body, headers["content-type"] = json.dumps(body).encode(), "application/json"
-        self.connection.request(method, path, body, headers)
-        reply = self.connection.getresponse()
-        assert reply.status == status, (method, path, reply.status, reply.read(500))
-        return reply
-
-    def call(self, method, path, body=None, status=200):
-        return json.load(self.send(method, path, body, status))
-
-    def download(self, path):
-        """Returns the notice, and the hash of each other file by its path."""
-        reply, notice, hashes = self.send("GET", path), None, {}
-        with tarfile.open(fileobj=reply, mode="r|", encoding="utf-8") as archive:
-            for entry in archive:
-                content = archive.extractfile(entry).read()
-                if entry.name == "NOTICE.txt":
-                    notice = content.decode()
-                else:
-                    hashes[entry.name] = hashlib.sha256(content).hexdigest()
-        reply.read()
-        return notice, hashes
-
-
-def timed(label, action):
-    began = time.monotonic()
-    result = action()
-    print(f"{label}: {time.monotonic() - began:.1f} s", flush=True)
-    return result
+def download(client, path):
+    """Returns the notice, and the hash of each other file by its path."""
+    reply, notice, hashes = client.open("GET", path), None, {}
+    with tarfile.open(fileobj=reply, mode="r|", encoding="utf-8") as archive:
+        for entry in archive:
+            content = archive.extractfile(entry).read()
+            if entry.name == "NOTICE.txt":
+                notice = content.decode()
+            else:
+                hashes[entry.name] = hashlib.sha256(content).hexdigest()
+    reply.read()
+    return notice, hashes
 
 
 def define_licenses(client, **terms):
@@ -92,25 +55,10 @@ def add_files(client):
     return ids
 
 
-def add_bundles(client, files):
-    body = {"name": "Kit", "files": files, "thanks": THANKS}
-    return [client.call("POST", "/bundles", body, 201)["id"] for _ in range(BUNDLES)]
-
-
-def list_bundles(client):
-    """A page of large bundles ends before its limit, so this follows `next`."""
-    found, cursor = [], ""
-    while cursor is not None:
-        page = client.call("GET", f"/bundles?limit=200&from={cursor}")
-        found += page["items"]
-        cursor = page["next"]
-    return found
-
-
 def fill(client):
     define_licenses(client, remix_under=define_licenses(client))
     ids = timed("add the files", lambda: add_files(client))
-    bundles = timed("add the bundles", lambda: add_bundles(client, ids[-CHOSEN:]))
+    bundles = timed("add the bundles", lambda: [client.bundle(ids[-CHOSEN:], thanks=THANKS) for _ in range(BUNDLES)])
     hashes = {}
     for file in ids[-CHOSEN:]:
         content = os.urandom(CONTENT_BYTES if file == ids[-1] else (len(hashes) + 1) * 4096 + len(hashes) % 3)
@@ -120,14 +68,14 @@ def fill(client):
 
 
 def check(client, ids, bundles, hashes):
-    listed = timed("list the bundles", lambda: list_bundles(client))
+    listed = timed("list the bundles", lambda: client.items("/bundles?limit=200"))
     assert [(item["id"], item["thanks"]) for item in listed] == [(id, THANKS) for id in bundles]
 
     bundle = f"/bundles/{bundles[0]}"
     report = timed("report", lambda: client.call("GET", f"{bundle}/report"))
     assert report["status"] == "ready" and len(report["works"]) == FILES
 
-    notice, received = timed("download", lambda: client.download(f"{bundle}/download"))
+    notice, received = timed("download", lambda: download(client, f"{bundle}/download"))
     assert received == hashes
     credited = [line[:200] for line in notice.splitlines() if line.startswith("Author ")]
     assert credited == [author(number) for number in range(FILES + AUTHORS - 1)]
@@ -150,8 +98,7 @@ def check(client, ids, bundles, hashes):
 
 def check_exports(steward):
     """Each file but the first is an export of the one before, and has to come with its original."""
-    member = Client("/join", "ann")
-    steward.send("PUT", f"/members/{member.id}/role", {"role": "member"}, 204).read()
+    member = steward.admit("ann")
     define_licenses(steward, remix_under=None, requires_source=True)
     said, ids = {"authors": ["Ann Lee"], "license": "L0", "sources": []}, []
     for _ in range(FILES):
@@ -161,7 +108,7 @@ def check_exports(steward):
         member.call("PUT", f"/files/{file}/content", file.encode())
 
     path = f"/files/{ids[-1]}/download"
-    _, received = timed("download the last export", lambda: member.download(path))
+    _, received = timed("download the last export", lambda: download(member, path))
     assert list(received) == [f"files/{ids[-1]}/box", f"sources/{ids[0]}/box"]
 
     body = {"revision": 1, "reason": "It's a scan.", **said, "editable": False}
@@ -170,19 +117,10 @@ def check_exports(steward):
     assert refused["problem_count"] == FILES
 
 
-def main():
-    server = start()
-    try:
-        stored = fill(Client())
-        server.kill()
-        server.wait()
-        server = timed("restart", start)
-        check(Client(), *stored)
-        check_exports(Client())
-        server.terminate()
-        assert server.wait(30) == 0
-    finally:
-        server.kill()
-
-
-main()
+with Server():
+    stored = fill(Client(keyed=False))
+with timed("restart", Server) as server:
+    check(Client(keyed=False), *stored)
+    check_exports(Client(keyed=False))
+    server.process.terminate()
+    assert server.process.wait(30) == 0

@@ -1,8 +1,7 @@
 #!/usr/bin/env python3
 """Lists a release with the largest notice that an ancestry within the list's limit can have."""
-from releasing import run, timed
+from harness import MAX_COMPARED_NAMES, run, timed
 
-MAX_COMPARED_NAMES = 20_000  # As README.md says.
 LICENSES = [f"L{number}".ljust(64, "x") for number in range(100)]
 
 
@@ -24,7 +23,8 @@ def check(sam):
     members, ids = [sam.admit(name) for name in ("ann", "bo")], []
     for number in range(MAX_COMPARED_NAMES // 2):
         member = members[number % 2]
-        ids.append(member.supply(member.call("POST", "/files", {"name": "x" * 100, **attribution(number, ids)})["id"]))
+        body = {"name": "x" * 100, **attribution(number, ids)}
+        ids.append(member.supply(member.call("POST", "/files", body, 201)["id"]))
     release = timed("release them", lambda: sam.release(files=ids[-1:]))["id"]
     assert len(sam.send("GET", f"/releases/{release}/notice")) > 13_500_000
 
@@ -32,7 +32,7 @@ def check(sam):
         assert [entry["standing"] for entry in timed(f"list it as {standing}", sam.entries)] == [standing]
 
     def correct_oldest(revision, said):
-        sam.call("POST", f"/files/{ids[0]}/corrections", {"revision": revision, "reason": "Oops.", **said})
+        sam.call("POST", f"/files/{ids[0]}/corrections", {"revision": revision, "reason": "Oops.", **said}, 201)
 
     expect_listed("current")
     correct_oldest(1, attribution(99_900, []))

@@ -1,12 +1,11 @@
 #!/usr/bin/env python3
 """Takes the largest release that one member's files allow through each route."""
-from releasing import run, timed
+from functools import partial
 
-FILES, AUTHORS = 10_000, 64
+from harness import long_names, run, timed
 
-
-def authors_of(number):
-    return [f"Author {number} {i} ".ljust(200, "x") for i in range(AUTHORS)]
+FILES = 10_000
+authors_of = partial(long_names, gap=" ")
 
 
 def check(sam):
@@ -23,7 +22,7 @@ def check(sam):
     notice = sam.send("GET", f"/files/{ids[-1]}/notice")
     assert len(notice) > 128 << 20
 
-    assert timed("correct the oldest", lambda: sam.correct(ids[0], 1, ["Di Novak"])) == [release]
+    assert timed("correct the oldest", lambda: sam.correct(ids[0], 1, ["Di Novak"]))["affected_releases"] == [release]
     shown = timed("show what differs", lambda: sam.call("GET", path))
     assert shown["added"]["credits"] == [{"name": "Di Novak", "works": [ids[0]]}]
     assert [credit["name"] for credit in shown["removed"]["credits"]] == authors_of(0)
@@ -31,7 +30,7 @@ def check(sam):
     sam.define(requires_source=False)
 
     # This leaves only the newest file, so nearly all of the release is removed.
-    assert sam.correct(ids[-1], 1, authors_of(FILES - 1)) == [release]
+    assert sam.correct(ids[-1], 1, authors_of(FILES - 1))["affected_releases"] == [release]
     assert [timed("close it", lambda: sam.close(release))] == sam.entries()
     closed = timed("show what it has lost", lambda: sam.call("GET", path))
     assert [work["id"] for work in closed["removed"]["works"]] == ids[:-1]
