@@ -1,43 +1,47 @@
 // A store of design files that follows remixes back to their sources, and adds the right credits
 // and source files to every download.
 //
-// What must never happen, and what stops it:
+// What must never happen, and what stops it. README.md says just how far each proof goes.
+//
+// Credits and thanks
 // - An author who is owed credit is left out or named twice, or someone is credited for another's
 //   work. promises.stet rules that out for a plan, and notice.stet proves that it's printed as it
 //   is.
-// - Someone whom a bundle thanks isn't named in its notice, or a credited author is named again
-//   under its thanks. notice.stet and thanks.stet prove that neither happens.
-// - A thanked name passes for a credit or a heading. `State.rules` proves that no route saves one.
-// - Thanks change who is credited, what's included or whether a bundle is withheld. A plan is made
-//   without them, and what's proved of a notice and an archive holds for any thanks.
+// - Someone who is thanked isn't named, or a credited author is named again under the thanks.
+//   notice.stet and thanks.stet prove that neither happens.
+// - Thanks change what's owed, or pass for a credit or a heading. A plan is made without them, and
+//   rules.stet proves that no route saves such a name.
+//
+// Downloads
 // - A bundle goes out without a required source file, or with terms that conflict. promises.stet
 //   proves that its plan is withheld, and archive.stet can't be given such a plan, or skip a file.
 // - A bundle is withheld without cause, or for a made-up reason. promises.stet and report.stet
 //   prove that it isn't.
-// - A file becomes its own ancestor. `State.rules` and acyclic.stet prove that no route can do
-//   that.
-// - A correction overlooks a bundle. impact.stet proves that its search doesn't, and `State.rules`
-//   that the record has what the search found.
-// - A file is removed, replaced or given empty contents, its size isn't that of its bytes, a
-//   correction goes unrecorded, a bundle gets another owner, or someone changes what isn't theirs.
-//   `State.rules` proves that no route does those either.
+//
+// Files and corrections
+// - A file becomes its own ancestor. rules.stet and acyclic.stet prove that no route can do that.
+// - A file is lost, or its contents are wrong. rules.stet proves that none is removed, replaced,
+//   empty or of another size than it says. files.stet refuses a fragment or a wrong digest, which
+//   is only tested.
+// - A correction goes unrecorded, or overlooks a bundle or a release. impact.stet proves that its
+//   search misses none, and rules.stet that the record has what was found.
+// - A credit or a term is dropped just by leaving a field out. corrections.stet refuses that, which
+//   is only tested. licenses.stet proves that its `save` drops none, so a new route has to use it.
+//
+// Releases
 // - A release is called current, or downloads, though it isn't what's owed today. standing.stet
 //   proves when it's current, and archive.stet can't be given one that lacks a credit or a file.
-// - One large release stops the list, or can't be closed. releases.stet proves that closing
-//   compares nothing, and the list gives up at a limit (release_list.stet), which is only tested.
-// - A release is changed, removed or given another owner, or a correction overlooks one.
-//   `State.rules` and impact.stet prove that no route does those.
-// - Releases stop a correction or a change of terms. They're on disk, neither of those edits one,
-//   and both are `patient` (patience.stet). That's only tested.
-// - Large releases make a small write fail. Every route has the CPU time for its share of the
-//   store's work on them, which is only tested (slow/).
-// - A license loses a term that no steward's request lifted. licenses.stet proves that its `save`
-//   doesn't, so a new route has to use that too.
-// - The collective is left without a steward. `State.rules` checks that whoever sets a role is a
+// - A release is changed or removed. rules.stet proves that no route does either.
+// - Large or many releases stop other requests. They're on disk, the list gives up at a limit
+//   (release_list.stet), closing compares nothing, corrections and changes of terms are `patient`
+//   (patience.stet), and every route has the CPU time for its share of the store's work. That those
+//   are enough is only tested.
+//
+// Who may do what
+// - Someone changes what isn't theirs, or a file, a bundle or a release gets another owner.
+//   rules.stet proves that no route allows that.
+// - The collective is left without a steward. rules.stet checks that whoever sets a role is a
 //   steward, and that it isn't their own.
-// - A fragment, or bytes that don't match their digest, are kept as a file's contents, or a
-//   correction drops a credit just by leaving a field out. files.stet and corrections.stet refuse
-//   those requests, which is only tested.
 
 import cores
 import settings
