@@ -15,8 +15,8 @@
 8. Only a steward changes the table of terms, and no term is lifted unless their request says so.
 9. Only admitted members read or download. Anyone can make an account, but nothing is public.
 10. No change of roles leaves the collective without a steward.
-11. A release is called current, listed as current, or downloads, only if its credits, included files
-    and conditions are exactly those owed today.
+11. A release is called current, listed as current, or downloads, only if its credits, included
+    files and conditions are exactly those owed today.
 12. A release is never removed, what it recorded never changes, and it's closed at most once.
 13. However many releases there are, and however large they were or have become, they don't stop a
     correction, a change of terms, a small write, the list of releases or their own closing.
@@ -40,8 +40,8 @@
 - A file can be described without contents, as for an outside work. That only withholds a bundle
   which has to include it.
 - A `Content-Digest` has `sha-256` in lower case, in padded base64 and with no parameters. It may
-  take several header lines, and if it has two SHA-256s, both have to be the body's. An upload that's
-  empty, partial or wrapped is refused for that first.
+  take several header lines, and if it has two SHA-256s, both have to be the body's. An upload
+  that's empty, partial or wrapped is refused for that first.
 - A correction can't change a file's name, and is refused if it changes nothing.
 - A correction affects every saved bundle and open release that holds the file or a descendant of
   it, as the files say today, even one whose notice reads the same afterward. Other downloads aren't
@@ -74,17 +74,18 @@
   no difference. Nor is a reordered `remix_under`, though it rewords a sentence. `added` has today's
   spellings and titles, and `removed` has the release's.
 - A closed release still shows what's `added` and `removed`, and today's problems.
-- Other writes wait while a release is saved, which takes a few seconds for the largest. A correction
-  or a change of terms waits for up to an hour, and the rest get 503 after 30 seconds. After a run of
-  large releases, a few writes take a second or two each, as the store tidies its log.
+- Other writes wait while a release is saved, which takes a few seconds for the largest. A
+  correction or a change of terms waits for up to an hour, and the rest get 503 after 30 seconds.
+  After a run of large releases, a few writes take a second or two each, as the store tidies its
+  log.
 
 ### Limits
 - Names, titles, places, conditions and reasons are one line each, with no control characters or
-  invisible direction marks, and a refusal says so. A file's name has up to 100 bytes and no slash or
-  backslash. A title, or the name of an author, a bundle, a release or someone who is thanked, has up
-  to 200 bytes, and a place, a condition or a reason 1,000.
+  invisible direction marks, and a refusal says so. A file's name has up to 100 bytes and no slash
+  or backslash. A title, or the name of an author, a bundle, a release or someone who is thanked,
+  has up to 200 bytes, and a place, a condition or a reason 1,000.
 - A file has up to 64 authors and 64 sources, and a bundle or a release has up to 256 chosen files.
   Repeats count. The table has up to 100 licenses, each with up to 16 conditions.
 - Each member may have 10,000 files, 1,000 bundles, 10,000 corrections and 10,000 releases, closed
-  or not, and 16 GiB of contents and releases' notices together. Contents count against the member who
-  described the file, even if a steward supplied them or they were uploaded by mistake.
+  or not, and 16 GiB of contents and releases' notices together. Contents count against the member
+  who described the file, even if a steward supplied them or they were uploaded by mistake.

@@ -4,12 +4,13 @@ This is an HTTP store for the design files of an open hardware collective, whose
 one another's work. It sees to it that each download gives the credits and the source files that it
 owes.
 
-Each file names its authors, its sources and a license from the collective's table of terms. A member
-chooses some files as a *bundle*. The server follows their ancestry, and sends them as a tar archive
-with a *notice* of the credits and conditions, and any editable originals that the terms require. If
-one of those is missing, or the terms conflict, it withholds the download and shows the chain of files
-that causes that. A member who publishes a download records it as a *release*, and can then learn when
-it has gone out of date. *Stewards* admit the members and look after the table of terms.
+Each file names its authors, its sources and a license from the collective's table of terms. A
+member chooses some files as a *bundle*. The server follows their ancestry, and sends them as a tar
+archive with a *notice* of the credits and conditions, and any editable originals that the terms
+require. If one of those is missing, or the terms conflict, it withholds the download and shows the
+chain of files that causes that. A member who publishes a download records it as a *release*, and
+can then learn when it has gone out of date. *Stewards* admit the members and look after the table
+of terms.
 
 ## Run it
 
@@ -39,8 +40,8 @@ ann_id=$(api $sam /members | jq -r '.items[] | select(.name == "ann").id')
 api $sam /members/$ann_id/role -X PUT --json '{"role":"member"}'
 ```
 
-Ann adds her enclosure, and a mesh that Bo Chen made from it, but she gives the mesh the wrong license.
-So a bundle of the mesh is withheld, and the last line prints why.
+Ann adds her enclosure, and a mesh that Bo Chen made from it, but she gives the mesh the wrong
+license. So a bundle of the mesh is withheld, and the last line prints why.
 
 ```sh
 box=$(api $ann /files --json '{"name":"box.scad","authors":["Ann Lee"],"license":"SA",
@@ -58,8 +59,9 @@ api $ann /bundles/$kit/download | jq -r '.problems[].message'
 box.stl (BY) descends from box.scad (SA), whose license doesn't allow that one for a remix.
 ```
 
-She corrects the mesh, and the reply names the bundle that this affects. It now downloads with box.scad
-and a notice, which the last line prints. In yours, the files' ids take the place of `BOX` and `MESH`.
+She corrects the mesh, and the reply names the bundle that this affects. It now downloads with
+box.scad and a notice, which the last line prints. In yours, the files' ids take the place of `BOX`
+and `MESH`.
 
 ```sh
 api $ann /files/$mesh/corrections --json '{"revision":1,"reason":"The box is share alike.",
@@ -109,9 +111,9 @@ Keep the logo.
 
 ### How much memory it takes
 
-`STET_MEMORY` sets how much memory the server may use, as in `STET_MEMORY=512M`. Without it, the server
-may use all of the container's or the machine's. A request that doesn't fit gets 507. The limits allow
-more than a small server can do, as these measurements show:
+`STET_MEMORY` sets how much memory the server may use, as in `STET_MEMORY=512M`. Without it, the
+server may use all of the container's or the machine's. A request that doesn't fit gets 507. The
+limits allow more than a small server can do, as these measurements show:
 
 | Job | It fails with | It works with |
 |-|-|-|
@@ -136,11 +138,11 @@ it admitted or promoted, and restore the real stewards. Then start the server as
 A request sends its token as `Authorization: Bearer TOKEN`. An error has a code in `error`, and a
 `message`. NOTES.md has the limits and the finer rules.
 
-A list with `items` takes a `?limit=` of up to 200, and `?from=` with the `next` of the page before. A
-page may be short or even empty, so follow `next` until it's null.
+A list with `items` takes a `?limit=` of up to 200, and `?from=` with the `next` of the page before.
+A page may be short or even empty, so follow `next` until it's null.
 
-A write can be retried safely with an `Idempotency-Key` header. But a repeat of `POST /join` finds its
-name taken, and one of `POST /password` finds its session ended, so both then have to log in.
+A write can be retried safely with an `Idempotency-Key` header. But a repeat of `POST /join` finds
+its name taken, and one of `POST /password` finds its session ended, so both then have to log in.
 
 ### Accounts
 
@@ -153,8 +155,8 @@ name taken, and one of `POST /password` finds its session ended, so both then ha
 | `PUT /members/:id/role` | Stewards | Sets another account's `role` |
 | `GET /healthz` | Anyone | Says whether the server is up |
 
-**A role** is `applicant`, as a new account's is, or `member` or `steward`. A change applies at once,
-even to a steward who is logged in. A steward who sets their own role gets 403.
+**A role** is `applicant`, as a new account's is, or `member` or `steward`. A change applies at
+once, even to a steward who is logged in. A steward who sets their own role gets 403.
 
 **A change of password** ends all of the account's sessions, and returns a new `token`. A wrong old
 password gets 403 `bad_password`, and a new one that joining would refuse gets 400.
@@ -202,12 +204,13 @@ need no contents, and are only included if they're chosen. If the way ends with 
 each export on it that needs an original gets `missing_original`.
 
 **Authors are known by name alone,** and needn't be members. "J. Smith" isn't "J Smith", and letters
-that only look alike differ too, so someone who is typed both ways gets two credits until a correction
-makes them agree. Two people who share a name get one credit, unless it tells them apart, as in
-"Ann Lee (Leeds)". An author is only credited for those of their works whose licenses ask for it.
+that only look alike differ too, so someone who is typed both ways gets two credits until a
+correction makes them agree. Two people who share a name get one credit, unless it tells them apart,
+as in "Ann Lee (Leeds)". An author is only credited for those of their works whose licenses ask for
+it.
 
-**An upload's body** is the file's own bytes, up to 50 MiB. It's refused in these cases, and the file
-can then still be supplied:
+**An upload's body** is the file's own bytes, up to 50 MiB. It's refused in these cases, and the
+file can then still be supplied:
 
 | The upload | It gets |
 |-|-|
@@ -220,8 +223,9 @@ Only a `Content-Digest` header is checked, and a trailer isn't. Other algorithms
 ignored. Empty contents that an earlier version stored stay as they are, and count as present.
 
 **A correction** takes the file's current `revision`, a `reason` and a whole new attribution. If the
-file has an `original`, that has to be sent again, or sent as null. It returns the `affected_bundles`
-and `affected_releases`, or 409 and the `chain` if the file would be its own ancestor.
+file has an `original`, that has to be sent again, or sent as null. It returns the
+`affected_bundles` and `affected_releases`, or 409 and the `chain` if the file would be its own
+ancestor.
 
 ### Bundles and downloads
 
@@ -237,13 +241,13 @@ and `affected_releases`, or 409 and the `chain` if the file would be its own anc
 **A problem** has a `kind` (`remix_not_allowed`, `licenses_clash`, `missing_original` or
 `missing_content`), a `message`, and `chains` that lead from a chosen file to its cause.
 
-**A bundle's thanks** are up to 64 names of people who helped, who needn't be members. They're returned
-as they were sent, or else as `[]`. Its notice lists them under `THANKS`, in the order given and each
-once. Someone who is already in the credits isn't named again.
+**A bundle's thanks** are up to 64 names of people who helped, who needn't be members. They're
+returned as they were sent, or else as `[]`. Its notice lists them under `THANKS`, in the order
+given and each once. Someone who is already in the credits isn't named again.
 
-So that thanks can't pass for credits, `POST /bundles` gets 400 if a thanked name has `[` or `]`, or is
-the same name as `CREDITS`, `THANKS`, `WORKS` or `SHARING CONDITIONS`, as "Sharing  conditions" is.
-Bundles that were saved before that rule keep their thanks, and can be released with them.
+So that thanks can't pass for credits, `POST /bundles` gets 400 if a thanked name has `[` or `]`, or
+is the same name as `CREDITS`, `THANKS`, `WORKS` or `SHARING CONDITIONS`, as "Sharing  conditions"
+is. Bundles that were saved before that rule keep their thanks, and can be released with them.
 
 ### Releases
 
@@ -257,14 +261,14 @@ Bundles that were saved before that rule keep their thanks, and can be released 
 | `POST /releases/:id/close` | Its owner, or a steward | Records that it was taken down or replaced |
 
 **A new release** takes a `name`, the `place` where it's published, and either anyone's `bundle` or
-some `files`. It keeps a bundle's thanks, and outlives the bundle. If the download would be withheld,
-the request gets that download's 409.
+some `files`. It keeps a bundle's thanks, and outlives the bundle. If the download would be
+withheld, the request gets that download's 409.
 
-**A release shows** its `id`, `name`, `place`, `owner`, `at`, `files` and `closed`, and as of today its
-`standing`, `added`, `removed`, `problem_count` and `problems`. `added` is what today's report on its
-chosen files has and the release lacks, and `removed` is the reverse. Each has a report's `credits`,
-`works`, `files` and `terms`, with just the works and sentences that differ. The spelling of a name,
-titles, order, numbering, thanks and "Made from" lines are no difference.
+**A release shows** its `id`, `name`, `place`, `owner`, `at`, `files` and `closed`, and as of today
+its `standing`, `added`, `removed`, `problem_count` and `problems`. `added` is what today's report
+on its chosen files has and the release lacks, and `removed` is the reverse. Each has a report's
+`credits`, `works`, `files` and `terms`, with just the works and sentences that differ. The spelling
+of a name, titles, order, numbering, thanks and "Made from" lines are no difference.
 
 **Its standing** is the first of these that applies, so undoing a change makes it current again:
 
@@ -288,13 +292,14 @@ It's then listed with no filter, and under both `outdated` and `withheld`, but u
 `GET /releases/:id` and the download have no such limit, so they work out its standing if the server
 has the memory and the time.
 
-**Closing a release** takes a `reason`, and works at any size. It returns the release as the list shows
-it, where `closed` now has the `member`, `at` and `reason`. Closing it again gets 409 `closed`.
+**Closing a release** takes a `reason`, and works at any size. It returns the release as the list
+shows it, where `closed` now has the `member`, `at` and `reason`. Closing it again gets 409
+`closed`.
 
 ## What's proved, and what's only tested
 
-A proof covers every input, where a test only tries some. The claims that are proved are in the files
-of src/ that are named below. These gaps apply throughout:
+A proof covers every input, where a test only tries some. The claims that are proved are in the
+files of src/ that are named below. These gaps apply throughout:
 - Replies are only tested: that each has the right status, is about the bundle or release that was
   asked for, and shows what was worked out or saved.
 - Whether two spellings are one name is only tested.
@@ -303,9 +308,9 @@ of src/ that are named below. These gaps apply throughout:
 
 ### A bundle
 
-These claims hold for any stored files, any table of terms and any thanks. So thanks never change who
-is credited, which files are included, or whether a bundle is withheld. They're in promises.stet,
-notice.stet, thanks.stet, archive.stet, report.stet and downloads.stet.
+These claims hold for any stored files, any table of terms and any thanks. So thanks never change
+who is credited, which files are included, or whether a bundle is withheld. They're in
+promises.stet, notice.stet, thanks.stet, archive.stet, report.stet and downloads.stet.
 
 | What's proved | What's only tested |
 |-|-|
@@ -318,8 +323,8 @@ notice.stet, thanks.stet, archive.stet, report.stet and downloads.stet.
 
 ### A release
 
-These claims are in standing.stet, manifest.stet, recordings.stet, new_release.stet, release_list.stet,
-releases.stet, archive.stet and promises.stet.
+These claims are in standing.stet, manifest.stet, recordings.stet, new_release.stet,
+release_list.stet, releases.stet, archive.stet and promises.stet.
 
 | What's proved | What's only tested |
 |-|-|
@@ -332,16 +337,16 @@ releases.stet, archive.stet and promises.stet.
 ### A change of terms
 
 It's proved that `PUT /licenses/:id` saves each term as the request gives it, or else as it was, and
-changes no other license (`save` in licenses.stet). Reading the request's JSON, and which requests are
-refused, are only tested.
+changes no other license (`save` in licenses.stet). Reading the request's JSON, and which requests
+are refused, are only tested.
 
-That route is the only one that saves terms, and `POST /releases` is the only one that makes a release.
-A new one would need proofs of its own.
+That route is the only one that saves terms, and `POST /releases` is the only one that makes a
+release. A new one would need proofs of its own.
 
 ### Every route that saves
 
-These rules are proved of every route, including any that's added later (rules.stet). No change skips
-their proofs.
+These rules are proved of every route, including any that's added later (rules.stet). No change
+skips their proofs.
 - No file is its own ancestor. A new store has no loop, and no change can add one
   (acyclic.stet). A loop that's found is a real one.
 - Each change to an attribution is recorded, and no record is made up, changed or removed. The
@@ -353,8 +358,8 @@ their proofs.
   its owner or a steward closes it, once.
 - A file's recorded size is that of the chunks that are stored for it. That they're the bytes which
   the client sent, and that the SHA-256 is theirs and matches any `Content-Digest`, is only tested.
-- No bundle is given thanks that have a square bracket, or are the same name as one of four headings.
-  That those are the notice's headings is only tested.
+- No bundle is given thanks that have a square bracket, or are the same name as one of four
+  headings. That those are the notice's headings is only tested.
 - Files, their contents and licenses are never removed, contents are never replaced, and no
   file is given empty ones. Whatever a file, a bundle or a license refers to is in the store.
 - Only a steward changes the table of terms, and only its owner or a steward changes a file or a
@@ -364,18 +369,20 @@ A server that refused every change would keep those rules too, so it's the tests
 valid request is accepted, and that what's saved is what it said. Nothing looks again at rows that
 were saved before a rule was added.
 
-Each change is checked against those rules once more as it's saved, and against two that aren't proved.
-Those are the quotas, and that only a steward sets a role, and never their own. So a steward is always
-left, given that the library refuses a change whose caller has just been dismissed, which is only
-tested. Each rule has a test that breaks it on purpose (src/rules.tests and src/quotas.tests).
+Each change is checked against those rules once more as it's saved, and against two that aren't
+proved. Those are the quotas, and that only a steward sets a role, and never their own. So a steward
+is always left, given that the library refuses a change whose caller has just been dismissed, which
+is only tested. Each rule has a test that breaks it on purpose (src/rules.tests and
+src/quotas.tests).
 
 ## How it's tested
 
-`stet prove --thorough` proves the claims, and `stet test --thorough --scripts` runs the tests. A change
-has to pass both.
+`stet prove --thorough` proves the claims, and `stet test --thorough --scripts` runs the tests. A
+change has to pass both.
 
 The tests in src/ cover each route, simultaneous requests, crashes, disk faults and older data. They
-also compare reports, notices, corrections, releases and downloads with a slow model (src/model.tests).
+also compare reports, notices, corrections, releases and downloads with a slow model
+(src/model.tests).
 
 The scripts in test/ run the built server at its limits, several of them with only 256 MB. They show
 that:
@@ -387,5 +394,6 @@ that:
 - A release is listed and can be closed, however much its ancestry has grown or shrunk.
 
 The scripts in slow/ take too long to run with the others. They make small requests between up to 40
-of the largest releases, and list and close those whose names are the slowest to compare. Run each in
-an empty folder with 10 GB of disk, with the built server's path in `PROGRAM` and a free port in `PORT`.
+of the largest releases, and list and close those whose names are the slowest to compare. Run each
+in an empty folder with 10 GB of disk, with the built server's path in `PROGRAM` and a free port in
+`PORT`.
